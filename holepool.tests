@@ -1,0 +1,71 @@
+// A pool whose slots are all live, and their handles in slot order.
+fn full_pool(capacity: Size) -> (Pool, List<Handle>) {
+  var pool = Pool.with_capacity(capacity, 4), handles = List<Handle>()
+  for _ in 0..capacity { handles.push(pool.create()) }
+  (pool, handles)
+}
+
+test "an object starts as zeros, and keeps what's written to it" {
+  var pool = Pool(List.filled(100, u8(0xff)), 3)
+  handle = pool.create()
+  edit bytes = try pool.get(handle)
+  expect bytes == [0, 0, 0]
+  bytes.copy_from("cat")
+  expect try pool.get(handle) == "cat".bytes
+  expect pool.size == 1 and pool.object_size() == 3
+}
+
+test "a stale handle isn't mistaken for the object that takes its slot" {
+  var pool = Pool.with_capacity(4, 8)
+  stale = pool.create()
+  expect pool.destroy(stale)
+  fresh = pool.create()
+  expect fresh.slot == stale.slot
+  expect not pool.has(stale) and pool.get(stale) is none and not pool.destroy(stale)
+  expect pool.has(fresh) and pool.size == 1
+}
+
+test "a made-up handle is refused" {
+  // Every untouched tag in this region looks like a live object's.
+  var pool = Pool([u8(1), 0, 0, 0, 0, 0, 0, 0].repeat(40), 24)
+  expect pool.destroy(pool.create())
+  slot = each(u32(0), 1, 9, 10, 0xffff_ffff)
+  generation = each(u32(0), 1, 2, 0xffff_ffff)
+  handle = Handle { slot, generation }
+  expect not pool.has(handle) and pool.get(handle) is none and not pool.destroy(handle)
+}
+
+test "a handle survives being stored as a number" (handle: Handle) {
+  expect Handle.from_bits(handle.bits()) == handle
+}
+
+test "the handle in zeroed bytes finds nothing" {
+  (pool, _) = full_pool(2)
+  expect not pool.has(Handle.from_bits(0))
+}
+
+test "a pool is full after as many objects as it was sized for" {
+  capacity = each(0, 1, 5)
+  var pool = full_pool(capacity).0
+  expect pool.capacity() == capacity
+  expect pool.create() fails Full {}
+  expect pool.size == capacity
+  expect "{Full {}}" == "the pool has no slots left"
+}
+
+test "holes are filled before untouched space" {
+  var pool = Pool.with_capacity(10, 4)
+  handles = [pool.create(), pool.create(), pool.create(), pool.create()]
+  for slot in [0, 2, 3] { expect pool.destroy(handles[slot]) }
+  expect [pool.create().slot, pool.create().slot, pool.create().slot].sorted() == [0, 2, 3]
+  expect pool.create().slot == 4
+}
+
+test "both ends of a run store its length as runs join" {
+  (filled, handles) = full_pool(7)
+  var pool = filled
+  for slot in [1, 2, 4, 5] { expect pool.destroy(handles[slot]) }
+  expect List.filled_by(7, slot => pool.slots.run_length(slot)) == [0, 2, 2, 0, 2, 2, 0]
+  expect pool.destroy(handles[3])
+  expect pool.slots.run_length(1) == 5 and pool.slots.run_length(5) == 5
+}
