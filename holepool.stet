@@ -6,7 +6,7 @@
 
 pub module
 
-part runs
+part runs, walks
 
 import ./slots as layout { Slot, Slots }
 

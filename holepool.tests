@@ -69,3 +69,37 @@ test "both ends of a run store its length as runs join" {
   expect pool.destroy(handles[3])
   expect pool.slots.run_length(1) == 5 and pool.slots.run_length(5) == 5
 }
+
+fn live_slots(pool: Pool) -> List<u32> {
+  var found = List<u32>()
+  pool.each((handle, _) => found.push(handle.slot))
+  found
+}
+
+test "a walk jumps over runs at the start, in the middle and at the end" {
+  var pool = full_pool(10).0
+  pool.retain((handle, edit _) => handle.slot is 2 | 3 | 7)
+  expect live_slots(pool) == [2, 3, 7]
+  pool.retain((_, edit _) => false)
+  expect live_slots(pool) == [] and pool.size == 0
+}
+
+test "a new pool has nothing to visit" {
+  expect live_slots(Pool(List.filled(each(0, 100), u8(0)), 4)) == []
+}
+
+data Stopped { slot: u32 }
+
+test "a walk stops at its closure's first failure" {
+  var pool = full_pool(4).0
+  expect pool.each((handle, _) => {
+    if handle.slot > 0 { fail Stopped { slot: handle.slot } }
+  }) fails Stopped { slot: 1 }
+
+  expect pool.retain((handle, edit _) => {
+    if handle.slot == 2 { fail Stopped { slot: handle.slot } }
+    false
+  }) fails Stopped { slot: 2 }
+
+  expect live_slots(pool) == [2, 3]
+}

@@ -16,6 +16,12 @@ const no_run: Slot = layout.max_slots
 
 fn Pool.is_live(self, slot: Slot) -> Bool { @slots.run_length(slot) == 0 }
 
+// The first live slot from here on, or `touched` if there's none. The slot before this one has to
+// be live, if there is one, so that this one isn't inside a run.
+fn Pool.skip_run(self, slot: Slot) -> Slot {
+  if slot < @touched { slot + @slots.run_length(slot) } else { slot }
+}
+
 // Makes a live slot empty, and joins it to the runs on either side.
 fn Pool.join_runs(edit self, slot: Slot) {
   before = if slot > 0 { @slots.run_length(slot - 1) } else { 0 }

@@ -47,16 +47,41 @@ fn Pair.destroy(edit self, handle: Handle) {
   if was_live { @slots[handle.slot] = :hole }
 }
 
+// Destroys the objects whose slots have a bit in the mask, and changes the others.
+fn Pair.retain(edit self, mask: u32) {
+  expected = @live_handles()
+  var visited = List<Handle>()
+  @pool.retain((handle, edit bytes) => {
+    visited.push(handle)
+    bytes.reverse()
+    (mask >> handle.slot) & 1 == 0
+  })
+
+  expect visited == expected
+  for at, edit slot in @slots {
+    if (mask >> at) & 1 == 1 and slot is :live(_, _) { slot = :hole }
+    if edit slot is :live(_, bytes) { bytes.reverse() }
+  }
+}
+
 fn Pair.compare(self) {
   expect @pool.size == @live_handles().size
   for handle in @issued {
     expect @pool.has(handle) == (@contents(handle) is not none)
     expect @pool.get(handle).map(bytes => bytes.list()) == @contents(handle)
   }
+
+  var visited = List<Handle>()
+  @pool.each((handle, bytes) => {
+    expect @contents(handle) == bytes.list()
+    visited.push(handle)
+  })
+
+  expect visited == @live_handles()
 }
 
 // A number picks one of the live handles, or one of all that were ever issued.
-type Step = create | destroy_live(u8) | destroy_any(u8)
+type Step = create | destroy_live(u8) | destroy_any(u8) | retain(u32)
 
 fn picked(handles: [Handle], pick: u8) -> Handle? {
   if handles.is_empty() { none } else { handles[Int(pick) % handles.size] }
@@ -67,6 +92,7 @@ fn Pair.apply(edit self, step: Step) {
     :create => @create()
     :destroy_live(pick) => if picked(@live_handles(), pick) is some(handle) { @destroy(handle) }
     :destroy_any(pick) => if picked(@issued, pick) is some(handle) { @destroy(handle) }
+    :retain(mask) => @retain(mask)
   }
 }
 
@@ -96,5 +122,18 @@ test "it agrees with the model as it fills and drains" (seed: u8) {
     }
 
     pair.compare()
+  }
+}
+
+test "retain agrees with the model for every pattern of holes and of objects to destroy" {
+  for holes in 0..64 {
+    for doomed in 0..64 {
+      if holes & doomed != 0 { continue }
+      var pair = Pair(6, 4, 0xa5)
+      for _ in 0..6 { pair.create() }
+      pair.retain(u32(holes))
+      pair.retain(u32(doomed))
+      pair.compare()
+    }
   }
 }
