@@ -12,13 +12,19 @@ import ./slots as layout { Slot, Slots }
 
 // Generations start at 1, so that a handle that's read from zeroed bytes never finds anything.
 const first_generation: u32 = 1
+const max_generation: u32 = 0xffff_ffff
+
+// Takes the place of a retired slot's generation.
+const retired_mark: u32 = 0
+
+pub type Generation = u32 where it >= first_generation
 
 // Refers to an object. Nothing ties it to one pool, so use it only with the pool that it came from.
 pub type Handle { pub readonly slot: u32, pub readonly generation: u32 }
 
 Handle is Equal
 
-// The handle as a number, which can be stored in an object's bytes. It's never 0.
+// The handle as a number, which can be stored in an object's bytes. No object's is 0.
 pub fn Handle.bits(self) -> u64 { (u64(@generation) << 32) | u64(@slot) }
 
 // Any number is safe to pass. If it doesn't name a live object, the pool refuses the handle.
@@ -38,6 +44,11 @@ pub type Pool {
   // The number of live objects.
   pub readonly size: Size = 0,
 
+  // The number of slots that have used up their generations, and will stay empty.
+  pub readonly retired: Size = 0,
+
+  last_generation: Generation,
+
   // The number of slots that have ever been used. The rest of the region is untouched.
   touched: Slot = 0,
 
@@ -52,17 +63,28 @@ pub fn region_size(capacity: Size, object_size: Size) -> Size {
 
 // Makes a pool with as many slots as fit in the region, whose bytes needn't be zero. A handle can
 // name 2^32 - 1 slots, so the region mustn't have room for more.
-pub fn Pool.new(take region: List<u8>, object_size: Size) -> Pool {
+//
+// A slot is retired when the object with its last generation is destroyed. Lower that limit if
+// handles have to fit in fewer bits.
+pub fn Pool.new(
+  take region: List<u8>,
+  object_size: Size,
+  last_generation: Generation = max_generation,
+) -> Pool {
   require region.size / layout.bytes_per_slot(object_size) <= layout.max_slots
 
-  Pool { slots: Slots(region, object_size) }
+  Pool { slots: Slots(region, object_size), last_generation }
 }
 
 // Allocates a region for this many objects, and makes a pool in it.
-pub fn Pool.with_capacity(capacity: Size, object_size: Size) -> Pool {
+pub fn Pool.with_capacity(
+  capacity: Size,
+  object_size: Size,
+  last_generation: Generation = max_generation,
+) -> Pool {
   require capacity <= layout.max_slots
 
-  Pool(List.filled(region_size(capacity, object_size), u8(0)), object_size)
+  Pool(List.filled(region_size(capacity, object_size), u8(0)), object_size, last_generation)
 }
 
 pub fn Pool.capacity(self) -> Size { @slots.capacity }
@@ -70,7 +92,7 @@ pub fn Pool.capacity(self) -> Size { @slots.capacity }
 pub fn Pool.object_size(self) -> Size { @slots.object_size }
 
 // Creates an object whose bytes are all 0, and returns a handle that this pool has never returned
-// before.
+// before. It fails only if every slot is live or retired.
 pub fn Pool.create(edit self) -> Handle fails Full {
   slot = if @first_run != no_run { @take_hole() } else { @take_untouched() }
   @slots.object(slot).fill(0)
@@ -113,7 +135,14 @@ fn Pool.take_untouched(edit self) -> Slot fails Full {
 
 // Destroys the object in a live slot.
 fn Pool.vacate(edit self, slot: Slot) {
-  @slots.set_generation(slot, @slots.generation(slot) + 1)
+  generation = @slots.generation(slot)
+  if generation < @last_generation {
+    @slots.set_generation(slot, generation + 1)
+  } else {
+    @slots.set_generation(slot, retired_mark)
+    @retired += 1
+  }
+
   @join_runs(slot)
   @size -= 1
 }

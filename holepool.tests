@@ -103,3 +103,37 @@ test "a walk stops at its closure's first failure" {
 
   expect live_slots(pool) == [2, 3]
 }
+
+// No generated test would get this far, so it starts just short of the limit.
+test "a slot is retired before its generation can wrap around" {
+  var pool = Pool.with_capacity(2, 4)
+  first = pool.create()
+  expect pool.destroy(first)
+  pool.slots.set_generation(0, 0xffff_ffff)
+  last = pool.create()
+  expect last == Handle { slot: 0, generation: 0xffff_ffff }
+  expect pool.destroy(last) and pool.retired == 1
+  expect pool.create().slot == 1
+  expect pool.create() fails Full {}
+  expect not pool.has(first) and not pool.has(last) and not pool.has(Handle.from_bits(0))
+}
+
+// Destroys an object, and then uses up its slot. There mustn't be any other hole.
+fn wear_out(edit pool: Pool, handle: Handle) {
+  retired = pool.retired
+  expect pool.destroy(handle)
+  while pool.retired == retired { expect pool.destroy(pool.create()) }
+}
+
+test "holes and retired slots make one run, and the holes inside it are still found" {
+  var pool = Pool.with_capacity(10, 4, last_generation: 3)
+  handles = List.filled_by(9, _ => pool.create())
+  for slot in [0, 2, 3, 5, 7, 6] { wear_out(edit pool, handles[slot]) }
+  for slot in [1, 4] { expect pool.destroy(handles[slot]) }
+  expect pool.slots.run_length(0) == 8 and pool.slots.run_length(7) == 8
+  expect live_slots(pool) == [8]
+
+  expect List.filled_by(3, _ => pool.create().slot) == [4, 1, 9]
+  expect live_slots(pool) == [1, 4, 8, 9]
+  expect pool.create() fails Full {}
+}

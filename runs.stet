@@ -6,8 +6,14 @@
 //   slot     live  .  .  .  .  live  live  .  live
 //   length    0    4  ?  ?  4   0     0    1   0
 //
-// The runs are in a doubly linked list, whose links are in each run's first slot. Objects are taken
-// from a run's other end, so that its links stay where they are.
+// An empty slot is either a *hole*, which can be reused, or *retired*. A run takes in both kinds,
+// or a walk would need a hop for each change of kind. So a hole may lie deep inside its run. To
+// reach one without a search, neighboring retired slots form a *stretch*, whose ends note its
+// length too. A run's last hole is then either its last slot, or just before the stretch that ends
+// the run.
+//
+// The runs that have a hole are in a doubly linked list, whose links are in each run's first slot.
+// Holes are taken from the other end, so that the links stay where they are.
 
 part of holepool
 
@@ -22,24 +28,55 @@ fn Pool.skip_run(self, slot: Slot) -> Slot {
   if slot < @touched { slot + @slots.run_length(slot) } else { slot }
 }
 
-// Makes a live slot empty, and joins it to the runs on either side.
+fn Pool.is_retired(self, slot: Slot) -> Bool { @slots.generation(slot) == retired_mark }
+
+// The length of the stretch that starts or ends at this slot, or 0 if the slot isn't retired.
+fn Pool.retired_length(self, slot: Slot) -> Slot {
+  if @is_retired(slot) { @slots.note(slot, :retired_length) } else { 0 }
+}
+
+// Whether a run has a hole, and so belongs in the list. A length of 0 means that there's no run.
+fn Pool.has_hole(self, start: Slot, length: Slot) -> Bool {
+  length > 0 and @retired_length(start) < length
+}
+
+// Makes a live slot empty, and joins it to the runs on either side. If it's to be retired, its
+// generation has to say so already.
 fn Pool.join_runs(edit self, slot: Slot) {
   before = if slot > 0 { @slots.run_length(slot - 1) } else { 0 }
   after = if slot + 1 < @touched { @slots.run_length(slot + 1) } else { 0 }
-  if after > 0 { @unlink_run(slot + 1) }
-  if before == 0 { @link_run(slot) }
-
+  start = slot - before
   length = before + 1 + after
+
+  was_listed = @has_hole(start, before)
+  if @has_hole(slot + 1, after) { @unlink_run(slot + 1) }
+  if @is_retired(slot) { @join_stretches(slot) }
+  if not was_listed and @has_hole(start, length) { @link_run(start) }
+
   @slots.set_run_length(slot, length)
-  @mark_run(slot - before, length)
+  @mark_run(start, length)
 }
 
-// Makes the last slot of the list's first run live, and returns it.
+// Joins a slot that has just been retired to the stretches on either side.
+fn Pool.join_stretches(edit self, slot: Slot) {
+  before = if slot > 0 { @retired_length(slot - 1) } else { 0 }
+  after = if slot + 1 < @touched { @retired_length(slot + 1) } else { 0 }
+  @slots.set_note(slot - before, :retired_length, before + 1 + after)
+  @slots.set_note(slot + after, :retired_length, before + 1 + after)
+}
+
+// Makes the last hole of the list's first run live, and returns it. Any retired slots after it
+// become a run of their own.
 fn Pool.take_hole(edit self) -> Slot {
   start = @first_run
-  before = @slots.run_length(start) - 1
-  slot = start + before
-  if before > 0 { @mark_run(start, before) } else { @unlink_run(start) }
+  last = start + @slots.run_length(start) - 1
+  after = @retired_length(last)
+  slot = last - after
+  before = slot - start
+
+  if after > 0 { @mark_run(slot + 1, after) }
+  if before > 0 { @mark_run(start, before) }
+  if not @has_hole(start, before) { @unlink_run(start) }
   @slots.set_run_length(slot, 0)
   slot
 }

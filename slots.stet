@@ -12,12 +12,13 @@ pub type Slot = Int where 0 <= it <= max_slots
 pub const max_slots = 0xffff_ffff
 
 // What an empty slot keeps in its body, in four bytes each.
-pub table Note | offset: Int {
-  previous_run | 0
-  next_run     | 4
+pub table Note   | offset: Int {
+  previous_run   | 0
+  next_run       | 4
+  retired_length | 8
 }
 
-const notes_size = 8
+const notes_size = 12
 const tag_size = 8
 
 pub type Slots {

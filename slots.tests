@@ -1,6 +1,6 @@
 test bytes_per_slot {
-  0  => 16
-  8  => 16
+  0  => 20
+  12 => 20
   17 => 25
   64 => 72
 }

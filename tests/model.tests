@@ -3,14 +3,18 @@
 import holepool { Full, Handle, Pool }
 import random
 
-type ModelSlot = untouched | hole | live(Handle, List<u8>)
+type ModelSlot = untouched | hole | retired | live(Handle, List<u8>)
 
 // A pool and its model. Each method does one thing to both, and expects them to agree.
-type Pair { pool: Pool, slots: List<ModelSlot>, issued: List<Handle> = [] }
+type Pair { pool: Pool, slots: List<ModelSlot>, uses_per_slot: Int, issued: List<Handle> = [] }
 
-fn Pair.new(capacity: Size, object_size: Size, junk: u8) -> Pair {
+fn Pair.new(capacity: Size, object_size: Size, uses_per_slot: Int, junk: u8) -> Pair {
   region = List.filled(holepool.region_size(capacity, object_size), junk)
-  Pair { pool: Pool(region, object_size), slots: List.filled(capacity, ModelSlot.untouched) }
+  Pair {
+    pool: Pool(region, object_size, u32(uses_per_slot)),
+    slots: List.filled(capacity, ModelSlot.untouched),
+    uses_per_slot,
+  }
 }
 
 fn Pair.contents(self, handle: Handle) -> List<u8>? {
@@ -44,7 +48,12 @@ fn Pair.create(edit self) {
 fn Pair.destroy(edit self, handle: Handle) {
   was_live = @contents(handle) is not none
   expect @pool.destroy(handle) == was_live
-  if was_live { @slots[handle.slot] = :hole }
+  if was_live { @empty_model_slot(handle.slot) }
+}
+
+fn Pair.empty_model_slot(edit self, slot: u32) {
+  uses = @issued.count(handle => handle.slot == slot)
+  @slots[slot] = if uses == @uses_per_slot { :retired } else { :hole }
 }
 
 // Destroys the objects whose slots have a bit in the mask, and changes the others.
@@ -58,14 +67,15 @@ fn Pair.retain(edit self, mask: u32) {
   })
 
   expect visited == expected
-  for at, edit slot in @slots {
-    if (mask >> at) & 1 == 1 and slot is :live(_, _) { slot = :hole }
-    if edit slot is :live(_, bytes) { bytes.reverse() }
+  for handle in expected {
+    if (mask >> handle.slot) & 1 == 1 { @empty_model_slot(handle.slot) }
+    if edit @slots[handle.slot] is :live(_, bytes) { bytes.reverse() }
   }
 }
 
 fn Pair.compare(self) {
   expect @pool.size == @live_handles().size
+  expect @pool.retired == @slots.count(slot => slot is :retired)
   for handle in @issued {
     expect @pool.has(handle) == (@contents(handle) is not none)
     expect @pool.get(handle).map(bytes => bytes.list()) == @contents(handle)
@@ -98,14 +108,18 @@ fn Pair.apply(edit self, step: Step) {
 
 type Capacity = Int where 0 <= it <= 12
 type ObjectSize = Int where 0 <= it <= 40
+type Uses = Int where 1 <= it <= 5
+
+const many_uses = 0xffff_ffff
 
 test "it agrees with the model" (
   capacity: Capacity,
   object_size: ObjectSize,
+  uses: Uses?,
   junk: u8,
   steps: List<Step>,
 ) {
-  var pair = Pair(capacity, object_size, junk)
+  var pair = Pair(capacity, object_size, uses else many_uses, junk)
   for step in steps {
     pair.apply(step)
     pair.compare()
@@ -113,8 +127,8 @@ test "it agrees with the model" (
 }
 
 // Generated lists of steps are short, and seldom make several long runs.
-test "it agrees with the model as it fills and drains" (seed: u8) {
-  var pair = Pair(24, 16, 0xa5), rng = random.new(seed)
+test "it agrees with the model as it fills and drains" (seed: u8, uses: Uses?) {
+  var pair = Pair(24, 16, uses else many_uses, 0xa5), rng = random.new(seed)
   for tide in 0..6 {
     for _ in 0..40 {
       is_create = rng.below(10) < if tide % 2 == 0 { 8 } else { 2 }
@@ -129,11 +143,42 @@ test "retain agrees with the model for every pattern of holes and of objects to 
   for holes in 0..64 {
     for doomed in 0..64 {
       if holes & doomed != 0 { continue }
-      var pair = Pair(6, 4, 0xa5)
+      var pair = Pair(6, 4, many_uses, 0xa5)
       for _ in 0..6 { pair.create() }
       pair.retain(u32(holes))
       pair.retain(u32(doomed))
       pair.compare()
     }
   }
+}
+
+// Tries a create and each destroy from every state that it reaches, until all the slots are
+// retired. Two pools count as one state if each slot has been used as often, and is live in both or
+// neither.
+test "it agrees with the model in every state of a small pool" {
+  set_time_limit(120s)
+  (capacity, uses) = each((5, 1), (5, 2), (4, 3))
+  var pending = [Pair(capacity, 4, uses, 0xa5)].list(), seen = Set<List<(Int, Bool)>>()
+  while pending.pop() is some(pair) {
+    for choice in 0..=pair.live_handles().size {
+      var next = copy pair
+      if next.live_handles().get(choice) is some(handle) {
+        next.destroy(handle)
+      } else {
+        next.create()
+      }
+
+      next.compare()
+      state = List.filled_by(capacity, slot => {
+        (next.issued.count(handle => handle.slot == slot), next.slots[slot] is :live(_, _))
+      })
+
+      if not seen.has(state) {
+        seen.add(state)
+        pending.push(next)
+      }
+    }
+  }
+
+  expect seen.has(List.filled(capacity, (uses, false)))
 }
