@@ -137,3 +137,37 @@ test "holes and retired slots make one run, and the holes inside it are still fo
   expect live_slots(pool) == [1, 4, 8, 9]
   expect pool.create() fails Full {}
 }
+
+fn remaining_slots(pool: Pool, edit cursor: Cursor) -> List<u32> {
+  var found = List<u32>()
+  while pool.next(edit cursor) is some(handle) { found.push(handle.slot) }
+  found
+}
+
+test "a cursor gets past objects that are destroyed ahead of it, in any order" {
+  (filled, handles) = full_pool(7)
+  var pool = filled, cursor = pool.cursor()
+  expect pool.next(edit cursor) == handles[0]
+  for slot in each([0, 1, 2, 3], [3, 2, 1, 0], [1, 3, 0, 2], [2, 0, 3, 1]) {
+    expect pool.destroy(handles[slot])
+  }
+
+  expect remaining_slots(pool, edit cursor) == [4, 5, 6]
+}
+
+test "a walk that creates an object at each step doesn't chase them into untouched space" {
+  var pool = Pool.with_capacity(100, 4)
+  for _ in 0..3 { _ = pool.create() }
+  var cursor = pool.cursor()
+  while pool.next(edit cursor) is not none { _ = pool.create() }
+  expect pool.size == 6
+}
+
+test "a walk that has ended stays ended" {
+  (filled, handles) = full_pool(2)
+  var pool = filled, cursor = pool.cursor()
+  for handle in handles { expect pool.destroy(handle) }
+  expect pool.next(edit cursor) is none
+  for _ in handles { _ = pool.create() }
+  expect pool.next(edit cursor) is none
+}

@@ -55,6 +55,9 @@ fn Pool.join_runs(edit self, slot: Slot) {
 
   @slots.set_run_length(slot, length)
   @mark_run(start, length)
+
+  // A cursor may be waiting at this slot, and can't find the end of a run from inside it.
+  @slots.set_note(slot, :onward, start + length)
 }
 
 // Joins a slot that has just been retired to the stretches on either side.

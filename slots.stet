@@ -16,9 +16,10 @@ pub table Note   | offset: Int {
   previous_run   | 0
   next_run       | 4
   retired_length | 8
+  onward         | 12
 }
 
-const notes_size = 12
+const notes_size = 16
 const tag_size = 8
 
 pub type Slots {

@@ -1,6 +1,6 @@
 test bytes_per_slot {
-  0  => 20
-  12 => 20
+  0  => 24
+  16 => 24
   17 => 25
   64 => 72
 }

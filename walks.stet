@@ -26,3 +26,42 @@ pub fn Pool.retain<E>(edit self, keep: fn(Handle, edit [u8]) -> Bool fails E) fa
     slot = upcoming
   }
 }
+
+// A place in a walk. It borrows nothing, so the pool can change between steps, and any number of
+// walks can be under way. Use it only with the pool that it came from.
+pub type Cursor {
+  // The slot to look at next. It was live at the last step, unless the walk had reached its end.
+  upcoming: Slot,
+
+  // Where untouched space began when the walk did, so that a walk doesn't chase its own creations.
+  end: Slot,
+}
+
+// Starts a walk that may create and destroy any objects: "while pool.next(edit cursor) is …".
+pub fn Pool.cursor(self) -> Cursor { Cursor { upcoming: @skip_run(0), end: @touched } }
+
+// Steps to the next live object, or returns none at the end of the walk. Each object that lives
+// through the whole walk is returned exactly once, and one that's created during it at most once.
+//
+// This takes constant time, even if the current object was destroyed. Each other object that was
+// destroyed since the last step adds at most one hop.
+pub fn Pool.next(self, edit cursor: Cursor) -> Handle? {
+  require cursor.end <= @touched
+
+  // Each hop lands on a slot that was live at some time since the last step. So if it's empty now,
+  // its note is newer than that step, and skips no object that the walk owes a visit.
+  var slot = cursor.upcoming
+  while slot < cursor.end and not @is_live(slot) {
+    decreases cursor.end - slot
+
+    slot = @slots.note(slot, :onward)
+  }
+
+  if slot >= cursor.end {
+    cursor.upcoming = cursor.end
+    return none
+  }
+
+  cursor.upcoming = @skip_run(slot + 1)
+  @handle_at(slot)
+}

@@ -1,12 +1,21 @@
 // Runs the pool beside a plain list of slots that's written from the spec's words.
 
-import holepool { Full, Handle, Pool }
+import holepool { Cursor, Full, Handle, Pool }
 import random
 
 type ModelSlot = untouched | hole | retired | live(Handle, List<u8>)
 
+// A walk that's under way, which still owes a visit to each of these objects that survives.
+type Walk { cursor: Cursor, owed: List<Handle>, visited: List<Handle> = [] }
+
 // A pool and its model. Each method does one thing to both, and expects them to agree.
-type Pair { pool: Pool, slots: List<ModelSlot>, uses_per_slot: Int, issued: List<Handle> = [] }
+type Pair {
+  pool: Pool,
+  slots: List<ModelSlot>,
+  uses_per_slot: Int,
+  issued: List<Handle> = [],
+  walks: List<Walk> = [],
+}
 
 fn Pair.new(capacity: Size, object_size: Size, uses_per_slot: Int, junk: u8) -> Pair {
   region = List.filled(holepool.region_size(capacity, object_size), junk)
@@ -73,6 +82,30 @@ fn Pair.retain(edit self, mask: u32) {
   }
 }
 
+fn Pair.start_walk(edit self) {
+  @walks.push(Walk { cursor: @pool.cursor(), owed: @live_handles() })
+}
+
+// Takes one step of a walk, and drops the walk if it has ended.
+fn Pair.advance(edit self, index: Int) -> Handle? {
+  live = @live_handles()
+  edit walk = @walks[index]
+  if @pool.next(edit walk.cursor) is some(handle) {
+    expect live.has(handle) and not walk.visited.has(handle)
+    walk.visited.push(handle)
+    return handle
+  }
+
+  expect walk.owed.all(handle => walk.visited.has(handle) or not live.has(handle))
+  expect @pool.next(edit walk.cursor) is none
+  _ = @walks.remove(index)
+  none
+}
+
+fn Pair.finish_walks(edit self) {
+  while not @walks.is_empty() { _ = @advance(0) }
+}
+
 fn Pair.compare(self) {
   expect @pool.size == @live_handles().size
   expect @pool.retired == @slots.count(slot => slot is :retired)
@@ -91,7 +124,7 @@ fn Pair.compare(self) {
 }
 
 // A number picks one of the live handles, or one of all that were ever issued.
-type Step = create | destroy_live(u8) | destroy_any(u8) | retain(u32)
+type Step = create | destroy_live(u8) | destroy_any(u8) | retain(u32) | start_walk | advance(u8)
 
 fn picked(handles: [Handle], pick: u8) -> Handle? {
   if handles.is_empty() { none } else { handles[Int(pick) % handles.size] }
@@ -103,6 +136,8 @@ fn Pair.apply(edit self, step: Step) {
     :destroy_live(pick) => if picked(@live_handles(), pick) is some(handle) { @destroy(handle) }
     :destroy_any(pick) => if picked(@issued, pick) is some(handle) { @destroy(handle) }
     :retain(mask) => @retain(mask)
+    :start_walk => @start_walk()
+    :advance(pick) => if not @walks.is_empty() { _ = @advance(Int(pick) % @walks.size) }
   }
 }
 
@@ -124,6 +159,8 @@ test "it agrees with the model" (
     pair.apply(step)
     pair.compare()
   }
+
+  pair.finish_walks()
 }
 
 // Generated lists of steps are short, and seldom make several long runs.
@@ -133,10 +170,16 @@ test "it agrees with the model as it fills and drains" (seed: u8, uses: Uses?) {
     for _ in 0..40 {
       is_create = rng.below(10) < if tide % 2 == 0 { 8 } else { 2 }
       pair.apply(if is_create { :create } else { :destroy_live(u8(rng.below(256))) })
+
+      // Several walks are under way at once, and the pool changes a lot between their steps.
+      if pair.walks.size < 3 { pair.start_walk() }
+      pair.apply(:advance(u8(rng.below(256))))
     }
 
     pair.compare()
   }
+
+  pair.finish_walks()
 }
 
 test "retain agrees with the model for every pattern of holes and of objects to destroy" {
@@ -147,6 +190,24 @@ test "retain agrees with the model for every pattern of holes and of objects to 
       for _ in 0..6 { pair.create() }
       pair.retain(u32(holes))
       pair.retain(u32(doomed))
+      pair.compare()
+    }
+  }
+}
+
+test "a cursor agrees with the model when it destroys any choice of the objects that it visits" {
+  uses = each(1, many_uses)
+  for holes in 0..64 {
+    for doomed in 0..64 {
+      if holes & doomed != 0 { continue }
+      var pair = Pair(6, 4, uses, 0xa5)
+      for _ in 0..6 { pair.create() }
+      pair.retain(u32(holes))
+      pair.start_walk()
+      while pair.advance(0) is some(handle) {
+        if (doomed >> handle.slot) & 1 == 1 { pair.destroy(handle) }
+      }
+
       pair.compare()
     }
   }
