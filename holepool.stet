@@ -8,6 +8,7 @@ pub module
 
 part runs, walks
 
+import hint
 import ./slots as layout { Slot, Slots }
 
 // Generations start at 1, so that a handle that's read from zeroed bytes never finds anything.
@@ -54,7 +55,7 @@ pub type Pool {
 
   // The start of the run that the next object will be taken from.
   first_run: Slot = no_run,
-}
+} where touched <= slots.capacity
 
 // The size of the smallest region that has room for this many objects.
 pub fn region_size(capacity: Size, object_size: Size) -> Size {
@@ -120,7 +121,7 @@ pub fn Pool.get(self, handle: Handle) -> edit [u8]? {
   if @has(handle) { @slots.object(handle.slot) } else { none }
 }
 
-fn Pool.handle_at(self, slot: Slot) -> Handle {
+fn Pool.handle_at(self, slot: Int) -> Handle {
   Handle { slot: u32(slot), generation: @slots.generation(slot) }
 }
 
@@ -134,15 +135,22 @@ fn Pool.take_untouched(edit self) -> Slot fails Full {
 }
 
 // Destroys the object in a live slot.
-fn Pool.vacate(edit self, slot: Slot) {
+inline fn Pool.vacate(edit self, slot: Int) {
   generation = @slots.generation(slot)
   if generation < @last_generation {
     @slots.set_generation(slot, generation + 1)
+    @join_runs(slot, is_hole: true)
   } else {
-    @slots.set_generation(slot, retired_mark)
-    @retired += 1
+    @retire(slot)
   }
 
-  @join_runs(slot)
   @size -= 1
+}
+
+fn Pool.retire(edit self, slot: Int) {
+  hint.no_inline()  // It's rare, so it's kept out of its callers' loops.
+  @join_runs(slot, is_hole: false)
+  @slots.set_generation(slot, retired_mark)
+  @join_stretches(slot)
+  @retired += 1
 }

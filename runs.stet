@@ -20,48 +20,48 @@ part of holepool
 // Ends the list of runs. No slot has this number.
 const no_run: Slot = layout.max_slots
 
-fn Pool.is_live(self, slot: Slot) -> Bool { @slots.run_length(slot) == 0 }
+fn Pool.is_live(self, slot: Int) -> Bool { @slots.run_length(slot) == 0 }
 
 // The first live slot from here on, or `touched` if there's none. The slot before this one has to
 // be live, if there is one, so that this one isn't inside a run.
-fn Pool.skip_run(self, slot: Slot) -> Slot {
+fn Pool.skip_run(self, slot: Int) -> Int {
+  claim result >= slot
+
   if slot < @touched { slot + @slots.run_length(slot) } else { slot }
 }
 
-fn Pool.is_retired(self, slot: Slot) -> Bool { @slots.generation(slot) == retired_mark }
+fn Pool.is_retired(self, slot: Int) -> Bool { @slots.generation(slot) == retired_mark }
 
 // The length of the stretch that starts or ends at this slot, or 0 if the slot isn't retired.
-fn Pool.retired_length(self, slot: Slot) -> Slot {
+fn Pool.retired_length(self, slot: Int) -> Slot {
   if @is_retired(slot) { @slots.note(slot, :retired_length) } else { 0 }
 }
 
 // Whether a run has a hole, and so belongs in the list. A length of 0 means that there's no run.
-fn Pool.has_hole(self, start: Slot, length: Slot) -> Bool {
-  length > 0 and @retired_length(start) < length
+fn Pool.has_hole(self, start: Int, length: Slot) -> Bool {
+  length > 0 and (@retired == 0 or @retired_length(start) < length)
 }
 
-// Makes a live slot empty, and joins it to the runs on either side. If it's to be retired, its
-// generation has to say so already.
-fn Pool.join_runs(edit self, slot: Slot) {
+// Makes a live slot empty, and joins it to the runs on either side.
+inline fn Pool.join_runs(edit self, slot: Int, is_hole: Bool) {
   before = if slot > 0 { @slots.run_length(slot - 1) } else { 0 }
   after = if slot + 1 < @touched { @slots.run_length(slot + 1) } else { 0 }
   start = slot - before
   length = before + 1 + after
 
-  was_listed = @has_hole(start, before)
-  if @has_hole(slot + 1, after) { @unlink_run(slot + 1) }
-  if @is_retired(slot) { @join_stretches(slot) }
-  if not was_listed and @has_hole(start, length) { @link_run(start) }
+  is_hole_after = @has_hole(slot + 1, after)
+  if is_hole_after { @unlink_run(slot + 1) }
+  if (is_hole or is_hole_after) and not @has_hole(start, before) { @link_run(start) }
 
   @slots.set_run_length(slot, length)
   @mark_run(start, length)
 
   // A cursor may be waiting at this slot, and can't find the end of a run from inside it.
-  @slots.set_note(slot, :onward, start + length)
+  @slots.set_note(slot, :empty_after, after)
 }
 
 // Joins a slot that has just been retired to the stretches on either side.
-fn Pool.join_stretches(edit self, slot: Slot) {
+fn Pool.join_stretches(edit self, slot: Int) {
   before = if slot > 0 { @retired_length(slot - 1) } else { 0 }
   after = if slot + 1 < @touched { @retired_length(slot + 1) } else { 0 }
   @slots.set_note(slot - before, :retired_length, before + 1 + after)
@@ -70,7 +70,7 @@ fn Pool.join_stretches(edit self, slot: Slot) {
 
 // Makes the last hole of the list's first run live, and returns it. Any retired slots after it
 // become a run of their own.
-fn Pool.take_hole(edit self) -> Slot {
+inline fn Pool.take_hole(edit self) -> Slot {
   start = @first_run
   last = start + @slots.run_length(start) - 1
   after = @retired_length(last)
@@ -84,19 +84,19 @@ fn Pool.take_hole(edit self) -> Slot {
   slot
 }
 
-fn Pool.mark_run(edit self, start: Slot, length: Slot) {
+fn Pool.mark_run(edit self, start: Int, length: Slot) {
   @slots.set_run_length(start, length)
   @slots.set_run_length(start + length - 1, length)
 }
 
-fn Pool.link_run(edit self, start: Slot) {
+fn Pool.link_run(edit self, start: Int) {
   @slots.set_note(start, :previous_run, no_run)
   @slots.set_note(start, :next_run, @first_run)
   if @first_run != no_run { @slots.set_note(@first_run, :previous_run, start) }
   @first_run = start
 }
 
-fn Pool.unlink_run(edit self, start: Slot) {
+fn Pool.unlink_run(edit self, start: Int) {
   previous = @slots.note(start, :previous_run)
   next = @slots.note(start, :next_run)
   if previous == no_run { @first_run = next } else { @slots.set_note(previous, :next_run, next) }

@@ -16,7 +16,7 @@ pub table Note   | offset: Int {
   previous_run   | 0
   next_run       | 4
   retired_length | 8
-  onward         | 12
+  empty_after    | 12
 }
 
 const notes_size = 16
@@ -29,6 +29,10 @@ pub type Slots {
   body_size: Size,
   tags_at: Size,
 }
+  where object_size <= body_size,
+    notes_size <= body_size,
+    tags_at == capacity * body_size,
+    tags_at + capacity * tag_size <= region.size
 
 // How much of the region each slot takes.
 pub fn bytes_per_slot(object_size: Size) -> Int { max(object_size, notes_size) + tag_size }
@@ -42,29 +46,43 @@ pub fn Slots.new(take region: List<u8>, object_size: Size) -> Slots {
   Slots { region, object_size, capacity, body_size, tags_at: capacity * body_size }
 }
 
-pub fn Slots.object(self, slot: Slot) -> edit [u8] {
-  at = slot * @body_size
+pub fn Slots.object(self, slot: Int) -> edit [u8] {
+  at = @body_at(slot)
   @region[at..at + @object_size]
 }
 
-pub fn Slots.note(self, slot: Slot, note: Note) -> Slot {
-  @region.load_le32(slot * @body_size + note.offset)
+pub inline fn Slots.note(self, slot: Int, note: Note) -> Slot {
+  @region.load_le32(@body_at(slot) + note.offset)
 }
 
-pub fn Slots.set_note(edit self, slot: Slot, note: Note, value: Slot) {
-  @region.store_le32(slot * @body_size + note.offset, u32(value))
+pub inline fn Slots.set_note(edit self, slot: Int, note: Note, value: Slot) {
+  @region.store_le32(@body_at(slot) + note.offset, u32(value))
 }
 
-pub fn Slots.generation(self, slot: Slot) -> u32 { @region.load_le32(@tag_at(slot)) }
+pub inline fn Slots.generation(self, slot: Int) -> u32 { @region.load_le32(@tag_at(slot)) }
 
-pub fn Slots.set_generation(edit self, slot: Slot, generation: u32) {
+pub inline fn Slots.set_generation(edit self, slot: Int, generation: u32) {
   @region.store_le32(@tag_at(slot), generation)
 }
 
-pub fn Slots.run_length(self, slot: Slot) -> Slot { @region.load_le32(@tag_at(slot) + 4) }
+pub inline fn Slots.run_length(self, slot: Int) -> Slot { @region.load_le32(@tag_at(slot) + 4) }
 
-pub fn Slots.set_run_length(edit self, slot: Slot, length: Slot) {
+pub inline fn Slots.set_run_length(edit self, slot: Int, length: Slot) {
   @region.store_le32(@tag_at(slot) + 4, u32(length))
 }
 
-fn Slots.tag_at(self, slot: Slot) -> Int { @tags_at + slot * tag_size }
+// Starts loading the bodies that a walk will soon reach. The distance was chosen by timing.
+pub inline fn Slots.prefetch_after(self, slot: Int) { @region.prefetch(@body_at(slot) + 2048) }
+
+inline fn Slots.body_at(self, slot: Int) -> Int {
+  require 0 <= slot < @capacity
+  claim 0 <= result and result + @body_size <= @tags_at
+
+  slot * @body_size
+}
+
+inline fn Slots.tag_at(self, slot: Int) -> Int {
+  require 0 <= slot < @capacity
+
+  @tags_at + slot * tag_size
+}

@@ -9,7 +9,7 @@ pub fn Pool.each<E>(self, visit: fn(Handle, [u8]) fails E) fails E {
     decreases @touched - slot
 
     visit(@handle_at(slot), @slots.object(slot))
-    slot = @skip_run(slot + 1)
+    slot = @step_from(slot)
   }
 }
 
@@ -21,7 +21,7 @@ pub fn Pool.retain<E>(edit self, keep: fn(Handle, edit [u8]) -> Bool fails E) fa
     decreases @touched - slot
 
     // This is read first, because destroying the object would bury the start of the next run.
-    upcoming = @skip_run(slot + 1)
+    upcoming = @step_from(slot)
     if not keep(@handle_at(slot), edit @slots.object(slot)) { @vacate(slot) }
     slot = upcoming
   }
@@ -54,7 +54,7 @@ pub fn Pool.next(self, edit cursor: Cursor) -> Handle? {
   while slot < cursor.end and not @is_live(slot) {
     decreases cursor.end - slot
 
-    slot = @slots.note(slot, :onward)
+    slot += 1 + @slots.note(slot, :empty_after)
   }
 
   if slot >= cursor.end {
@@ -62,6 +62,15 @@ pub fn Pool.next(self, edit cursor: Cursor) -> Handle? {
     return none
   }
 
-  cursor.upcoming = @skip_run(slot + 1)
+  cursor.upcoming = @step_from(slot)
   @handle_at(slot)
+}
+
+// The next live slot after a live one, or `touched` if there's none.
+inline fn Pool.step_from(self, slot: Int) -> Int {
+  claim result > slot
+
+  // In a sparse pool, this would mostly load empty slots and slow the walk down.
+  if @size >= @touched / 4 { @slots.prefetch_after(slot) }
+  @skip_run(slot + 1)
 }

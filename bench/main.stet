@@ -2,11 +2,11 @@
 import holepool { Handle, Pool }
 import random
 
-const capacity = 1_000_000
 const object_size = 32
-const rounds = 7
+const rounds = 15
+const work_per_round = 1_000_000
 
-// The usual design, with a flag for each slot and a stack of holes.
+// The usual design, with a flag for each slot.
 type PlainPool { bytes: List<u8>, is_live: List<Bool> }
 
 fn PlainPool.total(self) -> Int {
@@ -44,26 +44,26 @@ fn thinned_pool(slots: Size, survivors: Size) -> (Pool, List<Handle>) {
   (pool, handles)
 }
 
-fn time_walks(survivors: Size) -> Text {
-  var pool = thinned_pool(capacity, survivors).0
+fn time_walks(slots: Size, survivors: Size) -> Text {
+  var pool = thinned_pool(slots, survivors).0
   var plain = PlainPool {
-    bytes: List.filled(capacity * object_size, u8(1)),
-    is_live: List.filled(capacity, false),
+    bytes: List.filled(slots * object_size, u8(1)),
+    is_live: List.filled(slots, false),
   }
 
   pool.each((handle, _) => { plain.is_live[handle.slot] = true })
-  repeats = capacity / survivors
+  repeats = work_per_round / survivors
   var total = 0
 
   by_each = best_time(
-    capacity,
+    work_per_round,
     () => for _ in 0..repeats {
       pool.each((_, bytes) => { total += bytes.load_le32(0) })
     },
   )
 
   by_retain = best_time(
-    capacity,
+    work_per_round,
     () => for _ in 0..repeats {
       pool.retain((_, edit bytes) => {
         total += bytes.load_le32(0)
@@ -73,7 +73,7 @@ fn time_walks(survivors: Size) -> Text {
   )
 
   by_cursor = best_time(
-    capacity,
+    work_per_round,
     () => for _ in 0..repeats {
       var cursor = pool.cursor()
       while pool.next(edit cursor) is some(handle) {
@@ -83,8 +83,17 @@ fn time_walks(survivors: Size) -> Text {
     },
   )
 
-  if total != 3 * rounds * capacity { panic("a walk missed an object") }
-  by_flags = best_time(survivors, () => if plain.total() == 0 { panic("the plain walk missed") })
+  if total != 3 * rounds * work_per_round { panic("a walk missed an object") }
+
+  // The plain walk's time goes by slots and not by survivors, so it gets fewer repeats.
+  scans = work_per_round / slots
+  by_flags = best_time(
+    scans * survivors,
+    () => for _ in 0..scans {
+      if plain.total() == 0 { panic("the plain walk found nothing") }
+    },
+  )
+
   by_each + by_retain + by_cursor + by_flags
 }
 
@@ -94,8 +103,8 @@ fn time_turnover(slots: Size, survivors: Size) -> Text {
   var pool = thinned, handles = survivor_handles, at = 0
   batch = 10
   best_time(
-    capacity,
-    () => for _ in 0..capacity / batch {
+    work_per_round,
+    () => for _ in 0..work_per_round / batch {
       for handle in handles[at..at + batch] {
         if not pool.destroy(handle) { panic("it's live") }
       }
@@ -110,14 +119,12 @@ fn time_turnover(slots: Size, survivors: Size) -> Text {
 }
 
 fn main() {
-  Console.print(
-    "ns for each live object, of {object_size} bytes, in {capacity.with_commas()} slots"
-  )
-  Console.print("     live      each    retain    cursor     plain  destroy+create")
-  for survivors in [1_000_000, 500_000, 100_000, 10_000, 100] {
-    label = survivors.with_commas().pad_start(9)
-    Console.print("{label}{time_walks(survivors)}{time_turnover(capacity, survivors)}")
+  Console.print("ns for each live object of {object_size} bytes")
+  Console.print("    slots      live      each    retain    cursor     plain  turnover")
+  for slots in [10_000, 1_000_000] {
+    for survivors in [slots, slots / 2, slots / 10, slots / 100, 10] {
+      label = "{slots.with_commas().pad_start(9)}{survivors.with_commas().pad_start(10)}"
+      Console.print("{label}{time_walks(slots, survivors)}{time_turnover(slots, survivors)}")
+    }
   }
-
-  Console.print("destroy+create with 500 live in 1,000 slots:{time_turnover(1000, 500)}")
 }
