@@ -8,7 +8,6 @@ pub module
 
 part runs, walks
 
-import hint
 import ./slots as layout { Slot, Slots }
 
 // Generations start at 1, so that a handle that's read from zeroed bytes never finds anything.
@@ -148,7 +147,6 @@ inline fn Pool.vacate(edit self, slot: Int) {
 }
 
 fn Pool.retire(edit self, slot: Int) {
-  hint.no_inline()  // It's rare, so it's kept out of its callers' loops.
   @join_runs(slot, is_hole: false)
   @slots.set_generation(slot, retired_mark)
   @join_stretches(slot)
