@@ -29,6 +29,8 @@ pub fn Handle.bits(self) -> u64 { (u64(@generation) << 32) | u64(@slot) }
 
 // Any number is safe to pass. If it doesn't name a live object, the pool refuses the handle.
 pub fn Handle.from_bits(bits: u64) -> Handle {
+  claim result.bits() == bits
+
   Handle { slot: u32.wrap(bits), generation: u32(bits >> 32) }
 }
 
@@ -94,6 +96,16 @@ pub fn Pool.object_size(self) -> Size { @slots.object_size }
 // Creates an object whose bytes are all 0, and returns a handle that this pool has never returned
 // before. It fails only if every slot is live or retired.
 pub fn Pool.create(edit self) -> Handle fails Full {
+  claim never allocates
+  claim if succeeds { @size == old @size + 1 } else { identical(self, old self) }
+
+  // No other handle comes to life.
+  claim if succeeds {
+    every other: Handle {
+      if @has(other) { other == result or (old self).has(other) }
+    }
+  }
+
   slot = if @first_run != no_run { @take_hole() } else { @take_untouched() }
   @slots.object(slot).fill(0)
   @size += 1
@@ -102,6 +114,13 @@ pub fn Pool.create(edit self) -> Handle fails Full {
 
 // Returns false, and changes nothing, if the handle is stale.
 pub fn Pool.destroy(edit self, handle: Handle) -> Bool {
+  claim never allocates
+  claim result == (old self).has(handle) and not @has(handle)
+  claim if result { @size == old @size - 1 } else { identical(self, old self) }
+  claim every other: Handle {
+    if @has(other) { (old self).has(other) }
+  }
+
   if not @has(handle) { return false }
   @vacate(handle.slot)
   true

@@ -47,6 +47,11 @@ pub fn Pool.cursor(self) -> Cursor { Cursor { upcoming: @skip_run(0), end: @touc
 // destroyed since the last step adds at most one hop.
 pub fn Pool.next(self, edit cursor: Cursor) -> Handle? {
   require cursor.end <= @touched
+  claim never allocates
+  claim terminates
+  claim if result is some(handle) { @has(handle) }
+  claim if result is some(handle) { old cursor.upcoming <= handle.slot < cursor.upcoming }
+  claim if result is none { cursor.upcoming == cursor.end }
 
   // Each hop lands on a slot that was live at some time since the last step. So if it's empty now,
   // its note is newer than that step, and skips no object that the walk owes a visit.
