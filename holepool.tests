@@ -1,3 +1,5 @@
+import random
+
 // A pool whose slots are all live, and their handles in slot order.
 fn full_pool(capacity: Size) -> (Pool, List<Handle>) {
   var pool = Pool.with_capacity(capacity, 4), handles = List<Handle>()
@@ -170,4 +172,27 @@ test "a walk that has ended stays ended" {
   expect pool.next(edit cursor) is none
   for _ in handles { _ = pool.create() }
   expect pool.next(edit cursor) is none
+}
+
+test "both ends of every run store its length, whatever has been done" (seed: u8) {
+  var pool = Pool.with_capacity(20, 4, last_generation: 4), rng = random.new(seed)
+  var handles = List<Handle>()
+  while pool.retired < 20 {
+    has_room = pool.size + pool.retired < 20
+    if has_room and (handles.is_empty() or rng.below(100) < 55) {
+      handles.push(pool.create())
+    } else {
+      expect pool.destroy(handles.swap_remove(rng.below(handles.size)))
+    }
+
+    var start = 0
+    for end in handles.map(handle => Int(handle.slot)).sorted() + [pool.touched] {
+      if end > start {
+        expect pool.slots.run_length(start) == end - start
+        expect pool.slots.run_length(end - 1) == end - start
+      }
+
+      start = end + 1
+    }
+  }
 }

@@ -1,0 +1,83 @@
+// Runs the shapes that would make a pool search, at a size where a search would take hours. In
+// constant time they all take about a second, so the time limit doesn't depend on a quiet machine.
+import holepool { Handle, Pool }
+
+const slots = 2_000_000
+const time_limit = 120s
+
+// Does something many times, and gives up if that's too slow.
+fn repeat<E>(count: Int, what: Str, action: fn() fails E) fails E {
+  start = Clock.monotonic()
+  for done in 0..count {
+    action()
+    if done % 1024 == 0 and Clock.monotonic() - start > time_limit { panic("{what} is too slow") }
+  }
+}
+
+fn verify(is_true: Bool, what: Str) {
+  if not is_true { panic("it should be that {what}") }
+}
+
+// A full pool whose slots can each be used twice, and its handles in slot order.
+fn full_pool() -> (Pool, List<Handle>) {
+  var pool = Pool.with_capacity(slots, 16, last_generation: 2)
+  handles = List.filled_by(slots, _ => pool.create())
+  (pool, handles)
+}
+
+fn destroy_all(edit pool: Pool, handles: [Handle]) {
+  var at = 0
+  repeat(handles.size, "destroying", () => {
+    verify(pool.destroy(handles[at]), "a live object can be destroyed")
+    at += 1
+  })
+}
+
+// Two objects survive, at the far ends of one run in which holes and retired slots alternate.
+fn cross_mixed_run() {
+  (filled, handles) = full_pool()
+  var pool = filled
+  inner = handles[1..slots - 1]
+  destroy_all(edit pool, inner.filter(handle => handle.slot % 2 == 0))
+  second_uses = List.filled_by(inner.size / 2, _ => pool.create())
+  destroy_all(edit pool, second_uses)
+  destroy_all(edit pool, inner.filter(handle => handle.slot % 2 == 1).reversed())
+  verify(pool.size == 2 and pool.retired == inner.size / 2, "half of the run is retired")
+
+  var visits = 0
+  repeat(slots, "walking", () => {
+    pool.each((_, _) => { visits += 1 })
+    pool.retain((_, edit _) => {
+      visits += 1
+      true
+    })
+
+    var cursor = pool.cursor()
+    while pool.next(edit cursor) is not none { visits += 1 }
+  })
+
+  verify(visits == 6 * slots, "each walk finds both survivors")
+  repeat(inner.size / 2, "refilling", () => verify(pool.create().slot % 2 == 1, "it was a hole"))
+  verify(pool.size + pool.retired == slots, "every hole was found")
+  verify(inner.all(handle => not pool.has(handle)), "the old handles are refused")
+}
+
+// A cursor destroys each object as it goes. Then every hole is worn out, so that the last ones lie
+// behind a long stretch of retired slots.
+fn drain_and_wear_out() {
+  var pool = full_pool().0
+  var cursor = pool.cursor()
+  repeat(slots, "draining", () => {
+    handle = pool.next(edit cursor) else panic("the walk ended early")
+    verify(pool.destroy(handle), "a cursor returns live objects")
+  })
+
+  verify(pool.next(edit cursor) is none and pool.size == 0, "the walk emptied the pool")
+  repeat(slots, "reusing", () => verify(pool.destroy(pool.create()), "a new object is live"))
+  verify(pool.retired == slots, "every slot is retired")
+}
+
+fn main() {
+  cross_mixed_run()
+  drain_and_wear_out()
+}
