@@ -77,7 +77,22 @@ fn drain_and_wear_out() {
   verify(pool.retired == slots, "every slot is retired")
 }
 
+// The object that a cursor would return next is destroyed, and a long run lies beyond it.
+fn hop_from_destroyed_object() {
+  (filled, handles) = full_pool()
+  var pool = filled
+  destroy_all(edit pool, handles[2..slots - 1])
+  var waiting = pool.cursor()
+  verify(pool.next(edit waiting) == handles[0], "the walk starts at the first object")
+  destroy_all(edit pool, handles[..2])
+  repeat(slots, "hopping", () => {
+    var cursor = copy waiting
+    verify(pool.next(edit cursor) == handles[slots - 1], "the hop lands on the last object")
+  })
+}
+
 fn main() {
+  hop_from_destroyed_object()
   cross_mixed_run()
   drain_and_wear_out()
 }
