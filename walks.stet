@@ -51,7 +51,13 @@ pub fn Pool.next(self, edit cursor: Cursor) -> Handle? {
   claim terminates
   claim if result is some(handle) { @has(handle) }
   claim if result is some(handle) { old cursor.upcoming <= handle.slot < cursor.upcoming }
-  claim if result is none { cursor.upcoming == cursor.end }
+  claim if result is some(handle) {
+    handle.slot < cursor.end
+  } else {
+    cursor.upcoming == cursor.end
+  }
+
+  claim cursor.end == old cursor.end
 
   // Each hop lands on a slot that was live at some time since the last step. So if it's empty now,
   // its note is newer than that step, and skips no object that the walk owes a visit.
