@@ -11,3 +11,10 @@
 4. Holes are filled before untouched space is used, and I'm told that the pool is full only when every slot is live or retired.
 5. A slot whose generation would wrap is never used again.
 6. Creating, destroying and stepping take constant time, however many slots are empty or retired.
+
+## Other rules
+- Which hole a new object gets isn't promised. Untouched slots are used in rising order.
+- A cursor never visits a slot that was untouched when its walk began, and once it has ended it stays ended.
+- If the closure of `each` or `retain` fails, the walk stops there. `retain` keeps that object, and doesn't undo what it had done.
+- An object's size may be 0. Bytes at the end of the region that are too few for a slot go unused.
+- Asking for more than 2^32 - 1 slots is the caller's mistake, and panics.
