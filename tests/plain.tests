@@ -1,0 +1,183 @@
+// Runs the pool beside a plain one that searches for everything, and expects the same handles in
+// the same order. Which hole is filled isn't promised, but a game's replay would notice a change.
+
+import holepool { Full, Handle, Pool }
+import random
+
+type State = live | hole | retired
+
+type PlainPool {
+  capacity: Size,
+  last_generation: u32,
+
+  // These have an item for each slot that has been touched.
+  states: List<State> = [],
+  generations: List<u32> = [],
+
+  // The start of each run that has a hole. The last of them is used first.
+  runs: List<Int> = [],
+}
+
+fn PlainPool.handle_at(self, slot: Int) -> Handle {
+  Handle.from_bits((u64(@generations[slot]) << 32) | u64(slot))
+}
+
+fn PlainPool.run_from(self, start: Int) -> [State] {
+  rest = @states[start..]
+  rest[..rest.find(:live) else rest.size]
+}
+
+fn PlainPool.create(edit self) -> Handle? {
+  if @runs.last() is some(start) {
+    slot = start + (@run_from(start).find_last(:hole) else panic("a listed run has a hole"))
+    @states[slot] = :live
+    @generations[slot] += 1
+    if not @run_from(start).has(:hole) { @runs.pop() }
+    return @handle_at(slot)
+  }
+
+  if @states.size == @capacity { return none }
+  @states.push(:live)
+  @generations.push(1)
+  @handle_at(@states.size - 1)
+}
+
+fn PlainPool.destroy(edit self, handle: Handle) -> Bool {
+  slot = Int(handle.slot)
+  if @states.get(slot) is not some(:live) or @handle_at(slot) != handle { return false }
+  @states[slot] = if handle.generation == @last_generation { :retired } else { :hole }
+  start = (@states[..slot].find_last(:live) else -1) + 1
+  if @runs.find(slot + 1) is some(at) { @runs.remove(at) }
+  if @run_from(start).has(:hole) { @runs.push_unique(start) }
+  true
+}
+
+// The first live object in this slot or a later one.
+fn PlainPool.first_from(self, slot: Int) -> Handle? {
+  @handle_at(slot + try @states[slot..].find(:live))
+}
+
+fn PlainPool.handles(self) -> List<Handle> {
+  var handles = List<Handle>()
+  for slot, state in @states {
+    if state is :live { handles.push(@handle_at(slot)) }
+  }
+
+  handles
+}
+
+// Each method does one thing to both pools, and expects them to agree.
+type Twins { pool: Pool, plain: PlainPool, rng: random.Rng, issued: List<Handle> = [] }
+
+fn Twins.new(capacity: Size, last_generation: u32, seed: Int) -> Twins {
+  Twins {
+    pool: Pool(List.filled(holepool.region_size(capacity, 16), u8(0xa5)), 16, last_generation),
+    plain: PlainPool { capacity, last_generation },
+    rng: random.new(seed),
+  }
+}
+
+// An object holds its own handle twice, so that a mix-up or a stray write shows.
+fn is_intact(handle: Handle, bytes: [u8]) -> Bool {
+  bytes.load_le64(0) == handle.bits() and bytes.load_le64(8) == handle.bits()
+}
+
+fn Twins.create(edit self, count: Int) {
+  for _ in 0..count {
+    handle = @plain.create() else {
+      expect @pool.create() fails Full {}
+      return
+    }
+
+    expect @pool.create() == handle
+    edit bytes = @pool.get(handle) else panic("a new handle was refused")
+    expect bytes.load_le64(0) == 0 and bytes.load_le64(8) == 0
+    for at in [0, 8] { bytes.store_le64(at, handle.bits()) }
+    @issued.push(handle)
+  }
+}
+
+fn Twins.destroy(edit self, handle: Handle) {
+  expect @pool.destroy(handle) == @plain.destroy(handle)
+}
+
+fn Twins.retain(edit self, percent_kept: Int) {
+  var visited = List<Handle>(), doomed = List<Handle>(), rng = random.new(@rng.next())
+  @pool.retain((handle, edit bytes) => {
+    expect is_intact(handle, bytes)
+    visited.push(handle)
+    is_kept = rng.below(100) < percent_kept
+    if not is_kept { doomed.push(handle) }
+    is_kept
+  })
+
+  expect visited == @plain.handles()
+  for handle in doomed { expect @plain.destroy(handle) }
+}
+
+// Walks with a cursor, while some objects destroy themselves or another, which may be gone already.
+fn Twins.attack(edit self, percent_attacking: Int) {
+  var cursor = @pool.cursor(), from = 0
+  while @plain.first_from(from) is some(handle) {
+    expect @pool.next(edit cursor) == handle
+    from = Int(handle.slot) + 1
+    while @rng.below(100) < percent_attacking {
+      @destroy(match @rng.below(3) {
+        0 => handle
+        1 => @plain.first_from(from) else handle
+        else => @rng.choice(@issued) else handle
+      })
+    }
+  }
+
+  expect @pool.next(edit cursor) is none
+}
+
+fn Twins.compare(self) {
+  var visited = List<Handle>()
+  @pool.each((handle, bytes) => {
+    expect is_intact(handle, bytes)
+    visited.push(handle)
+  })
+
+  expect visited == @plain.handles() and @pool.size == visited.size
+  expect @pool.retired == @plain.states.count(state => state is :retired)
+}
+
+const many_uses: u32 = 0xffff_ffff
+
+test "it gives the plain pool's answers in a game's frame loop" {
+  var twins = Twins(2000, each(2, many_uses), 1)
+  for frame in 0..120 {
+    twins.create(if frame % 40 == 0 { 1500 } else { 1 })
+    twins.retain(85)
+    twins.attack(2)
+    twins.compare()
+  }
+}
+
+type Percent = Int where 0 <= it <= 100
+type Step = create(u8) | fill | retain(Percent) | attack(Percent) | thin
+type Capacity = Int where 0 <= it <= 900
+type Uses = u32 where 1 <= it <= 4
+
+test "it gives the plain pool's answers" (
+  capacity: Capacity,
+  uses: Uses?,
+  seed: u8,
+  steps: [Step; 8],
+) {
+  var twins = Twins(capacity, uses else many_uses, seed)
+  twins.create(capacity - capacity / 4)
+  for step in steps {
+    match step {
+      :create(count) => twins.create(count)
+      :fill => twins.create(capacity + 1)
+      :retain(percent) => twins.retain(percent)
+      :attack(percent) => twins.attack(percent * 9 / 10)
+      :thin => twins.retain(3)
+    }
+
+    twins.compare()
+  }
+}
