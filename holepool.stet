@@ -8,7 +8,7 @@ pub module
 
 part runs, walks
 
-import ./slots as layout { Slot, Slots }
+import ./slots as layout { Slot, Slots, bit_of, group_size }
 
 // Generations start at 1, so that a handle that's read from zeroed bytes never finds anything.
 const first_generation: u32 = 1
@@ -58,9 +58,9 @@ pub type Pool {
   first_run: Slot = no_run,
 } where touched <= slots.capacity
 
-// The size of the smallest region that has room for this many objects.
+// The size of a region that has room for this many objects.
 pub fn region_size(capacity: Size, object_size: Size) -> Size {
-  capacity * layout.bytes_per_slot(object_size)
+  layout.region_size(capacity, object_size)
 }
 
 // Makes a pool with as many slots as fit in the region, whose bytes needn't be zero. A handle can
@@ -73,7 +73,7 @@ pub fn Pool.new(
   object_size: Size,
   last_generation: Generation = max_generation,
 ) -> Pool {
-  require region.size / layout.bytes_per_slot(object_size) <= layout.max_slots
+  require layout.capacity_of(region.size, object_size) <= layout.max_slots
 
   Pool { slots: Slots(region, object_size), last_generation }
 }
@@ -100,13 +100,14 @@ pub fn Pool.create(edit self) -> Handle fails Full {
   claim if succeeds { @size == old @size + 1 } else { identical(self, old self) }
 
   // No other handle comes to life.
-  claim if succeeds {
+  tested claim if succeeds {
     every other: Handle {
       if @has(other) { other == result or (old self).has(other) }
     }
   }
 
   slot = if @first_run != no_run { @take_hole() } else { @take_untouched() }
+  @slots.set_mask(slot, @slots.mask(slot) | bit_of(slot))
   @slots.object(slot).fill(0)
   @size += 1
   @handle_at(slot)
@@ -115,9 +116,9 @@ pub fn Pool.create(edit self) -> Handle fails Full {
 // Returns false, and changes nothing, if the handle is stale.
 pub fn Pool.destroy(edit self, handle: Handle) -> Bool {
   claim never allocates
-  claim result == (old self).has(handle) and not @has(handle)
+  tested claim result == (old self).has(handle) and not @has(handle)
   claim if result { @size == old @size - 1 } else { identical(self, old self) }
-  claim every other: Handle {
+  tested claim every other: Handle {
     if @has(other) { (old self).has(other) }
   }
 
@@ -127,19 +128,19 @@ pub fn Pool.destroy(edit self, handle: Handle) -> Bool {
 }
 
 // Whether the handle's object is still alive.
-pub fn Pool.has(self, handle: Handle) -> Bool {
+pub inline fn Pool.has(self, handle: Handle) -> Bool {
   handle.slot < @touched
-    and @is_live(handle.slot)
+    and @slots.is_live(handle.slot)
     and @slots.generation(handle.slot) == handle.generation
 }
 
 // Returns the object's own bytes and not a copy, so "edit bytes = pool.get(handle) else …" can
 // change them in place. Returns none if the handle is stale.
-pub fn Pool.get(self, handle: Handle) -> edit [u8]? {
+pub inline fn Pool.get(self, handle: Handle) -> edit [u8]? {
   if @has(handle) { @slots.object(handle.slot) } else { none }
 }
 
-fn Pool.handle_at(self, slot: Int) -> Handle {
+inline fn Pool.handle_at(self, slot: Int) -> Handle {
   Handle { slot: u32(slot), generation: @slots.generation(slot) }
 }
 
@@ -147,7 +148,7 @@ fn Pool.take_untouched(edit self) -> Slot fails Full {
   slot = @touched
   if slot >= @slots.capacity { fail Full {} }
   @slots.set_generation(slot, first_generation)
-  @slots.set_run_length(slot, 0)
+  if slot % group_size == 0 { @slots.set_mask(slot, 0) }
   @touched = slot + 1
   slot
 }

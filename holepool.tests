@@ -28,10 +28,10 @@ test "a stale handle isn't mistaken for the object that takes its slot" {
 }
 
 test "a made-up handle is refused" {
-  // Every untouched tag in this region looks like a live object's.
-  var pool = Pool([u8(1), 0, 0, 0, 0, 0, 0, 0].repeat(40), 24)
+  // Every untouched slot in this region looks live, and in its last generation.
+  var pool = Pool(List.filled(region_size(70, 24), u8(0xff)), 24)
   expect pool.destroy(pool.create())
-  slot = each(u32(0), 1, 9, 10, 0xffff_ffff)
+  slot = each(u32(0), 1, 9, 10, 64, 69, 70, 0xffff_ffff)
   generation = each(u32(0), 1, 2, 0xffff_ffff)
   handle = Handle { slot, generation }
   expect not pool.has(handle) and pool.get(handle) is none and not pool.destroy(handle)
@@ -67,9 +67,9 @@ test "both ends of a run store its length as runs join" {
   (filled, handles) = full_pool(7)
   var pool = filled
   for slot in [1, 2, 4, 5] { expect pool.destroy(handles[slot]) }
-  expect List.filled_by(7, slot => pool.slots.run_length(slot)) == [0, 2, 2, 0, 2, 2, 0]
+  expect List.filled_by(7, slot => pool.run_length(slot)) == [0, 2, 2, 0, 2, 2, 0]
   expect pool.destroy(handles[3])
-  expect pool.slots.run_length(1) == 5 and pool.slots.run_length(5) == 5
+  expect pool.run_length(1) == 5 and pool.run_length(5) == 5
 }
 
 fn live_slots(pool: Pool) -> List<u32> {
@@ -132,7 +132,7 @@ test "holes and retired slots make one run, and the holes inside it are still fo
   handles = List.filled_by(9, _ => pool.create())
   for slot in [0, 2, 3, 5, 7, 6] { wear_out(edit pool, handles[slot]) }
   for slot in [1, 4] { expect pool.destroy(handles[slot]) }
-  expect pool.slots.run_length(0) == 8 and pool.slots.run_length(7) == 8
+  expect pool.run_length(0) == 8 and pool.run_length(7) == 8
   expect live_slots(pool) == [8]
 
   expect List.filled_by(3, _ => pool.create().slot) == [4, 1, 9]
@@ -155,6 +155,22 @@ test "a cursor gets past objects that are destroyed ahead of it, in any order" {
   }
 
   expect remaining_slots(pool, edit cursor) == [4, 5, 6]
+}
+
+test "a cursor gets past whole groups that are emptied between two steps, in any order" {
+  (filled, handles) = full_pool(400)
+  var pool = filled, cursor = pool.cursor()
+  for slot in 0..=each(0, 62, 63, 64) { expect pool.next(edit cursor) == handles[slot] }
+  survivor = each(319, 320, 399, 400)
+  var doomed = copy handles[each(0, 1)..survivor]
+  match each(0..3) {
+    0 => {}
+    1 => doomed.reverse()
+    else => doomed.sort_by(handle => handle.slot * 37 % 401)
+  }
+
+  for handle in doomed { expect pool.destroy(handle) }
+  expect remaining_slots(pool, edit cursor) == handles[survivor..].map(handle => handle.slot)
 }
 
 test "a walk that creates an object at each step doesn't chase them into untouched space" {
@@ -188,8 +204,8 @@ test "both ends of every run store its length, whatever has been done" (seed: u8
     var start = 0
     for end in handles.map(handle => Int(handle.slot)).sorted() + [pool.touched] {
       if end > start {
-        expect pool.slots.run_length(start) == end - start
-        expect pool.slots.run_length(end - 1) == end - start
+        expect pool.run_length(start) == end - start
+        expect pool.run_length(end - 1) == end - start
       }
 
       start = end + 1

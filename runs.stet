@@ -1,10 +1,10 @@
 // Keeps track of the empty slots among those that have been touched.
 //
-// Neighboring empty slots form a *run*, whose first and last slots store its length. A live slot
-// stores 0. A slot inside a run stores some old length, which only says that it's empty.
+// Neighboring empty slots form a *run*, whose first and last slots store its length in their
+// bodies.
 //
-//   slot     live  .  .  .  .  live  live  .  live
-//   length    0    4  ?  ?  4   0     0    1   0
+//   bit      1  0  0  0  0  1  1  0  1
+//   length      4  ?  ?  4        1
 //
 // An empty slot is either a *hole*, which can be reused, or *retired*. A run takes in both kinds,
 // or a walk would need a hop for each change of kind. So a hole may lie deep inside its run. To
@@ -20,14 +20,17 @@ part of holepool
 // Ends the list of runs. No slot has this number.
 const no_run: Slot = layout.max_slots
 
-fn Pool.is_live(self, slot: Int) -> Bool { @slots.run_length(slot) == 0 }
+// The length of the run that starts or ends at this slot, or 0 if the slot is live.
+inline fn Pool.run_length(self, slot: Int) -> Slot {
+  if @slots.is_live(slot) { 0 } else { @slots.note(slot, :run_length) }
+}
 
 // The first live slot from here on, or `touched` if there's none. The slot before this one has to
 // be live, if there is one, so that this one isn't inside a run.
-fn Pool.skip_run(self, slot: Int) -> Int {
+inline fn Pool.skip_run(self, slot: Int) -> Int {
   claim result >= slot
 
-  if slot < @touched { slot + @slots.run_length(slot) } else { slot }
+  if slot < @touched { slot + @run_length(slot) } else { slot }
 }
 
 fn Pool.is_retired(self, slot: Int) -> Bool { @slots.generation(slot) == retired_mark }
@@ -44,8 +47,8 @@ fn Pool.has_hole(self, start: Int, length: Slot) -> Bool {
 
 // Makes a live slot empty, and joins it to the runs on either side.
 inline fn Pool.join_runs(edit self, slot: Int, is_hole: Bool) {
-  before = if slot > 0 { @slots.run_length(slot - 1) } else { 0 }
-  after = if slot + 1 < @touched { @slots.run_length(slot + 1) } else { 0 }
+  before = if slot > 0 { @run_length(slot - 1) } else { 0 }
+  after = if slot + 1 < @touched { @run_length(slot + 1) } else { 0 }
   start = slot - before
   length = before + 1 + after
 
@@ -53,11 +56,19 @@ inline fn Pool.join_runs(edit self, slot: Int, is_hole: Bool) {
   if is_hole_after { @unlink_run(slot + 1) }
   if (is_hole or is_hole_after) and not @has_hole(start, before) { @link_run(start) }
 
-  @slots.set_run_length(slot, length)
   @mark_run(start, length)
+  @clear_bit(slot, start + length)
+}
 
-  // A cursor may be waiting at this slot, and can't find the end of a run from inside it.
-  @slots.set_note(slot, :empty_after, after)
+// Takes a slot out of its group's mask, once it has joined a run that goes up to `run_end`.
+inline fn Pool.clear_bit(edit self, slot: Int, run_end: Int) {
+  mask = @slots.mask(slot) & ~bit_of(slot)
+  @slots.set_mask(slot, mask)
+
+  // A walk may be waiting in this group. If no live slot is left in it to show where the run
+  // starts, the walk has to be told where it ends.
+  last = slot | (group_size - 1)
+  if mask == 0 and last < @touched { @slots.set_note(last, :empty_after, run_end - last - 1) }
 }
 
 // Joins a slot that has just been retired to the stretches on either side.
@@ -68,11 +79,11 @@ fn Pool.join_stretches(edit self, slot: Int) {
   @slots.set_note(slot + after, :retired_length, before + 1 + after)
 }
 
-// Makes the last hole of the list's first run live, and returns it. Any retired slots after it
+// Takes the last hole out of the list's first run, and returns it. Any retired slots after it
 // become a run of their own.
 inline fn Pool.take_hole(edit self) -> Slot {
   start = @first_run
-  last = start + @slots.run_length(start) - 1
+  last = start + @slots.note(start, :run_length) - 1
   after = @retired_length(last)
   slot = last - after
   before = slot - start
@@ -80,13 +91,12 @@ inline fn Pool.take_hole(edit self) -> Slot {
   if after > 0 { @mark_run(slot + 1, after) }
   if before > 0 { @mark_run(start, before) }
   if not @has_hole(start, before) { @unlink_run(start) }
-  @slots.set_run_length(slot, 0)
   slot
 }
 
 fn Pool.mark_run(edit self, start: Int, length: Slot) {
-  @slots.set_run_length(start, length)
-  @slots.set_run_length(start + length - 1, length)
+  @slots.set_note(start, :run_length, length)
+  @slots.set_note(start + length - 1, :run_length, length)
 }
 
 fn Pool.link_run(edit self, start: Int) {

@@ -1,52 +1,86 @@
 // Carves a byte region into slots, and knows where each of their parts lies.
 //
-//   | body 0 | body 1 | … | tag 0 | tag 1 | … | spare bytes |
+//   | body 0 | body 1 | … | mask 0 | mask 1 | … | generation 0 | generation 1 | … | spare bytes |
 //
-// A body holds an object, or while its slot is empty, the pool's notes. A tag holds the slot's
-// generation and a run length. The tags are kept together so that a walk finds eight of them in a
-// cache line, and doesn't wait for a body to learn where the next object is.
+// A body holds an object, or while its slot is empty, the pool's notes. Each *group* of 64 slots
+// has a mask, with a bit that's set for each live one. The three parts are kept apart so that a
+// walk only loads what it uses, and doesn't wait for a body to learn where the next object is.
 
 // The number of a slot, or a count of slots. Both are stored in 32 bits.
 pub type Slot = Int where 0 <= it <= max_slots
 
 pub const max_slots = 0xffff_ffff
+pub const group_size = 64
 
-// What an empty slot keeps in its body, in four bytes each.
+// What an empty slot keeps in its body, in four bytes each. Two notes share a place, since only a
+// run's first slot has links, and only an empty group's last slot has `empty_after`.
 pub table Note   | offset: Int {
   previous_run   | 0
+  empty_after    | 0
   next_run       | 4
-  retired_length | 8
-  empty_after    | 12
+  run_length     | 8
+  retired_length | 12
 }
 
 const notes_size = 16
-const tag_size = 8
+const mask_size = 8
+const generation_size = 4
 
 pub type Slots {
   region: List<u8>,
   pub readonly object_size: Size,
   pub readonly capacity: Slot,
   body_size: Size,
-  tags_at: Size,
+  masks_at: Size,
+  generations_at: Size,
 }
   where object_size <= body_size,
     notes_size <= body_size,
-    tags_at == capacity * body_size,
-    tags_at + capacity * tag_size <= region.size
+    masks_at == capacity * body_size,
+    generations_at == masks_at + group_count(capacity) * mask_size,
+    generations_at + capacity * generation_size <= region.size
 
-// How much of the region each slot takes.
-pub fn bytes_per_slot(object_size: Size) -> Int { max(object_size, notes_size) + tag_size }
+// The number of groups that the first so many slots are in.
+pub fn group_count(slots: Size) -> Size { (slots + group_size - 1) / group_size }
 
-// Nothing is written here, so a slot's bytes are arbitrary until its tag is first set.
+pub fn group_of(slot: Slot) -> Slot { slot >> 6 }
+
+// A slot's bit in its group's mask.
+pub fn bit_of(slot: Slot) -> u64 { u64(1) << (slot & 63) }
+
+fn body_size_for(object_size: Size) -> Size { max(object_size, notes_size) }
+
+// The size of a region that has room for this many slots.
+pub fn region_size(capacity: Size, object_size: Size) -> Size {
+  capacity * (body_size_for(object_size) + generation_size) + group_count(capacity) * mask_size
+}
+
+// The number of slots that a region of this size has room for.
+pub fn capacity_of(size: Size, object_size: Size) -> Size {
+  per_slot = body_size_for(object_size) + generation_size
+  per_group = group_size * per_slot + mask_size
+  size / per_group * group_size + max(size % per_group - mask_size, 0) / per_slot
+}
+
+// Nothing is written here, so a slot's bytes are arbitrary until it's first used.
 pub fn Slots.new(take region: List<u8>, object_size: Size) -> Slots {
-  require region.size / bytes_per_slot(object_size) <= max_slots
+  require capacity_of(region.size, object_size) <= max_slots
 
-  capacity = region.size / bytes_per_slot(object_size)
-  body_size = max(object_size, notes_size)
-  Slots { region, object_size, capacity, body_size, tags_at: capacity * body_size }
+  // Callers have been told that a body and 8 bytes make a slot. That's enough for any number of
+  // slots but one, which is half a mask short.
+  var bytes = region
+  body_size = body_size_for(object_size)
+  if bytes.size >= body_size + 8 { bytes.grow_to(region_size(1, object_size), 0) }
+
+  capacity = capacity_of(bytes.size, object_size)
+  masks_at = capacity * body_size
+  generations_at = masks_at + group_count(capacity) * mask_size
+  Slots { region: bytes, object_size, capacity, body_size, masks_at, generations_at }
 }
 
 pub fn Slots.object(self, slot: Int) -> edit [u8] {
+  require 0 <= slot < @capacity
+
   at = @body_at(slot)
   @region[at..at + @object_size]
 }
@@ -59,30 +93,39 @@ pub inline fn Slots.set_note(edit self, slot: Int, note: Note, value: Slot) {
   @region.store_le32(@body_at(slot) + note.offset, u32(value))
 }
 
-pub inline fn Slots.generation(self, slot: Int) -> u32 { @region.load_le32(@tag_at(slot)) }
+pub inline fn Slots.generation(self, slot: Int) -> u32 { @region.load_le32(@generation_at(slot)) }
 
 pub inline fn Slots.set_generation(edit self, slot: Int, generation: u32) {
-  @region.store_le32(@tag_at(slot), generation)
+  @region.store_le32(@generation_at(slot), generation)
 }
 
-pub inline fn Slots.run_length(self, slot: Int) -> Slot { @region.load_le32(@tag_at(slot) + 4) }
+// The mask of the group that this slot is in.
+pub inline fn Slots.mask(self, slot: Int) -> u64 { @region.load_le64(@mask_at(slot)) }
 
-pub inline fn Slots.set_run_length(edit self, slot: Int, length: Slot) {
-  @region.store_le32(@tag_at(slot) + 4, u32(length))
+pub inline fn Slots.set_mask(edit self, slot: Int, mask: u64) {
+  @region.store_le64(@mask_at(slot), mask)
 }
+
+pub inline fn Slots.is_live(self, slot: Int) -> Bool { (@mask(slot) >> (slot & 63)) & 1 == 1 }
 
 // Starts loading the bodies that a walk will soon reach. The distance was chosen by timing.
 pub inline fn Slots.prefetch_after(self, slot: Int) { @region.prefetch(@body_at(slot) + 2048) }
 
 inline fn Slots.body_at(self, slot: Int) -> Int {
   require 0 <= slot < @capacity
-  claim 0 <= result and result + @body_size <= @tags_at
+  claim 0 <= result and result + @body_size <= @masks_at
 
   slot * @body_size
 }
 
-inline fn Slots.tag_at(self, slot: Int) -> Int {
+inline fn Slots.mask_at(self, slot: Int) -> Int {
   require 0 <= slot < @capacity
 
-  @tags_at + slot * tag_size
+  @masks_at + group_of(slot) * mask_size
+}
+
+inline fn Slots.generation_at(self, slot: Int) -> Int {
+  require 0 <= slot < @capacity
+
+  @generations_at + slot * generation_size
 }

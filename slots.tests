@@ -1,33 +1,47 @@
-test bytes_per_slot {
-  0  => 24
-  16 => 24
-  17 => 25
-  64 => 72
+test region_size {
+  0, 32         => 0
+  1, 0          => 28
+  2, 16         => 48
+  2, 17         => 50
+  64, 64        => 4360
+  65, 64        => 4436
+  1_000_000, 32 => 36_125_000
 }
 
-test "a region holds as many whole slots as fit" {
-  expect Slots(List.filled(0, u8(0)), 24).capacity == 0
-  expect Slots(List.filled(95, u8(0)), 24).capacity == 2
-  expect Slots(List.filled(96, u8(0)), 24).capacity == 3
+test "a region holds as many whole slots as fit" (size: u16, object_size: u8) {
+  capacity = capacity_of(size, object_size)
+  expect region_size(capacity, object_size) <= size < region_size(capacity + 1, object_size)
+}
+
+test "a region has a slot for each body and 8 bytes, as it always had" {
+  for size in 0..300 {
+    expect Slots(List.filled(size, u8(0)), 24).capacity >= size / 32
+  }
+
+  expect Slots(List.filled(31, u8(0)), 24).capacity == 0
+  expect Slots(List.filled(91, u8(0)), 24).capacity == 2
+  expect Slots(List.filled(92, u8(0)), 24).capacity == 3
 }
 
 test "no part of a slot overlaps another, or another slot" {
   object_size = each(0, 1, 15, 16, 17, 64)
-  var slots = Slots(List.filled(3 * bytes_per_slot(object_size), u8(0xee)), object_size)
-  for slot in 0..3 {
-    slots.set_generation(slot, u32(0xffff_fff0 + slot))
-    slots.set_run_length(slot, max_slots - slot)
+  last = each(2, 63, 64)
+  var slots = Slots(List.filled(region_size(last + 1, object_size), u8(0xee)), object_size)
+  for slot in 0..=last {
+    slots.set_generation(slot, u32(0xffff_ff00 + slot))
+    slots.set_mask(slot, ~u64(group_of(slot)))
   }
 
   slots.object(0).fill(1)
-  slots.object(2).fill(2)
-  for note in Note.all { slots.set_note(1, note, max_slots - Int(note)) }
+  slots.object(last).fill(2)
+  notes = Note.all.filter(note => note != :empty_after)
+  for note in notes { slots.set_note(1, note, max_slots - Int(note)) }
 
   expect slots.object(0) == List.filled(object_size, u8(1))
-  expect slots.object(2) == List.filled(object_size, u8(2))
-  expect Note.all.all(note => slots.note(1, note) == max_slots - Int(note))
-  for slot in 0..3 {
-    expect slots.generation(slot) == 0xffff_fff0 + slot
-    expect slots.run_length(slot) == max_slots - slot
+  expect slots.object(last) == List.filled(object_size, u8(2))
+  expect notes.all(note => slots.note(1, note) == max_slots - Int(note))
+  for slot in 0..=last {
+    expect slots.generation(slot) == 0xffff_ff00 + slot
+    expect slots.mask(slot) == ~u64(group_of(slot))
   }
 }

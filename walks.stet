@@ -30,15 +30,15 @@ pub fn Pool.retain<E>(edit self, keep: fn(Handle, edit [u8]) -> Bool fails E) fa
 // A place in a walk. It borrows nothing, so the pool can change between steps, and any number of
 // walks can be under way. Use it only with the pool that it came from.
 pub type Cursor {
-  // The slot to look at next. It was live at the last step, unless the walk had reached its end.
-  upcoming: Slot,
+  // The slot after the one that the last step returned.
+  upcoming: Slot = 0,
 
   // Where untouched space began when the walk did, so that a walk doesn't chase its own creations.
   end: Slot,
 }
 
 // Starts a walk that may create and destroy any objects: "while pool.next(edit cursor) is …".
-pub fn Pool.cursor(self) -> Cursor { Cursor { upcoming: @skip_run(0), end: @touched } }
+pub fn Pool.cursor(self) -> Cursor { Cursor { end: @touched } }
 
 // Steps to the next live object, or returns none at the end of the walk. Each object that lives
 // through the whole walk is returned exactly once, and one that's created during it at most once.
@@ -49,9 +49,9 @@ pub fn Pool.next(self, edit cursor: Cursor) -> Handle? {
   require cursor.end <= @touched
   claim never allocates
   claim terminates
-  claim if result is some(handle) { @has(handle) }
-  claim if result is some(handle) { old cursor.upcoming <= handle.slot < cursor.upcoming }
-  claim if result is some(handle) {
+  tested claim if result is some(handle) { @has(handle) }
+  tested claim if result is some(handle) { old cursor.upcoming <= handle.slot < cursor.upcoming }
+  tested claim if result is some(handle) {
     handle.slot < cursor.end
   } else {
     cursor.upcoming == cursor.end
@@ -59,22 +59,41 @@ pub fn Pool.next(self, edit cursor: Cursor) -> Handle? {
 
   claim cursor.end == old cursor.end
 
-  // Each hop lands on a slot that was live at some time since the last step. So if it's empty now,
-  // its note is newer than that step, and skips no object that the walk owes a visit.
-  var slot = cursor.upcoming
-  while slot < cursor.end and not @is_live(slot) {
-    decreases cursor.end - slot
-
-    slot += 1 + @slots.note(slot, :empty_after)
-  }
-
+  slot = @resume(cursor.upcoming, cursor.end)
   if slot >= cursor.end {
     cursor.upcoming = cursor.end
     return none
   }
 
-  cursor.upcoming = @step_from(slot)
+  cursor.upcoming = slot + 1
   @handle_at(slot)
+}
+
+// The next live slot for a walk that has visited those before `from`. If there's none before `end`,
+// it returns `end` or more. The slot before `from`, if there is one, has to have been live at some
+// time in the walk, but needn't be now.
+fn Pool.resume(self, from: Slot, end: Slot) -> Int {
+  require end <= @touched
+
+  if from >= end { return end }
+  if from == 0 { return @skip_run(0) }
+
+  // Each hop lands on a slot that was live at some time since the last step. So if its group is
+  // empty now, the note is newer than that step, and skips no object that the walk owes a visit.
+  var slot = from - 1, candidates = ~u64(1) <<% (slot & 63)
+  while slot < end {
+    decreases end - slot
+
+    mask = @slots.mask(slot)
+    first = slot - slot % group_size
+    if mask & candidates != 0 { return first + (mask & candidates).trailing_zeros() }
+    if mask != 0 { return @skip_run(first + mask.bit_width()) }
+    if first + group_size >= end { break }
+    slot = first + group_size + @slots.note(first + group_size - 1, :empty_after)
+    candidates = ~u64(0)
+  }
+
+  end
 }
 
 // The next live slot after a live one, or `touched` if there's none.
