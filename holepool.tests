@@ -174,11 +174,12 @@ test "a cursor gets past whole groups that are emptied between two steps, in any
 }
 
 test "a walk that creates an object at each step doesn't chase them into untouched space" {
-  var pool = Pool.with_capacity(100, 4)
-  for _ in 0..3 { _ = pool.create() }
+  count = each(3, 70, 600)
+  var pool = Pool.with_capacity(2000, 4)
+  for _ in 0..count { _ = pool.create() }
   var cursor = pool.cursor()
   while pool.next(edit cursor) is not none { _ = pool.create() }
-  expect pool.size == 6
+  expect pool.size == 2 * count
 }
 
 test "a walk that has ended stays ended" {
@@ -211,4 +212,43 @@ test "both ends of every run store its length, whatever has been done" (seed: u8
       start = end + 1
     }
   }
+}
+
+// Each shape is a list of (how many slots, one in how many of them is live, or 0 for none).
+test "every walk crosses the edges of batches, and runs that are longer than a batch's reach" {
+  shape = each(
+    [(1500, 1)].list(),
+    [(1, 0), (511, 1), (1, 0), (600, 1)].list(),
+    [(100, 1), (batch_reach + 100, 0), (100, 1), (200, 0)].list(),
+    [(batch_reach + 200, 64), (600, 1)].list(),
+    [(batch_reach - 1, 0), (200, 1)].list(),
+    [(batch_reach + 200, 500)].list(),
+  )
+
+  is_live = shape.flat_map(((size, gap)) => List.filled_by(size, at => gap > 0 and at % gap == 0))
+  var pool = full_pool(is_live.size).0, expected = List<u32>()
+  pool.retain((handle, edit _) => {
+    if is_live[handle.slot] { expected.push(handle.slot) }
+    is_live[handle.slot]
+  })
+
+  expect expected.size == is_live.count(live => live) and live_slots(pool) == expected
+  var cursor = pool.cursor()
+  expect remaining_slots(pool, edit cursor) == expected
+
+  var by_cursor = copy pool, visited = List<u32>()
+  cursor = by_cursor.cursor()
+  while by_cursor.next(edit cursor) is some(handle) {
+    visited.push(handle.slot)
+    expect by_cursor.destroy(handle)
+  }
+
+  expect visited == expected
+  visited.clear()
+  pool.retain((handle, edit _) => {
+    visited.push(handle.slot)
+    false
+  })
+
+  expect visited == expected and pool.size == 0
 }

@@ -108,8 +108,10 @@ pub inline fn Slots.set_mask(edit self, slot: Int, mask: u64) {
 
 pub inline fn Slots.is_live(self, slot: Int) -> Bool { (@mask(slot) >> (slot & 63)) & 1 == 1 }
 
-// Starts loading the bodies that a walk will soon reach. The distance was chosen by timing.
-pub inline fn Slots.prefetch_after(self, slot: Int) { @region.prefetch(@body_at(slot) + 2048) }
+// The masks of the groups that these slots are in.
+pub fn Slots.masks(self, first: Int, last: Int) -> [u8] {
+  @region[@mask_at(first)..@mask_at(last) + mask_size]
+}
 
 inline fn Slots.body_at(self, slot: Int) -> Int {
   require 0 <= slot < @capacity

@@ -1,29 +1,69 @@
 // Visits the live objects, in the order of their slots.
+//
+// In a pool with few objects, a walk jumps from each to the next by the length of the run between
+// them. But each jump has to wait for the last, so other walks go in batches: they jump to the next
+// live slot, and then list those that follow it closely from the masks.
 
 part of holepool
 
+// A batch reads the masks of at most this many slots, so that it takes constant time.
+const batch_reach = 256 * group_size
+
+// Whether jumping over every run is faster than reading the masks. These limits came from timing.
+fn Pool.is_nearly_empty(self) -> Bool { @size <= 32 + @touched / 256 }
+
+fn Pool.is_dense(self) -> Bool { @size > @touched / 12 }
+
 // Calls visit with each object's handle and bytes. It stops at the first call that fails.
 pub fn Pool.each<E>(self, visit: fn(Handle, [u8]) fails E) fails E {
-  var slot = @skip_run(0)
-  while slot < @touched {
-    decreases @touched - slot
+  if @is_nearly_empty() {
+    var slot = @skip_run(0)
+    while slot < @touched {
+      decreases @touched - slot
 
-    visit(@handle_at(slot), @slots.object(slot))
-    slot = @step_from(slot)
+      visit(@handle_at(slot), @slots.object(slot))
+      slot = @skip_run(slot + 1)
+    }
+
+    return
+  }
+
+  var batch = empty_batch(), count = @gather(0, @touched, edit batch)
+  while count > 0 {
+    for i in 0..count {
+      slot = batch[i]
+      visit(@handle_at(slot), @slots.object(slot))
+    }
+
+    count = @gather(batch[count - 1] + 1, @touched, edit batch)
   }
 }
 
 // Lets keep change each object, and destroys those for which it returns false. It stops at the
 // first call that fails, and keeps that object.
 pub fn Pool.retain<E>(edit self, keep: fn(Handle, edit [u8]) -> Bool fails E) fails E {
-  var slot = @skip_run(0)
-  while slot < @touched {
-    decreases @touched - slot
+  if @is_nearly_empty() {
+    var slot = @skip_run(0)
+    while slot < @touched {
+      decreases @touched - slot
 
-    // This is read first, because destroying the object would bury the start of the next run.
-    upcoming = @step_from(slot)
-    if not keep(@handle_at(slot), edit @slots.object(slot)) { @vacate(slot) }
-    slot = upcoming
+      // This is read first, because destroying the object would bury the start of the next run.
+      upcoming = @skip_run(slot + 1)
+      if not keep(@handle_at(slot), edit @slots.object(slot)) { @vacate(slot) }
+      slot = upcoming
+    }
+
+    return
+  }
+
+  var batch = empty_batch(), count = @gather(0, @touched, edit batch)
+  while count > 0 {
+    for i in 0..count {
+      slot = batch[i]
+      if not keep(@handle_at(slot), edit @slots.object(slot)) { @vacate(slot) }
+    }
+
+    count = @gather(batch[count - 1] + 1, @touched, edit batch)
   }
 }
 
@@ -35,17 +75,22 @@ pub type Cursor {
 
   // Where untouched space began when the walk did, so that a walk doesn't chase its own creations.
   end: Slot,
+
+  // The slots to look at next are those in batch[at..count]. They were live when they were listed.
+  at: Count = 0,
+  count: Count = 0,
+  batch: Batch,
 }
 
 // Starts a walk that may create and destroy any objects: "while pool.next(edit cursor) is …".
-pub fn Pool.cursor(self) -> Cursor { Cursor { end: @touched } }
+pub inline fn Pool.cursor(self) -> Cursor { Cursor { end: @touched, batch: empty_batch() } }
 
 // Steps to the next live object, or returns none at the end of the walk. Each object that lives
 // through the whole walk is returned exactly once, and one that's created during it at most once.
 //
 // This takes constant time, even if the current object was destroyed. Each other object that was
 // destroyed since the last step adds at most one hop.
-pub fn Pool.next(self, edit cursor: Cursor) -> Handle? {
+pub inline fn Pool.next(self, edit cursor: Cursor) -> Handle? {
   require cursor.end <= @touched
   claim never allocates
   claim terminates
@@ -59,14 +104,48 @@ pub fn Pool.next(self, edit cursor: Cursor) -> Handle? {
 
   claim cursor.end == old cursor.end
 
-  slot = @resume(cursor.upcoming, cursor.end)
-  if slot >= cursor.end {
-    cursor.upcoming = cursor.end
-    return none
+  loop {
+    while cursor.at < cursor.count {
+      slot = cursor.batch[cursor.at]
+      cursor.at += 1
+      if slot < @touched and @slots.is_live(slot) {
+        cursor.upcoming = slot + 1
+        return @handle_at(slot)
+      }
+    }
+
+    cursor.at = 0
+    cursor.count = @gather(cursor.upcoming, cursor.end, edit cursor.batch)
+    if cursor.count == 0 {
+      cursor.upcoming = cursor.end
+      return none
+    }
+  }
+}
+
+// Lists the next live slots of a walk, as `resume` would find them, and returns how many it listed.
+// That's 0 only if there are no more before `end`.
+fn Pool.gather(self, from: Slot, end: Slot, edit batch: Batch) -> Count {
+  require end <= @touched
+
+  var slot = @resume(from, end), count = 0
+  if slot >= end { return 0 }
+  if @is_nearly_empty() {
+    while slot < end and count < batches.batch_size {
+      batch[count] = u32(slot)
+      count += 1
+      slot = @skip_run(slot + 1)
+    }
+
+    return count
   }
 
-  cursor.upcoming = slot + 1
-  @handle_at(slot)
+  masks = @slots.masks(slot, min(slot + batch_reach, end) - 1)
+  count = batches.list_live(masks, slot, @is_dense(), edit batch)
+
+  // The last group may have objects that were created after the walk began.
+  while count > 0 and batch[count - 1] >= end { count -= 1 }
+  count
 }
 
 // The next live slot for a walk that has visited those before `from`. If there's none before `end`,
@@ -94,13 +173,4 @@ fn Pool.resume(self, from: Slot, end: Slot) -> Int {
   }
 
   end
-}
-
-// The next live slot after a live one, or `touched` if there's none.
-inline fn Pool.step_from(self, slot: Int) -> Int {
-  claim result > slot
-
-  // In a sparse pool, this would mostly load empty slots and slow the walk down.
-  if @size >= @touched / 4 { @slots.prefetch_after(slot) }
-  @skip_run(slot + 1)
 }
