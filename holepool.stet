@@ -57,6 +57,10 @@ pub type Pool {
 
   // The start of the run that the next object will be taken from.
   first_run: Slot = no_run,
+
+  // Whether any object has been given its slot's last generation. Until then nothing can be
+  // retired, so destroying an object doesn't have to load its generation.
+  is_worn: Bool = false,
 } where touched <= slots.capacity
 
 // The size of a region that has room for this many objects.
@@ -108,10 +112,13 @@ pub fn Pool.create(edit self) -> Handle fails Full {
   }
 
   slot = if @first_run != no_run { @take_hole() } else { @take_untouched() }
+  generation = @slots.generation(slot) + 1
+  if generation == @last_generation { @is_worn = true }
+  @slots.set_generation(slot, generation)
   @slots.set_mask(slot, @slots.mask(slot) | bit_of(slot))
   @slots.object(slot).fill(0)
   @size += 1
-  @handle_at(slot)
+  Handle { slot: u32(slot), generation }
 }
 
 // Returns false, and changes nothing, if the handle is stale.
@@ -148,7 +155,7 @@ inline fn Pool.handle_at(self, slot: Int) -> Handle {
 fn Pool.take_untouched(edit self) -> Slot fails Full {
   slot = @touched
   if slot >= @slots.capacity { fail Full {} }
-  @slots.set_generation(slot, first_generation)
+  @slots.set_generation(slot, first_generation - 1)
   if slot % group_size == 0 { @slots.set_mask(slot, 0) }
   @touched = slot + 1
   slot
@@ -156,19 +163,23 @@ fn Pool.take_untouched(edit self) -> Slot fails Full {
 
 // Destroys the object in a live slot.
 inline fn Pool.vacate(edit self, slot: Int) {
-  generation = @slots.generation(slot)
-  if generation < @last_generation {
-    @slots.set_generation(slot, generation + 1)
-    @join_runs(slot, is_hole: true)
+  if not @is_worn and 0 < slot and slot + 1 < @touched {
+    @join_holes(slot)
   } else {
-    @retire(slot)
+    @vacate_anywhere(slot)
   }
 
   @size -= 1
 }
 
+// This also handles the first and last slots, and pools that have begun to wear out.
+fn Pool.vacate_anywhere(edit self, slot: Int) {
+  is_hole = @slots.generation(slot) < @last_generation
+  @join_runs(slot, is_hole)
+  if not is_hole { @retire(slot) }
+}
+
 fn Pool.retire(edit self, slot: Int) {
-  @join_runs(slot, is_hole: false)
   @slots.set_generation(slot, retired_mark)
   @join_stretches(slot)
   @retired += 1

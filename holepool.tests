@@ -111,7 +111,7 @@ test "a slot is retired before its generation can wrap around" {
   var pool = Pool.with_capacity(2, 4)
   first = pool.create()
   expect pool.destroy(first)
-  pool.slots.set_generation(0, 0xffff_ffff)
+  pool.slots.set_generation(0, 0xffff_fffe)
   last = pool.create()
   expect last == Handle { slot: 0, generation: 0xffff_ffff }
   expect pool.destroy(last) and pool.retired == 1

@@ -60,6 +60,39 @@ inline fn Pool.join_runs(edit self, slot: Int, is_hole: Bool) {
   @clear_bit(slot, start + length)
 }
 
+// Does what `join_runs` does, for a slot with two neighbors in a pool where every empty slot is a
+// hole. Whether a neighbor is live is a coin toss, so this doesn't branch on it. A link that
+// mustn't be written goes to this slot's own body instead, where it's ignored or overwritten.
+inline fn Pool.join_holes(edit self, slot: Int) {
+  require 0 < slot, slot + 1 < @touched
+
+  is_live_before = @slots.is_live(slot - 1)
+  is_live_after = @slots.is_live(slot + 1)
+  before = pick(is_live_before, 0, @slots.note(slot - 1, :run_length))
+  after = pick(is_live_after, 0, @slots.note(slot + 1, :run_length))
+
+  // Unlink the run after this slot, if there is one.
+  previous = pick(is_live_after, slot, @slots.note(slot + 1, :previous_run))
+  next = pick(is_live_after, slot, @slots.note(slot + 1, :next_run))
+  first = pick(previous == no_run, next, @first_run)
+  @slots.set_note(pick(previous == no_run, slot, previous), :next_run, next)
+  @slots.set_note(pick(next == no_run, slot, next), :previous_run, previous)
+
+  // Link a run that starts at this slot, if it doesn't join one that's linked already.
+  @slots.set_note(pick(is_live_before & (first != no_run), first, slot), :previous_run, slot)
+  @slots.set_note(slot, :previous_run, no_run)
+  @slots.set_note(slot, :next_run, first)
+  @first_run = pick(is_live_before, slot, first)
+
+  @mark_run(slot - before, before + 1 + after)
+  @clear_bit(slot, slot + 1 + after)
+}
+
+// Both choices are computed first, so that the compiler needs no branch.
+inline fn pick(condition: Bool, if_true: Slot, if_false: Slot) -> Slot {
+  if condition { if_true } else { if_false }
+}
+
 // Takes a slot out of its group's mask, once it has joined a run that goes up to `run_end`.
 inline fn Pool.clear_bit(edit self, slot: Int, run_end: Int) {
   mask = @slots.mask(slot) & ~bit_of(slot)
@@ -94,7 +127,7 @@ inline fn Pool.take_hole(edit self) -> Slot {
   slot
 }
 
-fn Pool.mark_run(edit self, start: Int, length: Slot) {
+inline fn Pool.mark_run(edit self, start: Int, length: Slot) {
   @slots.set_note(start, :run_length, length)
   @slots.set_note(start + length - 1, :run_length, length)
 }
