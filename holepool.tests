@@ -106,6 +106,18 @@ test "a walk stops at its closure's first failure" {
   expect live_slots(pool) == [2, 3]
 }
 
+test "a retain that fails has destroyed what it refused, in that batch and in earlier ones" {
+  var pool = full_pool(1200).0
+  stop = each(u32(0), 5, 511, 512, 700)
+  expect pool.retain((handle, edit _) => {
+    if handle.slot == stop { fail Stopped { slot: stop } }
+    handle.slot % 3 == 0
+  }) fails Stopped { .. }
+
+  all = List.filled_by(1200, slot => u32(slot))
+  expect live_slots(pool) == all.filter(slot => slot % 3 == 0 or slot >= stop)
+}
+
 // No generated test would get this far, so it starts just short of the limit.
 test "a slot is retired before its generation can wrap around" {
   var pool = Pool.with_capacity(2, 4)

@@ -58,13 +58,28 @@ pub fn Pool.retain<E>(edit self, keep: fn(Handle, edit [u8]) -> Bool fails E) fa
 
   var batch = empty_batch(), count = @gather(0, @touched, edit batch)
   while count > 0 {
+    // The slots to vacate are moved to the front of the batch, which takes no branch. The closure
+    // can't see the pool, so it can't tell that they're vacated later.
+    upcoming = batch[count - 1] + 1
+    var doomed = 0
     for i in 0..count {
       slot = batch[i]
-      if not keep(@handle_at(slot), edit @slots.object(slot)) { @vacate(slot) }
+      is_kept = keep(@handle_at(slot), edit @slots.object(slot)) catch failure {
+        @vacate_all(batch[..doomed])
+        fail failure
+      }
+
+      batch[doomed] = slot
+      doomed += Int(not is_kept)
     }
 
-    count = @gather(batch[count - 1] + 1, @touched, edit batch)
+    @vacate_all(batch[..doomed])
+    count = @gather(upcoming, @touched, edit batch)
   }
+}
+
+fn Pool.vacate_all(edit self, slots: [u32]) {
+  for slot in slots { @vacate(slot) }
 }
 
 // A place in a walk. It borrows nothing, so the pool can change between steps, and any number of
