@@ -10,8 +10,13 @@ import ./slots { Slot, group_size }
 // A batch is closed once it has this many slots.
 pub const batch_size = 512
 
-// The last group may take a batch past its size, and entries past the count are scribbled on.
-pub type Batch = [u32; batch_size + group_size]
+// How many entries ahead a walk looks, to start loading the bodies that it will need.
+pub const lookahead = 96
+
+// The last group may take a batch past its size. Entries past the count can be any number.
+const batch_room = batch_size + group_size + lookahead
+
+pub type Batch = [u32; batch_room]
 pub type Count = Int where 0 <= it < batch_size + group_size
 
 // In a sparse pool, few groups have more live slots than this.
@@ -30,7 +35,7 @@ const positions: List<[u8; 8]> = List.filled_by(256, byte => {
   row
 })
 
-pub inline fn empty_batch() -> Batch { [0; batch_size + group_size] }
+pub inline fn empty_batch() -> Batch { [0; batch_room] }
 
 // Lists the live slots from `first` on, and returns how many it listed. The masks start with that
 // slot's group. It stops after the last of them, or after the group that fills the batch.

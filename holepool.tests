@@ -1,8 +1,8 @@
 import random
 
 // A pool whose slots are all live, and their handles in slot order.
-fn full_pool(capacity: Size) -> (Pool, List<Handle>) {
-  var pool = Pool.with_capacity(capacity, 4), handles = List<Handle>()
+fn full_pool(capacity: Size, object_size: Size = 4) -> (Pool, List<Handle>) {
+  var pool = Pool.with_capacity(capacity, object_size), handles = List<Handle>()
   for _ in 0..capacity { handles.push(pool.create()) }
   (pool, handles)
 }
@@ -238,7 +238,10 @@ test "every walk crosses the edges of batches, and runs that are longer than a b
   )
 
   is_live = shape.flat_map(((size, gap)) => List.filled_by(size, at => gap > 0 and at % gap == 0))
-  var pool = full_pool(is_live.size).0, expected = List<u32>()
+
+  // A large region is walked a little differently, so the short shapes get one too.
+  object_size = if is_live.size < 2000 { each(4, 1000) } else { 4 }
+  var pool = full_pool(is_live.size, object_size).0, expected = List<u32>()
   pool.retain((handle, edit _) => {
     if is_live[handle.slot] { expected.push(handle.slot) }
     is_live[handle.slot]

@@ -108,6 +108,15 @@ pub inline fn Slots.set_mask(edit self, slot: Int, mask: u64) {
 
 pub inline fn Slots.is_live(self, slot: Int) -> Bool { (@mask(slot) >> (slot & 63)) & 1 == 1 }
 
+// Whether the bodies are too many to stay in a core's own cache. If they aren't, prefetching them
+// only costs time.
+pub inline fn Slots.is_large(self) -> Bool { @masks_at > 1_000_000 }
+
+// Starts loading a slot's body. Any number will do, since this is only a hint.
+pub inline fn Slots.prefetch(self, slot: u32) {
+  if @is_large() { @region.prefetch(slot * @body_size) }
+}
+
 // The masks of the groups that these slots are in.
 pub fn Slots.masks(self, first: Int, last: Int) -> [u8] {
   @region[@mask_at(first)..@mask_at(last) + mask_size]

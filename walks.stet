@@ -7,7 +7,7 @@
 part of holepool
 
 // A batch reads the masks of at most this many slots, so that it takes constant time.
-const batch_reach = 256 * group_size
+const batch_reach = 1024 * group_size
 
 // Whether jumping over every run is faster than reading the masks. These limits came from timing.
 fn Pool.is_nearly_empty(self) -> Bool { @size <= 32 + @touched / 256 }
@@ -31,6 +31,7 @@ pub fn Pool.each<E>(self, visit: fn(Handle, [u8]) fails E) fails E {
   var batch = empty_batch(), count = @gather(0, @touched, edit batch)
   while count > 0 {
     for i in 0..count {
+      @slots.prefetch(batch[i + lookahead])
       slot = batch[i]
       visit(@handle_at(slot), @slots.object(slot))
     }
@@ -63,6 +64,7 @@ pub fn Pool.retain<E>(edit self, keep: fn(Handle, edit [u8]) -> Bool fails E) fa
     upcoming = batch[count - 1] + 1
     var doomed = 0
     for i in 0..count {
+      @slots.prefetch(batch[i + lookahead])
       slot = batch[i]
       is_kept = keep(@handle_at(slot), edit @slots.object(slot)) catch failure {
         @vacate_all(batch[..doomed])
@@ -121,6 +123,7 @@ pub inline fn Pool.next(self, edit cursor: Cursor) -> Handle? {
 
   loop {
     while cursor.at < cursor.count {
+      @slots.prefetch(cursor.batch[cursor.at + lookahead])
       slot = cursor.batch[cursor.at]
       cursor.at += 1
       if slot < @touched and @slots.is_live(slot) {
@@ -146,7 +149,7 @@ fn Pool.gather(self, from: Slot, end: Slot, edit batch: Batch) -> Count {
   var slot = @resume(from, end), count = 0
   if slot >= end { return 0 }
   if @is_nearly_empty() {
-    while slot < end and count < batches.batch_size {
+    while slot < end and count < batch_size {
       batch[count] = u32(slot)
       count += 1
       slot = @skip_run(slot + 1)
@@ -160,7 +163,9 @@ fn Pool.gather(self, from: Slot, end: Slot, edit batch: Batch) -> Count {
 
   // The last group may have objects that were created after the walk began.
   while count > 0 and batch[count - 1] >= end { count -= 1 }
-  count
+
+  // A full batch's last entries are only there to be prefetched. The next batch lists them again.
+  if count >= batch_size and @slots.is_large() { count - lookahead } else { count }
 }
 
 // The next live slot for a walk that has visited those before `from`. If there's none before `end`,
