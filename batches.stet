@@ -42,20 +42,23 @@ pub inline fn empty_batch() -> Batch { [0; batch_room] }
 //
 // `is_dense` only affects the speed. It says that many groups have more than a few live slots.
 pub simd fn list_live(masks: [u8], first: Slot, is_dense: Bool, edit batch: Batch) -> Count {
-  sparse_limit = if is_dense { 0 } else { few }
-  var count = 0, base = first - first % group_size, wanted = ~u64(0) <<% (first % group_size)
-  for group in 0..masks.size / 8 {
-    mask = masks.load_le64(group * 8) & wanted
-    if mask.count_ones() <= sparse_limit {
-      list_few(mask, u32(base), count, edit batch)
+  require masks.size >= 8, first - first % group_size + masks.size * 8 <= 1 << 32
+
+  start = first - first % group_size
+  opening = masks.load_le64(0) & (~u64(0) <<% (first % group_size))
+  list_many(opening, u32(start), 0, edit batch)
+  var count = opening.count_ones()
+  for group in 1..masks.size / 8 {
+    mask = masks.load_le64(group * 8)
+    base = u32(start + group * group_size)
+    if is_dense or mask.count_ones() > few {
+      list_many(mask, base, count, edit batch)
     } else {
-      list_many(mask, u32(base), count, edit batch)
+      list_few(mask, base, count, edit batch)
     }
 
     count += mask.count_ones()
     if count >= batch_size { break }
-    base += group_size
-    wanted = ~u64(0)
   }
 
   count
@@ -81,8 +84,11 @@ inline fn list_many(mask: u64, base: u32, at: Int, edit batch: Batch) {
     byte = u8.wrap(mask >> (j * 8))
     row = positions[Int(byte)]
     var slots = [u32(0); 8]
-    for k in 0..8 { slots[k] = bases[k] | u32(j * 8) | u32(row[k]) }
+    for k in 0..8 { slots[k] = bases[k] | u32(row[k]) }
     for k in 0..8 { batch[next + k] = slots[k] }
     next += byte.count_ones()
+
+    // This only wraps after the last byte of the last group that a pool can have, and isn't used.
+    for k in 0..8 { bases[k] = bases[k] +% 8 }
   }
 }

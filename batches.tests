@@ -22,7 +22,9 @@ fn compare(masks: [u64], first: Slot) {
   }
 }
 
-test "it lists what a plain loop does" (masks: List<u64>, first: u16) { compare(masks, first) }
+test "it lists what a plain loop does" (opening: u64, masks: List<u64>, first: u16) {
+  compare([opening].list() + masks, first)
+}
 
 test "it lists any number of bits, anywhere in a group" {
   for count in 0..=64 {
@@ -32,7 +34,7 @@ test "it lists any number of bits, anywhere in a group" {
 }
 
 test "it lists every byte" {
-  for byte in 0..256 { compare([u64(byte) * 0x0101_0101_0101_0101], 64) }
+  for byte in 0..256 { compare([u64(byte) * 0x0101_0101_0101_0101; 2], 64) }
 }
 
 test "a batch has room for a whole group after it's nearly full" {

@@ -12,7 +12,7 @@ const batch_reach = 1024 * group_size
 // Whether jumping over every run is faster than reading the masks. These limits came from timing.
 fn Pool.is_nearly_empty(self) -> Bool { @size <= 32 + @touched / 256 }
 
-fn Pool.is_dense(self) -> Bool { @size > @touched / 12 }
+fn Pool.is_dense(self) -> Bool { @size > @touched / 16 }
 
 // Calls visit with each object's handle and bytes. It stops at the first call that fails.
 pub fn Pool.each<E>(self, visit: fn(Handle, [u8]) fails E) fails E {
