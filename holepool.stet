@@ -116,7 +116,7 @@ pub fn Pool.create(edit self) -> Handle fails Full {
   if generation == @last_generation { @is_worn = true }
   @slots.set_generation(slot, generation)
   @slots.set_mask(slot, @slots.mask(slot) | bit_of(slot))
-  @slots.object(slot).fill(0)
+  @slots.clear(slot)
   @size += 1
   Handle { slot: u32(slot), generation }
 }

@@ -85,6 +85,21 @@ pub fn Slots.object(self, slot: Int) -> edit [u8] {
   @region[at..at + @object_size]
 }
 
+// Zeroes a body. A small one takes a few overlapping stores, which cost less than a call to fill.
+pub inline fn Slots.clear(edit self, slot: Int) {
+  start = @body_at(slot)
+  end = start + @body_size
+  if @body_size <= 32 {
+    @region[start..start + 16].fill(0)
+    @region[end - 16..end].fill(0)
+  } else if @body_size <= 64 {
+    @region[start..start + 32].fill(0)
+    @region[end - 32..end].fill(0)
+  } else {
+    @region[start..end].fill(0)
+  }
+}
+
 pub inline fn Slots.note(self, slot: Int, note: Note) -> Slot {
   @region.load_le32(@body_at(slot) + note.offset)
 }

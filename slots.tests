@@ -45,3 +45,14 @@ test "no part of a slot overlaps another, or another slot" {
     expect slots.mask(slot) == ~u64(group_of(slot))
   }
 }
+
+test "clearing a slot zeroes its object, and leaves its neighbors alone" {
+  for object_size in 0..=80 {
+    var slots = Slots(List.filled(region_size(3, object_size), u8(0xee)), object_size)
+    slots.clear(1)
+    expect slots.object(1) == List.filled(object_size, u8(0))
+    for slot in [0, 2] {
+      expect slots.object(slot) == List.filled(object_size, u8(0xee))
+    }
+  }
+}
