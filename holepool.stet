@@ -161,8 +161,8 @@ fn Pool.take_untouched(edit self) -> Slot fails Full {
   slot
 }
 
-// Destroys the object in a live slot.
-inline fn Pool.vacate(edit self, slot: Int) {
+// Destroys the object in a live slot. Inlining this would cost the caller's walk its registers.
+fn Pool.vacate(edit self, slot: Int) {
   if not @is_worn and 0 < slot and slot + 1 < @touched {
     @join_holes(slot)
   } else {

@@ -100,7 +100,17 @@ pub type Cursor {
 }
 
 // Starts a walk that may create and destroy any objects: "while pool.next(edit cursor) is …".
-pub inline fn Pool.cursor(self) -> Cursor { Cursor { end: @touched, batch: empty_batch() } }
+pub inline fn Pool.cursor(self) -> Cursor {
+  // The first batch has one slot, so that a caller who only wants that one doesn't pay for more.
+  var cursor = Cursor { end: @touched, batch: empty_batch() }
+  first = @skip_run(0)
+  if first < @touched {
+    cursor.batch[0] = u32(first)
+    cursor.count = 1
+  }
+
+  cursor
+}
 
 // Steps to the next live object, or returns none at the end of the walk. Each object that lives
 // through the whole walk is returned exactly once, and one that's created during it at most once.
