@@ -105,7 +105,7 @@ pub fn Pool.create(edit self) -> Handle fails Full {
   claim if succeeds { @size == old @size + 1 } else { identical(self, old self) }
 
   // No other handle comes to life.
-  tested claim if succeeds {
+  claim if succeeds {
     every other: Handle {
       if @has(other) { other == result or (old self).has(other) }
     }
@@ -115,7 +115,7 @@ pub fn Pool.create(edit self) -> Handle fails Full {
   generation = @slots.generation(slot) + 1
   if generation == @last_generation { @is_worn = true }
   @slots.set_generation(slot, generation)
-  @slots.set_mask(slot, @slots.mask(slot) | bit_of(slot))
+  @slots.set_live(slot)
   @slots.clear(slot)
   @size += 1
   Handle { slot: u32(slot), generation }
@@ -124,9 +124,9 @@ pub fn Pool.create(edit self) -> Handle fails Full {
 // Returns false, and changes nothing, if the handle is stale.
 pub fn Pool.destroy(edit self, handle: Handle) -> Bool {
   claim never allocates
-  tested claim result == (old self).has(handle) and not @has(handle)
+  claim result == (old self).has(handle) and not @has(handle)
   claim if result { @size == old @size - 1 } else { identical(self, old self) }
-  tested claim every other: Handle {
+  claim every other: Handle {
     if @has(other) { (old self).has(other) }
   }
 
@@ -153,6 +153,12 @@ inline fn Pool.handle_at(self, slot: Int) -> Handle {
 }
 
 fn Pool.take_untouched(edit self) -> Slot fails Full {
+  claim if succeeds {
+    every other: Handle {
+      if @has(other) { other.slot == result or (old self).has(other) }
+    }
+  }
+
   slot = @touched
   if slot >= @slots.capacity { fail Full {} }
   @slots.set_generation(slot, first_generation - 1)
@@ -163,6 +169,8 @@ fn Pool.take_untouched(edit self) -> Slot fails Full {
 
 // Destroys the object in a live slot. Inlining this would cost the caller's walk its registers.
 fn Pool.vacate(edit self, slot: Int) {
+  claim @slots.has_only_lost(slot, old @slots)
+
   if not @is_worn and 0 < slot and slot + 1 < @touched {
     @join_holes(slot)
   } else {
@@ -174,6 +182,8 @@ fn Pool.vacate(edit self, slot: Int) {
 
 // This also handles the first and last slots, and pools that have begun to wear out.
 fn Pool.vacate_anywhere(edit self, slot: Int) {
+  claim @slots.has_only_lost(slot, old @slots)
+
   is_hole = @slots.generation(slot) < @last_generation
   @join_runs(slot, is_hole)
   if not is_hole { @retire(slot) }

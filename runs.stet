@@ -47,6 +47,8 @@ fn Pool.has_hole(self, start: Int, length: Slot) -> Bool {
 
 // Makes a live slot empty, and joins it to the runs on either side.
 inline fn Pool.join_runs(edit self, slot: Int, is_hole: Bool) {
+  claim @slots.has_only_lost(slot, old @slots)
+
   before = if slot > 0 { @run_length(slot - 1) } else { 0 }
   after = if slot + 1 < @touched { @run_length(slot + 1) } else { 0 }
   start = slot - before
@@ -65,6 +67,7 @@ inline fn Pool.join_runs(edit self, slot: Int, is_hole: Bool) {
 // mustn't be written goes to this slot's own body instead, where it's ignored or overwritten.
 inline fn Pool.join_holes(edit self, slot: Int) {
   require 0 < slot, slot + 1 < @touched
+  claim @slots.has_only_lost(slot, old @slots)
 
   is_live_before = @slots.is_live(slot - 1)
   is_live_after = @slots.is_live(slot + 1)
@@ -95,6 +98,8 @@ inline fn pick(condition: Bool, if_true: Slot, if_false: Slot) -> Slot {
 
 // Takes a slot out of its group's mask, once it has joined a run that goes up to `run_end`.
 inline fn Pool.clear_bit(edit self, slot: Int, run_end: Int) {
+  claim @slots.has_only_lost(slot, old @slots)
+
   mask = @slots.mask(slot) & ~bit_of(slot)
   @slots.set_mask(slot, mask)
 
@@ -106,6 +111,8 @@ inline fn Pool.clear_bit(edit self, slot: Int, run_end: Int) {
 
 // Joins a slot that has just been retired to the stretches on either side.
 fn Pool.join_stretches(edit self, slot: Int) {
+  claim @slots.has_same_tags(old @slots)
+
   before = if slot > 0 { @retired_length(slot - 1) } else { 0 }
   after = if slot + 1 < @touched { @retired_length(slot + 1) } else { 0 }
   @slots.set_note(slot - before, :retired_length, before + 1 + after)
@@ -115,6 +122,8 @@ fn Pool.join_stretches(edit self, slot: Int) {
 // Takes the last hole out of the list's first run, and returns it. Any retired slots after it
 // become a run of their own.
 inline fn Pool.take_hole(edit self) -> Slot {
+  claim @slots.has_same_tags(old @slots)
+
   start = @first_run
   last = start + @slots.note(start, :run_length) - 1
   after = @retired_length(last)
@@ -128,11 +137,15 @@ inline fn Pool.take_hole(edit self) -> Slot {
 }
 
 inline fn Pool.mark_run(edit self, start: Int, length: Slot) {
+  claim @slots.has_same_tags(old @slots)
+
   @slots.set_note(start, :run_length, length)
   @slots.set_note(start + length - 1, :run_length, length)
 }
 
 fn Pool.link_run(edit self, start: Int) {
+  claim @slots.has_same_tags(old @slots)
+
   @slots.set_note(start, :previous_run, no_run)
   @slots.set_note(start, :next_run, @first_run)
   if @first_run != no_run { @slots.set_note(@first_run, :previous_run, start) }
@@ -140,6 +153,8 @@ fn Pool.link_run(edit self, start: Int) {
 }
 
 fn Pool.unlink_run(edit self, start: Int) {
+  claim @slots.has_same_tags(old @slots)
+
   previous = @slots.note(start, :previous_run)
   next = @slots.note(start, :next_run)
   if previous == no_run { @first_run = next } else { @slots.set_note(previous, :next_run, next) }

@@ -87,6 +87,8 @@ pub fn Slots.object(self, slot: Int) -> edit [u8] {
 
 // Zeroes a body. A small one takes a few overlapping stores, which cost less than a call to fill.
 pub inline fn Slots.clear(edit self, slot: Int) {
+  claim @has_same_tags(old self)
+
   start = @body_at(slot)
   end = start + @body_size
   if @body_size <= 32 {
@@ -100,17 +102,44 @@ pub inline fn Slots.clear(edit self, slot: Int) {
   }
 }
 
+// Whether two states agree on which slots are live, and on their generations.
+pub spec fn Slots.has_same_tags(self, other: Slots) -> Bool {
+  @capacity == other.capacity and every slot in 0..@capacity {
+    @mask(slot) == other.mask(slot) and @generation(slot) == other.generation(slot)
+  }
+}
+
+// Whether a slot is empty, and each of the others is as live, and of the same generation, as
+// before.
+pub spec fn Slots.has_only_lost(self, lost: Int, before: Slots) -> Bool {
+  @capacity == before.capacity and every slot in 0..@capacity {
+    if slot == lost {
+      not @is_live(slot)
+    } else {
+      @is_live(slot) == before.is_live(slot) and @generation(slot) == before.generation(slot)
+    }
+  }
+}
+
 pub inline fn Slots.note(self, slot: Int, note: Note) -> Slot {
   @region.load_le32(@body_at(slot) + note.offset)
 }
 
 pub inline fn Slots.set_note(edit self, slot: Int, note: Note, value: Slot) {
+  claim @has_same_tags(old self)
+
   @region.store_le32(@body_at(slot) + note.offset, u32(value))
 }
 
 pub inline fn Slots.generation(self, slot: Int) -> u32 { @region.load_le32(@generation_at(slot)) }
 
 pub inline fn Slots.set_generation(edit self, slot: Int, generation: u32) {
+  claim every other in 0..@capacity {
+    @mask(other) == (old self).mask(other)
+      and @generation(other)
+        == if other == slot { generation } else { (old self).generation(other) }
+  }
+
   @region.store_le32(@generation_at(slot), generation)
 }
 
@@ -118,10 +147,25 @@ pub inline fn Slots.set_generation(edit self, slot: Int, generation: u32) {
 pub inline fn Slots.mask(self, slot: Int) -> u64 { @region.load_le64(@mask_at(slot)) }
 
 pub inline fn Slots.set_mask(edit self, slot: Int, mask: u64) {
+  claim every other in 0..@capacity {
+    @generation(other) == (old self).generation(other)
+      and @mask(other)
+        == if group_of(other) == group_of(slot) { mask } else { (old self).mask(other) }
+  }
+
   @region.store_le64(@mask_at(slot), mask)
 }
 
 pub inline fn Slots.is_live(self, slot: Int) -> Bool { (@mask(slot) >> (slot & 63)) & 1 == 1 }
+
+pub inline fn Slots.set_live(edit self, slot: Int) {
+  claim every other in 0..@capacity {
+    @generation(other) == (old self).generation(other)
+      and @is_live(other) == (other == slot or (old self).is_live(other))
+  }
+
+  @set_mask(slot, @mask(slot) | bit_of(slot))
+}
 
 // Whether the bodies are too many to stay in a core's own cache. If they aren't, prefetching them
 // only costs time.

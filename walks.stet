@@ -121,7 +121,7 @@ pub inline fn Pool.next(self, edit cursor: Cursor) -> Handle? {
   require cursor.end <= @touched
   claim never allocates
   claim terminates
-  tested claim if result is some(handle) { @has(handle) }
+  claim if result is some(handle) { @has(handle) }
   tested claim if result is some(handle) { old cursor.upcoming <= handle.slot < cursor.upcoming }
   tested claim if result is some(handle) {
     handle.slot < cursor.end
@@ -132,7 +132,9 @@ pub inline fn Pool.next(self, edit cursor: Cursor) -> Handle? {
   claim cursor.end == old cursor.end
 
   loop {
-    while cursor.at < cursor.count {
+    decreases (Int(not @is_ready(cursor)), max(cursor.count - cursor.at, 0))
+
+    if cursor.at < cursor.count {
       @slots.prefetch(cursor.batch[cursor.at + lookahead])
       slot = cursor.batch[cursor.at]
       cursor.at += 1
@@ -140,25 +142,48 @@ pub inline fn Pool.next(self, edit cursor: Cursor) -> Handle? {
         cursor.upcoming = slot + 1
         return @handle_at(slot)
       }
-    }
-
-    cursor.at = 0
-    cursor.count = @gather(cursor.upcoming, cursor.end, edit cursor.batch)
-    if cursor.count == 0 {
-      cursor.upcoming = cursor.end
-      return none
+    } else {
+      cursor.at = 0
+      cursor.count = @gather(cursor.upcoming, cursor.end, edit cursor.batch)
+      if cursor.count == 0 {
+        cursor.upcoming = cursor.end
+        return none
+      }
     }
   }
+}
+
+// Whether the slot that a cursor will look at next is live.
+spec fn Pool.is_ready(self, cursor: Cursor) -> Bool {
+  cursor.at < cursor.count
+    and cursor.batch[cursor.at] < @touched
+    and @slots.is_live(cursor.batch[cursor.at])
 }
 
 // Lists the next live slots of a walk, as `resume` would find them, and returns how many it listed.
 // That's 0 only if there are no more before `end`.
 fn Pool.gather(self, from: Slot, end: Slot, edit batch: Batch) -> Count {
   require end <= @touched
+  claim if result > 0 { batch[0] < @touched and @slots.is_live(batch[0]) }
 
-  var slot = @resume(from, end), count = 0
+  slot = @resume(from, end)
   if slot >= end { return 0 }
+  count = @list_from(slot, end, edit batch)
+
+  // Otherwise a cursor could ask for the same batch for ever.
+  if count == 0 or batch[0] != slot or not @slots.is_live(slot) {
+    panic("a batch starts with the live slot that the walk had reached")
+  }
+
+  count
+}
+
+// Lists a live slot, and some of those after it.
+fn Pool.list_from(self, first: Slot, end: Slot, edit batch: Batch) -> Count {
+  require first < end <= @touched
+
   if @is_nearly_empty() {
+    var slot = first, count = 0
     while slot < end and count < batch_size {
       batch[count] = u32(slot)
       count += 1
@@ -168,8 +193,8 @@ fn Pool.gather(self, from: Slot, end: Slot, edit batch: Batch) -> Count {
     return count
   }
 
-  masks = @slots.masks(slot, min(slot + batch_reach, end) - 1)
-  count = batches.list_live(masks, slot, @is_dense(), edit batch)
+  masks = @slots.masks(first, min(first + batch_reach, end) - 1)
+  var count = batches.list_live(masks, first, @is_dense(), edit batch)
 
   // The last group may have objects that were created after the walk began.
   while count > 0 and batch[count - 1] >= end { count -= 1 }
