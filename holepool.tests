@@ -170,19 +170,28 @@ test "a cursor gets past objects that are destroyed ahead of it, in any order" {
 }
 
 test "a cursor gets past whole groups that are emptied between two steps, in any order" {
-  (filled, handles) = full_pool(400)
+  (filled, handles) = full_pool(1000)
   var pool = filled, cursor = pool.cursor()
   for slot in 0..=each(0, 62, 63, 64) { expect pool.next(edit cursor) == handles[slot] }
-  survivor = each(319, 320, 399, 400)
+  survivor = each(319, 895, 896, 999, 1000)
   var doomed = copy handles[each(0, 1)..survivor]
   match each(0..3) {
     0 => {}
     1 => doomed.reverse()
-    else => doomed.sort_by(handle => handle.slot * 37 % 401)
+    else => doomed.sort_by(handle => handle.slot * 37 % 1001)
   }
 
   for handle in doomed { expect pool.destroy(handle) }
   expect remaining_slots(pool, edit cursor) == handles[survivor..].map(handle => handle.slot)
+}
+
+test "a cursor whose group is emptied finds a last group of one slot, or none" {
+  (filled, handles) = full_pool(each(63, 64, 65, 66))
+  var pool = filled, cursor = pool.cursor()
+  expect pool.next(edit cursor) == handles[0]
+  for handle in handles.first_items(64) { expect pool.destroy(handle) }
+  expect remaining_slots(pool, edit cursor) == live_slots(pool)
+  expect pool.size == max(handles.size - 64, 0)
 }
 
 test "a walk that creates an object at each step doesn't chase them into untouched space" {
@@ -203,6 +212,18 @@ test "a walk that has ended stays ended" {
   expect pool.next(edit cursor) is none
 }
 
+fn expect_run_lengths(pool: Pool, live: [Handle]) {
+  var start = 0
+  for end in live.map(handle => Int(handle.slot)).sorted() + [pool.touched] {
+    if end > start {
+      expect pool.run_length(start) == end - start
+      expect pool.run_length(end - 1) == end - start
+    }
+
+    start = end + 1
+  }
+}
+
 test "both ends of every run store its length, whatever has been done" (seed: u8) {
   var pool = Pool.with_capacity(20, 4, last_generation: 4), rng = random.new(seed)
   var handles = List<Handle>()
@@ -214,15 +235,21 @@ test "both ends of every run store its length, whatever has been done" (seed: u8
       expect pool.destroy(handles.swap_remove(rng.below(handles.size)))
     }
 
-    var start = 0
-    for end in handles.map(handle => Int(handle.slot)).sorted() + [pool.touched] {
-      if end > start {
-        expect pool.run_length(start) == end - start
-        expect pool.run_length(end - 1) == end - start
-      }
+    expect_run_lengths(pool, handles)
+  }
+}
 
-      start = end + 1
+test "both ends of every run store its length, as runs grow across groups" (seed: u8) {
+  (filled, all) = full_pool(200)
+  var pool = filled, handles = all, rng = random.new(seed)
+  while not handles.is_empty() {
+    if pool.size < 200 and rng.below(100) < 20 {
+      handles.push(pool.create())
+    } else {
+      expect pool.destroy(handles.swap_remove(rng.below(handles.size)))
     }
+
+    expect_run_lengths(pool, handles)
   }
 }
 
@@ -266,4 +293,19 @@ test "every walk crosses the edges of batches, and runs that are longer than a b
   })
 
   expect visited == expected and pool.size == 0
+}
+
+// A walk that searched the run, or hopped from group to group, would find the false objects.
+test "a walk doesn't look inside a long run, even if the object before it was destroyed" {
+  (filled, handles) = full_pool(batch_reach + 3000)
+  var pool = filled, cursor = pool.cursor()
+  for slot in 0..2 { expect pool.next(edit cursor) == handles[slot] }
+  survivor = batch_reach + 2000
+  pool.retain((handle, edit _) => handle.slot < 3 or handle.slot >= survivor)
+  expect pool.next(edit cursor) == handles[2] and not pool.is_nearly_empty()
+  for slot in each([2].list(), [0, 1, 2].list()) { expect pool.destroy(handles[slot]) }
+
+  for slot in [batch_reach + 100, survivor - 100] { pool.slots.set_live(slot) }
+  expect pool.next(edit cursor) == handles[survivor]
+  expect live_slots(pool).size == pool.size
 }

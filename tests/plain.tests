@@ -133,6 +133,32 @@ fn Twins.attack(edit self, percent_attacking: Int) {
   expect @pool.next(edit cursor) is none
 }
 
+// Walks with a cursor, while objects are created and whole stretches of them are destroyed. The
+// walk may skip the new ones, so it's checked by the rules and not against the plain pool's.
+fn Twins.churn(edit self) {
+  owed = @plain.handles()
+  var cursor = @pool.cursor(), visited = Set<Handle>(), last = -1
+  while @pool.next(edit cursor) is some(handle) {
+    expect handle.slot > last and @plain.first_from(handle.slot) == handle
+    visited.add(handle)
+    last = handle.slot
+    while @rng.below(10) == 0 {
+      if @rng.below(2) == 0 {
+        @create(@rng.below(20))
+        continue
+      }
+
+      from = max(last - @rng.below(70), 0)
+      to = last + @rng.below(700)
+      var doomed = @plain.handles().filter(other => from <= other.slot < to)
+      @rng.shuffle(edit doomed)
+      for other in doomed { @destroy(other) }
+    }
+  }
+
+  expect owed.all(handle => visited.has(handle) or not @pool.has(handle))
+}
+
 fn Twins.compare(self) {
   var visited = List<Handle>()
   @pool.each((handle, bytes) => {
@@ -156,8 +182,16 @@ test "it gives the plain pool's answers in a game's frame loop" {
   }
 }
 
+test "a cursor misses no survivor while groups are emptied and refilled around it" (seed: u8) {
+  var twins = Twins(2000, if seed % 4 == 0 { 2 } else { many_uses }, seed)
+  twins.create(1900)
+  twins.retain(if seed % 2 == 0 { 90 } else { 10 })
+  twins.churn()
+  twins.compare()
+}
+
 type Percent = Int where 0 <= it <= 100
-type Step = create(u8) | fill | retain(Percent) | attack(Percent) | thin
+type Step = create(u8) | fill | retain(Percent) | attack(Percent) | churn | thin
 type Capacity = Int where 0 <= it <= 900
 type Uses = u32 where 1 <= it <= 4
 
@@ -175,6 +209,7 @@ test "it gives the plain pool's answers" (
       :fill => twins.create(capacity + 1)
       :retain(percent) => twins.retain(percent)
       :attack(percent) => twins.attack(percent * 9 / 10)
+      :churn => twins.churn()
       :thin => twins.retain(3)
     }
 
