@@ -71,12 +71,16 @@ inline fn Pool.join_holes(edit self, slot: Int) {
 
   is_live_before = @slots.is_live(slot - 1)
   is_live_after = @slots.is_live(slot + 1)
-  before = pick(is_live_before, 0, @slots.note(slot - 1, :run_length))
-  after = pick(is_live_after, 0, @slots.note(slot + 1, :run_length))
+
+  // A live neighbor has no notes, and loading its body could miss the cache for nothing.
+  left = pick(is_live_before, slot, slot - 1)
+  right = pick(is_live_after, slot, slot + 1)
+  before = pick(is_live_before, 0, @slots.note(left, :run_length))
+  after = pick(is_live_after, 0, @slots.note(right, :run_length))
 
   // Unlink the run after this slot, if there is one.
-  previous = pick(is_live_after, slot, @slots.note(slot + 1, :previous_run))
-  next = pick(is_live_after, slot, @slots.note(slot + 1, :next_run))
+  previous = pick(is_live_after, slot, @slots.note(right, :previous_run))
+  next = pick(is_live_after, slot, @slots.note(right, :next_run))
   first = pick(previous == no_run, next, @first_run)
   @slots.set_note(pick(previous == no_run, slot, previous), :next_run, next)
   @slots.set_note(pick(next == no_run, slot, next), :previous_run, previous)

@@ -1,6 +1,6 @@
 // Carves a byte region into slots, and knows where each of their parts lies.
 //
-//   | body 0 | body 1 | … | mask 0 | mask 1 | … | generation 0 | generation 1 | … | spare bytes |
+//   | body 0 | body 1 | … | mask 0 | mask 1 | … | generation 0 | generation 1 | … | spare |
 //
 // A body holds an object, or while its slot is empty, the pool's notes. Each *group* of 64 slots
 // has a mask, with a bit that's set for each live one. The three parts are kept apart so that a
