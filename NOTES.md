@@ -17,4 +17,5 @@
 - A cursor never visits a slot that was untouched when its walk began, and once it has ended it stays ended.
 - If the closure of `each` or `retain` fails, the walk stops there. `retain` keeps that object, and doesn't undo what it had done.
 - An object's size may be 0. Bytes at the end of the region that are too few for a slot go unused.
+- A region has at least one slot for each object's size (or 16 bytes) plus 8, so one that a caller sized by that older rule is still enough. To keep that true of a single slot, the pool may grow the region by up to 4 bytes.
 - Asking for more than 2^32 - 1 slots is the caller's mistake, and panics.

@@ -42,32 +42,39 @@ fn main() {
 
 demo/main.stet is a longer example, with a cursor and with objects that refer to each other.
 
-- **Memory.** A slot takes its object's size, or 16 bytes if that's more, plus 8. The pool never grows, and can have up to 2^32 - 1 slots.
+- **Memory.** A slot takes its object's size, or 16 bytes if that's more, plus 4 bytes and a bit. The pool never grows, and can have up to 2^32 - 1 slots.
 - **Retirement.** A slot can be used 2^32 - 1 times, and then stays empty, since its generation would wrap. A loop that does nothing but reuse one slot gets there in about a minute. Both constructors take a lower `last_generation`, for handles that have to fit in fewer bits.
 - **One pool.** Nothing ties a handle or a cursor to its pool. With another pool, it may find an unrelated object.
 
 ## Speed
 Creating, destroying and stepping take constant time, even across a mix of holes and retired slots, and even if the current object was destroyed. If you destroy *other* objects between two steps of a cursor, each adds at most one hop to the next step.
 
+A walk jumps over a run to the next live object, and then lists a batch of up to about 500 that follow it, from a mask with a bit for each slot. So most steps are very short, and one in each batch takes up to a few microseconds. In a pool that's nearly empty, a walk just jumps from each object to the next.
+
 bench/main.stet gave these times on a shared Xeon, in nanoseconds for each live object of 32 bytes. They vary by a factor of two or more from run to run, and the larger pool mostly waits for memory.
 
 | Slots | Live | `each` | A cursor and `get` | A plain walk that tests every slot | `destroy` and `create` |
 |-:|-:|-:|-:|-:|-:|
-| 10,000 | 10,000 | 2.2 | 3.5 | 1.5 | 15 |
-| 10,000 | 100 | 2.2 | 3.5 | 56 | 15 |
-| 1,000,000 | 1,000,000 | 3.7 | 5.2 | 4.8 | 37 |
-| 1,000,000 | 100,000 | 9.9 | 12 | 56 | 31 |
-| 1,000,000 | 10 | 2.0 | 4.1 | 57,000 | 19 |
+| 10,000 | 10,000 | 0.8 | 2.2 | 1.4 | 21 |
+| 10,000 | 100 | 5.0 | 6.2 | 60 | 21 |
+| 1,000,000 | 1,000,000 | 2.4 | 2.8 | 3.7 | 88 |
+| 1,000,000 | 100,000 | 5.4 | 5.6 | 33 | 35 |
+| 1,000,000 | 10 | 2.0 | 7.3 | 42,000 | 21 |
+
+bench/frames.stet times a game's frame loop, in which waves of 32-byte objects fill three quarters of the pool and then die away. It took 0.7 s for 600 frames of 1,000,000 slots, with a peak of 29 MB, and 0.2 s for 30,000 frames of 10,000 slots.
+
+Walks are tuned for many objects. A cursor holds its batch, so it takes 2.7 KB, and about 20 ns to start. Listing costs the most for each object when about 1 slot in 100 to 250 is live.
 
 ## What's proved, and what's only tested
 These are proved, for calls that return. "Accepted" means that `has` returns true.
 - `destroy` returns true exactly when its handle was accepted, and right afterward that handle is refused. If it returns false, it has changed nothing.
 - `destroy` makes no refused handle accepted, and `create` does so for none but the one that it returns. A `create` that fails has changed nothing.
-- A cursor's step ends, returns only an accepted handle, and moves forward, so a walk never returns a slot twice.
+- A cursor's step returns only an accepted handle. It also ends, because each new batch is checked to start with a live slot, and the step panics if one doesn't.
 
 The compiler checks that `create`, `destroy` and `next` don't allocate. Slot numbers that are read from the region are checked against the capacity at run time.
 
 The rest is only tested:
-- That `create` never returns an old handle again, that objects keep their bytes, that a walk misses no survivor, that holes are filled first, that `Full` means full, and that worn-out slots are retired. tests/model.tests compares the pool with a plain list of slots, on generated steps and by searching the states of small pools.
-- Constant time. test/scale.stet runs the worst shapes on two million slots, where a search would take hours.
+- That `create` never returns an old handle again, that objects keep their bytes, that a walk misses no survivor, that holes are filled first, that `Full` means full, and that worn-out slots are retired. tests/model.tests compares the pool with a plain list of slots, on generated steps and by searching the states of small pools. tests/plain.tests compares larger pools with a plain one, handle for handle.
+- That a cursor only moves forward, so that a walk never returns a slot twice, and that it stays within the slots that were touched when it began. These are `tested` claims on `next`.
+- Constant time. test/scale.stet runs the worst shapes on two million slots, where a search would take hours. Another test checks that a walk in batches doesn't look inside a long run.
 - The real limit on generations. A test starts just short of it, and slow/wrap.stet goes all the way.
