@@ -75,6 +75,6 @@ The compiler checks that `create`, `destroy` and `next` don't allocate. Slot num
 
 The rest is only tested:
 - That `create` never returns an old handle again, that objects keep their bytes, that a walk misses no survivor, that holes are filled first, that `Full` means full, and that worn-out slots are retired. tests/model.tests compares the pool with a plain list of slots, on generated steps and by searching the states of small pools. tests/plain.tests compares larger pools with a plain one, handle for handle.
-- That a cursor only moves forward, so that a walk never returns a slot twice, and that it stays within the slots that were touched when it began. These are `tested` claims on `next`.
+- That a cursor only moves forward, so that a walk never returns a slot twice, and that it stays within the slots that were touched when it began. These are `tested` claims on `next` and `Cursor`.
 - Constant time. test/scale.stet runs the worst shapes on two million slots, where a search would take hours. Another test checks that a walk in batches doesn't look inside a long run.
 - The real limit on generations. A test starts just short of it, and slow/wrap.stet goes all the way.

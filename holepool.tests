@@ -170,6 +170,7 @@ test "a cursor gets past objects that are destroyed ahead of it, in any order" {
 }
 
 test "a cursor gets past whole groups that are emptied between two steps, in any order" {
+  set_time_limit(120s)
   (filled, handles) = full_pool(1000)
   var pool = filled, cursor = pool.cursor()
   for slot in 0..=each(0, 62, 63, 64) { expect pool.next(edit cursor) == handles[slot] }
@@ -255,6 +256,7 @@ test "both ends of every run store its length, as runs grow across groups" (seed
 
 // Each shape is a list of (how many slots, one in how many of them is live, or 0 for none).
 test "every walk crosses the edges of batches, and runs that are longer than a batch's reach" {
+  set_time_limit(120s)
   shape = each(
     [(1500, 1)].list(),
     [(1, 0), (511, 1), (1, 0), (600, 1)].list(),

@@ -98,6 +98,10 @@ pub type Cursor {
   count: Count = 0,
   batch: Batch,
 }
+  // Those slots rise, and lie in the part of the walk that's left.
+  tested claim every i in @at..@count {
+    @upcoming <= @batch[i] < @end and (i == @at or @batch[i - 1] < @batch[i])
+  }
 
 // Starts a walk that may create and destroy any objects: "while pool.next(edit cursor) is …".
 pub inline fn Pool.cursor(self) -> Cursor {

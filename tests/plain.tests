@@ -183,6 +183,7 @@ test "it gives the plain pool's answers in a game's frame loop" {
 }
 
 test "a cursor misses no survivor while groups are emptied and refilled around it" (seed: u8) {
+  set_time_limit(120s)
   var twins = Twins(2000, if seed % 4 == 0 { 2 } else { many_uses }, seed)
   twins.create(1900)
   twins.retain(if seed % 2 == 0 { 90 } else { 10 })
