@@ -1,0 +1,193 @@
+// A set of numbers that finds its next member from anywhere, without a search.
+//
+// Its lowest level has a bit for each number. Each level above has a bit for each word of the one
+// below, which is set if that word isn't 0. The top level is one word.
+
+import cost
+
+// Enough for the groups of the largest pool.
+const max_levels = 5
+const max_room = 1 << 26
+
+pub type Summary { levels: List<List<u64>> }
+  claim is_pyramid(@levels)
+  claim every level in 1..@levels.size { sums_up(@levels[level], @levels[level - 1]) }
+
+spec fn is_pyramid(levels: [List<u64>]) -> Bool {
+  1 <= levels.size <= max_levels
+    and levels[levels.size - 1].size == 1
+    and every level in 1..levels.size { levels[level - 1].size <= levels[level].size * 64 }
+}
+
+spec fn is_set(words: [u64], n: Int) -> Bool {
+  0 <= n < words.size * 64 and has_bit(words[n / 64], n % 64)
+}
+
+spec fn sums_up(above: [u64], below: [u64]) -> Bool {
+  every n in 0..above.size * 64 { is_set(above, n) == (n < below.size and below[n] != 0) }
+}
+
+pub spec fn Summary.has(self, n: Int) -> Bool { is_set(@levels[0], n) }
+
+// It can hold the numbers below this.
+pub spec fn Summary.room(self) -> Int { @levels[0].size * 64 }
+
+pub fn Summary.new(room: Size) -> Summary {
+  require room <= max_room
+  claim result.room() >= room
+  claim every n in 0..result.room() { not result.has(n) }
+
+  var levels = List<List<u64>>(), bits = room
+  for level in 0..max_levels {
+    invariant levels.size == level and bits <= 1 << (30 - 6 * level)
+    invariant if level == 0 {
+      bits == room
+    } else {
+      bits > 1 and bits == levels[level - 1].size and levels[0].size * 64 >= room
+    }
+
+    invariant every at in 1..level { levels[at - 1].size <= levels[at].size * 64 }
+    invariant every words in levels {
+      every word in words { word == 0 }
+    }
+
+    bits = max((bits + 63) / 64, 1)
+    levels.push(List.filled(bits, u64(0)))
+    if bits == 1 { break }
+  }
+
+  Summary { levels }
+}
+
+// Adds a number, or removes it.
+pub fn Summary.set(edit self, number: Size, is_member: Bool) {
+  proved require number < @room()
+  claim never panics
+  claim cost.steps() <= max_levels
+  claim @room() == (old self).room()
+  claim every n in 0..@room() {
+    @has(n) == if n == number { is_member } else { (old self).has(n) }
+  }
+
+  var at = number, is_on = is_member
+  for level in 0..@levels.size {
+    invariant @levels.size == old @levels.size
+    invariant every k in 0..@levels.size { @levels[k].size == (old @levels)[k].size }
+    invariant every k in level..@levels.size { @levels[k] == (old @levels)[k] }
+    invariant every k in 1..level { sums_up(@levels[k], @levels[k - 1]) }
+    invariant if level == 0 {
+      at == number and is_on == is_member
+    } else {
+      0 <= at < @levels[level - 1].size
+        and is_on == (@levels[level - 1][at] != 0)
+        and @levels[level - 1] == (old @levels)[level - 1].with_item_at(at, @levels[level - 1][at])
+    }
+
+    invariant if level > 0 {
+      every n in 0..@levels[0].size * 64 {
+        is_set(@levels[0], n) == if n == number { is_member } else { is_set((old @levels)[0], n) }
+      }
+    }
+
+    is_on = set_bit(edit @levels[level], at, is_on) != 0
+    at /= 64
+  }
+}
+
+// Returns the word that the bit is in.
+inline fn set_bit(edit words: [u64], at: Size, is_on: Bool) -> u64 {
+  require at < words.size * 64
+  claim words == (old words).with_item_at(at / 64, result)
+  claim every n in 0..words.size * 64 {
+    is_set(words, n) == if n == at { is_on } else { is_set(old words, n) }
+  }
+
+  word = with_bit(words[at / 64], at % 64, is_on)
+  words[at / 64] = word
+  word
+}
+
+inline fn with_bit(word: u64, bit: Int, is_on: Bool) -> u64 {
+  require 0 <= bit < 64
+  claim every k in 0..64 {
+    has_bit(result, k) == if k == bit { is_on } else { has_bit(word, k) }
+  }
+
+  if is_on { word | (u64(1) << bit) } else { word & ~(u64(1) << bit) }
+}
+
+// The bit that stands for a number in a level.
+spec fn bit_for(n: Int, level: Int) -> Int {
+  if level <= 0 { n } else { bit_for(n, level - 1) / 64 }
+}
+
+proof fn shows_in_every_level(summary: Summary, n: Int, level: Int) {
+  require summary.has(n), 0 <= level < summary.levels.size
+  claim is_set(summary.levels[level], bit_for(n, level))
+
+  if level > 0 { shows_in_every_level(summary, n, level - 1) }
+}
+
+// The least member that's at least `from`.
+pub fn Summary.first_from(self, from: Size) -> Size? {
+  claim never panics
+  claim cost.steps() <= 2 * max_levels
+  claim if result is some(found) { found >= from and @has(found) }
+  claim every n in from..(result else @room()) { not @has(n) }
+
+  // Climb until a word has a bit that's ahead.
+  var level = 0, at = from
+  loop {
+    decreases @levels.size - level
+    invariant 0 <= level < @levels.size and @passes_no_member(from, level, at)
+
+    bit = first_bit_from(try @levels[level].get(at / 64), at % 64)
+    if bit < 64 {
+      at = at / 64 * 64 + bit
+      break
+    }
+
+    if level + 1 == @levels.size { return none }
+    (level, at) = (level + 1, at / 64 + 1)
+  }
+
+  // Follow the lowest bits back down.
+  while level > 0 {
+    invariant 0 <= level < @levels.size and @passes_no_member(from, level, at)
+    invariant is_set(@levels[level], at)
+
+    level -= 1
+    prove every n in from..@room() {
+      if @has(n) { is_set(@levels[level], bit_for(n, level)) }
+    } by {
+      shows_in_every_level(self, n, level)
+    }
+
+    at = at * 64 + first_bit_from(@levels[level][at], 0)
+  }
+
+  at
+}
+
+// Whether a level's bit stands only for numbers from `from` on, with no member in between.
+spec fn Summary.passes_no_member(self, from: Int, level: Int, at: Int) -> Bool {
+  require 0 <= level < @levels.size
+
+  bit_for(from, level) + min(level, 1) <= at and every n in from..@room() {
+    if @has(n) {
+      bit_for(n, level) >= at and is_set(@levels[level], bit_for(n, level))
+    }
+  }
+}
+
+// The lowest set bit from this one on, or 64 if there's none.
+inline fn first_bit_from(word: u64, from: Int) -> Int {
+  require 0 <= from < 64
+  claim from <= result <= 64
+  claim if result < 64 { has_bit(word, result) } else { from > 0 or word == 0 }
+  claim every k in 0..64 {
+    if from <= k < result { not has_bit(word, k) }
+  }
+
+  (word & (~u64(0) <<% from)).trailing_zeros()
+}
