@@ -1,7 +1,7 @@
 # Notes
 
 ## Open questions about the spec
-- **May a walk do more than destroy the current object?** The spec only names that case. We allow any creating and destroying, since a bullet that hits destroys its target too. A step is then still constant time, plus at most one hop for each *other* object that was destroyed since the step before.
+- **May a walk do more than destroy the current object?** The spec only names that case. We allow any creating and destroying, since a bullet that hits destroys its target too. A step is then still constant time.
 - **Is an object that's created during a walk visited?** The spec doesn't say. It may be, if it fills a hole that's still ahead, and never more than once.
 
 ## Rules that must always hold
@@ -10,7 +10,7 @@
 3. A walk visits each surviving object exactly once, and never a destroyed one, even if I destroy the current one.
 4. Holes are filled before untouched space is used, and I'm told that the pool is full only when every slot is live or retired.
 5. A slot whose generation would wrap is never used again.
-6. Creating, destroying and stepping take constant time, however many slots are empty or retired.
+6. Creating, destroying and stepping take constant time, however many slots are empty or retired, and whatever I destroy between two steps.
 
 ## Other rules
 - Which hole a new object gets isn't promised. Untouched slots are used in rising order.

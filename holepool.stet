@@ -9,7 +9,7 @@ pub module
 part runs, walks
 
 import ./batches { Batch, Count, batch_size, empty_batch, lookahead }
-import ./slots as layout { Slot, Slots, bit_of, group_size }
+import ./slots as layout { Slot, Slots, group_size }
 
 // Generations start at 1, so that a handle that's read from zeroed bytes never finds anything.
 const first_generation: u32 = 1

@@ -59,7 +59,7 @@ inline fn Pool.join_runs(edit self, slot: Int, is_hole: Bool) {
   if (is_hole or is_hole_after) and not @has_hole(start, before) { @link_run(start) }
 
   @mark_run(start, length)
-  @clear_bit(slot, start + length)
+  @slots.set_empty(slot)
 }
 
 // Does what `join_runs` does, for a slot with two neighbors in a pool where every empty slot is a
@@ -92,25 +92,12 @@ inline fn Pool.join_holes(edit self, slot: Int) {
   @first_run = pick(is_live_before, slot, first)
 
   @mark_run(slot - before, before + 1 + after)
-  @clear_bit(slot, slot + 1 + after)
+  @slots.set_empty(slot)
 }
 
 // Both choices are computed first, so that the compiler needs no branch.
 inline fn pick(condition: Bool, if_true: Slot, if_false: Slot) -> Slot {
   if condition { if_true } else { if_false }
-}
-
-// Takes a slot out of its group's mask, once it has joined a run that goes up to `run_end`.
-inline fn Pool.clear_bit(edit self, slot: Int, run_end: Int) {
-  claim @slots.has_only_lost(slot, old @slots)
-
-  mask = @slots.mask(slot) & ~bit_of(slot)
-  @slots.set_mask(slot, mask)
-
-  // A walk may be waiting in this group. If no live slot is left in it to show where the run
-  // starts, the walk has to be told where it ends.
-  last = slot | (group_size - 1)
-  if mask == 0 and last < @touched { @slots.set_note(last, :empty_after, run_end - last - 1) }
 }
 
 // Joins a slot that has just been retired to the stretches on either side.

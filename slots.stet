@@ -5,6 +5,10 @@
 // A body holds an object, or while its slot is empty, the pool's notes. Each *group* of 64 slots
 // has a mask, with a bit that's set for each live one. The three parts are kept apart so that a
 // walk only loads what it uses, and doesn't wait for a body to learn where the next object is.
+//
+// Beside the region is a summary of which groups have a live slot.
+
+import ./summary { Summary }
 
 // The number of a slot, or a count of slots. Both are stored in 32 bits.
 pub type Slot = Int where 0 <= it <= max_slots
@@ -12,11 +16,9 @@ pub type Slot = Int where 0 <= it <= max_slots
 pub const max_slots = 0xffff_ffff
 pub const group_size = 64
 
-// What an empty slot keeps in its body, in four bytes each. Two notes share a place, since only a
-// run's first slot has links, and only an empty group's last slot has `empty_after`.
+// What an empty slot keeps in its body, in four bytes each.
 pub table Note   | offset: Int {
   previous_run   | 0
-  empty_after    | 0
   next_run       | 4
   run_length     | 8
   retired_length | 12
@@ -33,12 +35,14 @@ pub type Slots {
   body_size: Size,
   masks_at: Size,
   generations_at: Size,
+  live_groups: Summary,
 }
   where object_size <= body_size,
     notes_size <= body_size,
     masks_at == capacity * body_size,
     generations_at == masks_at + group_count(capacity) * mask_size,
     generations_at + capacity * generation_size <= region.size
+  claim group_count(@capacity) <= @live_groups.room()
 
 // The number of groups that the first so many slots are in.
 pub fn group_count(slots: Size) -> Size { (slots + group_size - 1) / group_size }
@@ -46,7 +50,7 @@ pub fn group_count(slots: Size) -> Size { (slots + group_size - 1) / group_size 
 pub fn group_of(slot: Slot) -> Slot { slot >> 6 }
 
 // A slot's bit in its group's mask.
-pub fn bit_of(slot: Slot) -> u64 { u64(1) << (slot & 63) }
+fn bit_of(slot: Slot) -> u64 { u64(1) << (slot & 63) }
 
 fn body_size_for(object_size: Size) -> Size { max(object_size, notes_size) }
 
@@ -62,7 +66,7 @@ pub fn capacity_of(size: Size, object_size: Size) -> Size {
   size / per_group * group_size + max(size % per_group - mask_size, 0) / per_slot
 }
 
-// Nothing is written here, so a slot's bytes are arbitrary until it's first used.
+// Nothing is written to the region, so a slot's bytes are arbitrary until it's first used.
 pub fn Slots.new(take region: List<u8>, object_size: Size) -> Slots {
   require capacity_of(region.size, object_size) <= max_slots
 
@@ -75,7 +79,8 @@ pub fn Slots.new(take region: List<u8>, object_size: Size) -> Slots {
   capacity = capacity_of(bytes.size, object_size)
   masks_at = capacity * body_size
   generations_at = masks_at + group_count(capacity) * mask_size
-  Slots { region: bytes, object_size, capacity, body_size, masks_at, generations_at }
+  live_groups = Summary(group_count(capacity))
+  Slots { region: bytes, object_size, capacity, body_size, masks_at, generations_at, live_groups }
 }
 
 pub fn Slots.object(self, slot: Int) -> edit [u8] {
@@ -164,7 +169,23 @@ pub inline fn Slots.set_live(edit self, slot: Int) {
       and @is_live(other) == (other == slot or (old self).is_live(other))
   }
 
-  @set_mask(slot, @mask(slot) | bit_of(slot))
+  mask = @mask(slot)
+  @set_mask(slot, mask | bit_of(slot))
+  if mask == 0 { @live_groups.set(group_of(slot), true) }
+}
+
+pub inline fn Slots.set_empty(edit self, slot: Int) {
+  claim @has_only_lost(slot, old self)
+
+  mask = @mask(slot) & ~bit_of(slot)
+  @set_mask(slot, mask)
+  if mask == 0 { @live_groups.set(group_of(slot), false) }
+}
+
+// The first live slot in any group after this slot's.
+pub fn Slots.first_live_after_group(self, slot: Slot) -> Int? {
+  first = (try @live_groups.first_from(group_of(slot) + 1)) * group_size
+  first + @mask(first).trailing_zeros()
 }
 
 // Whether the bodies are too many to stay in a core's own cache. If they aren't, prefetching them

@@ -34,12 +34,11 @@ test "no part of a slot overlaps another, or another slot" {
 
   slots.object(0).fill(1)
   slots.object(last).fill(2)
-  notes = Note.all.filter(note => note != :empty_after)
-  for note in notes { slots.set_note(1, note, max_slots - Int(note)) }
+  for note in Note.all { slots.set_note(1, note, max_slots - Int(note)) }
 
   expect slots.object(0) == List.filled(object_size, u8(1))
   expect slots.object(last) == List.filled(object_size, u8(2))
-  expect notes.all(note => slots.note(1, note) == max_slots - Int(note))
+  expect Note.all.all(note => slots.note(1, note) == max_slots - Int(note))
   for slot in 0..=last {
     expect slots.generation(slot) == 0xffff_ff00 + slot
     expect slots.mask(slot) == ~u64(group_of(slot))

@@ -119,8 +119,7 @@ pub inline fn Pool.cursor(self) -> Cursor {
 // Steps to the next live object, or returns none at the end of the walk. Each object that lives
 // through the whole walk is returned exactly once, and one that's created during it at most once.
 //
-// This takes constant time, even if the current object was destroyed. Each other object that was
-// destroyed since the last step adds at most one hop.
+// This takes constant time, whatever was destroyed since the last step.
 pub inline fn Pool.next(self, edit cursor: Cursor) -> Handle? {
   require cursor.end <= @touched
   claim never allocates
@@ -207,29 +206,21 @@ fn Pool.list_from(self, first: Slot, end: Slot, edit batch: Batch) -> Count {
   if count >= batch_size and @slots.is_large() { count - lookahead } else { count }
 }
 
-// The next live slot for a walk that has visited those before `from`. If there's none before `end`,
-// it returns `end` or more. The slot before `from`, if there is one, has to have been live at some
-// time in the walk, but needn't be now.
+// The first live slot from this one on, which may lie inside a run. If there's none before `end`,
+// it returns `end` or more.
 fn Pool.resume(self, from: Slot, end: Slot) -> Int {
   require end <= @touched
 
   if from >= end { return end }
   if from == 0 { return @skip_run(0) }
 
-  // Each hop lands on a slot that was live at some time since the last step. So if its group is
-  // empty now, the note is newer than that step, and skips no object that the walk owes a visit.
-  var slot = from - 1, candidates = ~u64(1) <<% (slot & 63)
-  while slot < end {
-    decreases end - slot
+  last = from - 1
+  mask = @slots.mask(last)
+  first = last - last % group_size
+  ahead = mask & (~u64(1) <<% (last & 63))
+  if ahead != 0 { return first + ahead.trailing_zeros() }
 
-    mask = @slots.mask(slot)
-    first = slot - slot % group_size
-    if mask & candidates != 0 { return first + (mask & candidates).trailing_zeros() }
-    if mask != 0 { return @skip_run(first + mask.bit_width()) }
-    if first + group_size >= end { break }
-    slot = first + group_size + @slots.note(first + group_size - 1, :empty_after)
-    candidates = ~u64(0)
-  }
-
-  end
+  // A run starts after the group's last live slot. With none, nothing shows where its ends are.
+  if mask != 0 { return @skip_run(first + mask.bit_width()) }
+  @slots.first_live_after_group(last) else end
 }

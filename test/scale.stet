@@ -91,7 +91,23 @@ fn hop_from_destroyed_object() {
   })
 }
 
+// The current object and all but the last are destroyed between two steps. In rising order, that
+// once cost the step a hop for each group.
+fn step_after_massacre(is_rising: Bool) {
+  (filled, handles) = full_pool()
+  var pool = filled, waiting = pool.cursor()
+  verify(pool.next(edit waiting) == handles[0], "the walk starts at the first object")
+  var doomed = copy handles[..slots - 1]
+  if not is_rising { doomed.reverse() }
+  destroy_all(edit pool, doomed)
+  repeat(slots, "stepping after a massacre", () => {
+    var cursor = copy waiting
+    verify(pool.next(edit cursor) == handles[slots - 1], "the step lands on the last object")
+  })
+}
+
 fn main() {
+  for is_rising in [true, false] { step_after_massacre(is_rising) }
   hop_from_destroyed_object()
   cross_mixed_run()
   drain_and_wear_out()
