@@ -311,3 +311,15 @@ test "a walk doesn't look inside a long run, even if the object before it was de
   expect pool.next(edit cursor) == handles[survivor]
   expect live_slots(pool).size == pool.size
 }
+
+// A step once made 512 jumps here, each to a new page, and took 20 microseconds.
+test "a step makes only a few jumps in a nearly empty pool" {
+  var pool = full_pool(30_000).0
+  pool.retain((handle, edit _) => handle.slot % 300 == 0)
+  var cursor = pool.cursor()
+  for slot in 0..30_000 by 300 {
+    expect (try pool.next(edit cursor)).slot == slot and cursor.count <= 32
+  }
+
+  expect pool.next(edit cursor) is none
+}

@@ -9,6 +9,9 @@ part of holepool
 // A batch reads the masks of at most this many slots, so that it takes constant time.
 const batch_reach = 1024 * group_size
 
+// In a nearly empty pool, a batch makes at most this many jumps, since each may miss the cache.
+const batch_jumps = 32
+
 // Whether jumping over every run is faster than reading the masks. These limits came from timing.
 fn Pool.is_nearly_empty(self) -> Bool { @size <= 32 + @touched / 256 }
 
@@ -187,7 +190,7 @@ fn Pool.list_from(self, first: Slot, end: Slot, edit batch: Batch) -> Count {
 
   if @is_nearly_empty() {
     var slot = first, count = 0
-    while slot < end and count < batch_size {
+    while slot < end and count < batch_jumps {
       batch[count] = u32(slot)
       count += 1
       slot = @skip_run(slot + 1)
