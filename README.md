@@ -44,7 +44,7 @@ demo/main.stet is a longer example, with a cursor and with objects that refer to
 
 - **Memory.** A slot takes its object's size, or 16 bytes if that's more, plus 4 bytes and a bit. Beside the region, both constructors allocate a summary of about 8 bytes for each 4,096 slots. The pool never grows, and can have up to 2^32 - 1 slots.
 - **Retirement.** A slot can be used 2^32 - 1 times, and then stays empty, since its generation would wrap. A loop that does nothing but reuse one slot gets there in about a minute. Both constructors take a lower `last_generation`, for handles that have to fit in fewer bits.
-- **One pool.** Nothing ties a handle or a cursor to its pool. With another pool, it may find an unrelated object.
+- **One pool.** Nothing ties a handle or a cursor to its pool. With another pool, it may find an unrelated object. `next` panics if that pool has touched fewer slots than the cursor's own had when the walk began, which is also true of an older copy of the same pool.
 
 ## Speed
 Creating, destroying and stepping take constant time, even across a mix of holes and retired slots, and whatever was destroyed between two steps of a cursor. One that's left deep inside a run gets out by a summary of the masks, which has at most five levels.

@@ -1,4 +1,6 @@
 import random
+import sim
+import tasks
 
 // A pool whose slots are all live, and their handles in slot order.
 fn full_pool(capacity: Size, object_size: Size = 4) -> (Pool, List<Handle>) {
@@ -211,6 +213,28 @@ test "a walk that has ended stays ended" {
   expect pool.next(edit cursor) is none
   for _ in handles { _ = pool.create() }
   expect pool.next(edit cursor) is none
+}
+
+test "a cursor panics in a pool that has touched fewer slots than its own had" {
+  sim.allow_panics(1)
+  for touched in 2..=4 {
+    found = tasks.isolated(() => {
+      var cursor = full_pool(3).0.cursor()
+      some(remaining_slots(full_pool(touched).0, edit cursor))
+    }) catch tasks.StopReport(_) {
+      none
+    }
+
+    if touched < 3 { expect found is none } else { expect try found == [0, 1, 2] }
+  }
+}
+
+test "in any other pool, a cursor returns only live objects, even from inside a run" {
+  (own, _) = full_pool(1000)
+  var cursor = own.cursor(), other = full_pool(1200).0
+  for _ in 0..200 { _ = own.next(edit cursor) }
+  other.retain((handle, edit _) => handle.slot is 5 | 900 | 1100)
+  expect remaining_slots(other, edit cursor) == [900]
 }
 
 fn expect_run_lengths(pool: Pool, live: [Handle]) {

@@ -122,7 +122,8 @@ pub inline fn Pool.cursor(self) -> Cursor {
 // Steps to the next live object, or returns none at the end of the walk. Each object that lives
 // through the whole walk is returned exactly once, and one that's created during it at most once.
 //
-// This takes constant time, whatever was destroyed since the last step.
+// This takes constant time, whatever was destroyed since the last step. It panics if the cursor
+// came from a pool that had touched more slots than this one has.
 pub inline fn Pool.next(self, edit cursor: Cursor) -> Handle? {
   require cursor.end <= @touched
   claim never allocates
