@@ -4,6 +4,9 @@
 // once in every group. So it lists a few hundred live slots first, with no branch that depends on
 // where they are, and then visits them in one plain loop.
 
+part proofs/batches
+
+import cost
 import masks as bit_masks { clear_first_set_bit }
 import ./slots { Slot, group_size }
 
@@ -35,6 +38,44 @@ const positions: List<[u8; 8]> = List.filled_by(256, byte => {
   row
 })
 
+pub spec fn is_on(flags: [Bool], slot: Int) -> Bool { 0 <= slot < flags.size and flags[slot] }
+
+// Whether a batch starts with just the live slots in from..to, in rising order.
+pub spec fn lists(batch: Batch, count: Int, live: [Bool], from: Int, to: Int) -> Bool {
+  0 <= count <= batch_room
+    and (every i in 0..count { from <= batch[i] < to and is_on(live, batch[i]) })
+    and (every j in 0..count {
+      every i in 0..j { batch[i] < batch[j] }
+    })
+    and every slot in from..to {
+      if is_on(live, slot) {
+        any i in 0..count { batch[i] == slot }
+      }
+    }
+}
+
+// Whether a slot's bit is set in masks that start with the group of `first`, and it's not before
+// that.
+pub spec fn is_in_masks(masks: [u8], first: Slot, slot: Int) -> Bool {
+  at = (slot / group_size - first / group_size) * 8
+  first <= slot and at + 8 <= masks.size and has_bit(masks.load_le64(at), slot % group_size)
+}
+
+pub spec fn flags_of(masks: [u8], first: Slot) -> [Bool] {
+  opaque
+
+  claim result.size == 1 << 32
+  claim every slot in 0..result.size { result[slot] == is_in_masks(masks, first, slot) }
+
+  range_list(0, 1 << 32).map(slot => is_in_masks(masks, first, slot))
+}
+
+// Whether a mask has the flags of the group that starts at `base`.
+spec fn is_mask_of(mask: u64, live: [Bool], base: Int) -> Bool {
+  base % group_size == 0
+    and every slot in base..base + 64 { is_on(live, slot) == has_bit(mask, slot - base) }
+}
+
 pub inline fn empty_batch() -> Batch { [0; batch_room] }
 
 // Lists the live slots from `first` on, and returns how many it listed. The masks start with that
@@ -43,18 +84,26 @@ pub inline fn empty_batch() -> Batch { [0; batch_room] }
 // `is_dense` only affects the speed. It says that many groups have more than a few live slots.
 pub simd fn list_live(masks: [u8], first: Slot, is_dense: Bool, edit batch: Batch) -> Count {
   require masks.size >= 8, first - first % group_size + masks.size * 8 <= 1 << 32
+  spec live = flags_of(masks, first)
+  claim never panics
+  claim cost.steps() <= 40 * masks.size
+
+  // It lists only live slots, in rising order, and skips none.
+  claim lists(batch, result, live, 0, if result > 0 { batch[result - 1] + 1 } else { first + 1 })
 
   start = first - first % group_size
   opening = masks.load_le64(0) & (~u64(0) <<% (first % group_size))
-  list_many(opening, u32(start), 0, edit batch)
+  list_many(opening, u32(start), 0, edit batch, proof_only(live))
   var count = opening.count_ones()
   for group in 1..masks.size / 8 {
+    invariant count < batch_size and lists(batch, count, live, 0, start + group * group_size)
+
     mask = masks.load_le64(group * 8)
     base = u32(start + group * group_size)
     if is_dense or mask.count_ones() > few {
-      list_many(mask, base, count, edit batch)
+      list_many(mask, base, count, edit batch, proof_only(live))
     } else {
-      list_few(mask, base, count, edit batch)
+      list_few(mask, base, count, edit batch, proof_only(live))
     }
 
     count += mask.count_ones()
@@ -65,30 +114,86 @@ pub simd fn list_live(masks: [u8], first: Slot, is_dense: Bool, edit batch: Batc
 }
 
 // Lists a mask's first few bits, whether or not it has that many.
-inline fn list_few(mask: u64, base: u32, at: Int, edit batch: Batch) {
+inline fn list_few(mask: u64, base: u32, at: Int, edit batch: Batch, live: ProofOnly<List<Bool>>) {
   require 0 <= at < batch_size
+  proved require mask.count_ones() <= few,
+    is_mask_of(mask, live, base),
+    lists(batch, at, live, 0, base)
+  claim lists(batch, at + mask.count_ones(), live, 0, base + group_size)
 
   var bits = mask
   for k in 0..few {
+    spec count = min(k, mask.count_ones())
+
+    invariant bits.count_ones() == mask.count_ones() - count
+    invariant every bit in bits.trailing_zeros()..64 { has_bit(bits, bit) == has_bit(mask, bit) }
+    invariant lists(batch, at + count, live, 0, base + bits.trailing_zeros())
+
+    spec earlier = batch
+    spec bit = bits.trailing_zeros()
+    proof lowest_bit(bits)
+    proof if bit < 64 { or_adds(base, u32(bit), 64) }
     batch[at + k] = base | u32(bits.trailing_zeros())
     bits = clear_first_set_bit(bits)
+    proof extends(
+      earlier,
+      at + count,
+      base + bit,
+      batch,
+      at + count + Int(bit < 64),
+      base + bits.trailing_zeros(),
+      live,
+    )
   }
 }
 
 // Lists a mask's bits a byte at a time, with one vector for each.
-inline fn list_many(mask: u64, base: u32, at: Int, edit batch: Batch) {
+inline fn list_many(mask: u64, base: u32, at: Int, edit batch: Batch, live: ProofOnly<List<Bool>>) {
   require 0 <= at < batch_size
+  proved require is_mask_of(mask, live, base), lists(batch, at, live, 0, base)
+  claim lists(batch, at + mask.count_ones(), live, 0, base + group_size)
 
   var next = at, bases = [base; 8]
   for j in 0..8 {
+    invariant next == at + ones_in_low_bytes(mask, j) and next <= at + j * 8
+    invariant every k in 0..8 { j == 8 or bases[k] == base + j * 8 }
+    invariant lists(batch, next, live, 0, base + j * 8)
+
     byte = u8.wrap(mask >> (j * 8))
-    row = positions[Int(byte)]
-    var slots = [u32(0); 8]
-    for k in 0..8 { slots[k] = bases[k] | u32(row[k]) }
-    for k in 0..8 { batch[next + k] = slots[k] }
+    proof next_byte(mask, j)
+    list_byte(byte, bases, next, edit batch, live)
     next += byte.count_ones()
 
     // This only wraps after the last byte of the last group that a pool can have, and isn't used.
     for k in 0..8 { bases[k] = bases[k] +% 8 }
   }
+}
+
+// Each of the bases is the slot of the byte's lowest bit.
+inline fn list_byte(
+  byte: u8,
+  bases: [u32; 8],
+  at: Int,
+  edit batch: Batch,
+  live: ProofOnly<List<Bool>>,
+) {
+  spec base = bases[0]
+  require 0 <= at <= batch_room - 8
+  proved require base % 8 == 0, every k in 0..8 { bases[k] == base }
+  proved require every slot in base..base + 8 { is_on(live, slot) == has_bit(byte, slot - base) }
+  proved require lists(batch, at, live, 0, base)
+  claim lists(batch, at + byte.count_ones(), live, 0, base + 8)
+
+  row = positions[Int(byte)]
+  proof row_is_right(byte, row)
+  var slots = [u32(0); 8]
+  for k in 0..8 { slots[k] = bases[k] | u32(row[k]) }
+  prove every k in 0..byte.count_ones() { slots[k] == base + row[k] } by {
+    or_adds(base, row[k], 8)
+  }
+
+  for k in 0..8 { batch[at + k] = slots[k] }
+  prove every k in 0..byte.count_ones() { batch[at + k] == base + row[k] }
+  prove every i in at..at + byte.count_ones() { batch[i] == base + row[i - at] }
+  proof extends(old batch, at, base, batch, at + byte.count_ones(), base + 8, live)
 }

@@ -1,0 +1,110 @@
+// Lemmas for batches.stet.
+
+part of batches
+
+// A batch that listed the slots before `from` has had those in from..to added to it.
+proof fn extends(
+  earlier: Batch,
+  at: Int,
+  from: Int,
+  batch: Batch,
+  count: Int,
+  to: Int,
+  live: [Bool],
+) {
+  require lists(earlier, at, live, 0, from), at <= count <= batch_room, 0 <= from <= to
+  require every i in 0..at { batch[i] == earlier[i] }
+  require every i in at..count { from <= batch[i] < to and is_on(live, batch[i]) }
+  require every j in at..count {
+    every i in at..j { batch[i] < batch[j] }
+  }
+
+  require every slot in from..to {
+    if is_on(live, slot) {
+      any i in at..count { batch[i] == slot }
+    }
+  }
+
+  claim lists(batch, count, live, 0, to)
+}
+
+// The build works this out, so that a proof can rely on the table.
+const are_positions_right: Bool = check_positions(positions)
+
+fn check_positions(table: [[u8; 8]]) -> Bool {
+  table.size == 256 and every byte in 0..256 { is_row_for(u8(byte), table[byte]) }
+}
+
+fn is_row_for(byte: u8, row: [u8; 8]) -> Bool {
+  count = byte.count_ones()
+  (every k in 0..count { row[k] < 8 and (byte >> row[k]) & 1 == 1 })
+    and (every k in 0..count {
+      every j in 0..k { row[j] < row[k] }
+    })
+    and every bit in 0..8 {
+      (byte >> bit) & 1 == 0 or any k in 0..count { row[k] == bit }
+    }
+}
+
+proof fn row_is_right(byte: u8, row: [u8; 8]) {
+  spec count = byte.count_ones()
+
+  require row == positions[Int(byte)]
+
+  claim count <= 8
+  claim every k in 0..count { row[k] < 8 and has_bit(byte, row[k]) }
+  claim every k in 0..count {
+    every j in 0..k { row[j] < row[k] }
+  }
+
+  claim every bit in 0..8 {
+    if has_bit(byte, bit) {
+      any k in 0..count { row[k] == bit }
+    }
+  }
+
+  prove are_positions_right
+  prove is_row_for(byte, row)
+}
+
+proof fn or_adds(base: u32, low: u32, step: Int) {
+  require step == 8 or step == 64, base % step == 0, low < step
+  claim base | low == base + low
+}
+
+proof fn lowest_bit(bits: u64) {
+  spec bit = bits.trailing_zeros()
+  spec rest = clear_first_set_bit(bits)
+  claim (bit < 64) == (bits.count_ones() > 0)
+  claim rest.count_ones() == max(bits.count_ones() - 1, 0) by bits
+  claim if bit < 64 {
+    has_bit(bits, bit) and bit < rest.trailing_zeros()
+  } else {
+    rest.trailing_zeros() == 64
+  }
+
+  claim every k in 0..64 {
+    if bit < k < rest.trailing_zeros() { not has_bit(bits, k) }
+  }
+
+  claim every k in 0..64 {
+    if bit < k { has_bit(rest, k) == has_bit(bits, k) }
+  }
+}
+
+spec fn ones_in_low_bytes(mask: u64, bytes: Int) -> Int {
+  require 0 <= bytes <= 8
+
+  if bytes == 8 { mask.count_ones() } else { (mask & ~(~u64(0) <<% (bytes * 8))).count_ones() }
+}
+
+proof fn next_byte(mask: u64, j: Int) {
+  require 0 <= j < 8
+
+  spec byte = u8.wrap(mask >> (j * 8))
+  claim ones_in_low_bytes(mask, j + 1) == ones_in_low_bytes(mask, j) + byte.count_ones() by {
+    cases j
+  }
+
+  claim every k in 0..8 { has_bit(byte, k) == has_bit(mask, j * 8 + k) }
+}
