@@ -6,17 +6,15 @@
 
 pub module
 
-part runs, walks
+part walks
 
 import ./batches { Batch, Count, batch_size, empty_batch, lookahead }
+import ./runs { Runs, retire, skip_run }
 import ./slots as layout { Slot, Slots, group_size }
 
 // Generations start at 1, so that a handle that's read from zeroed bytes never finds anything.
 const first_generation: u32 = 1
 const max_generation: u32 = 0xffff_ffff
-
-// Takes the place of a retired slot's generation.
-const retired_mark: u32 = 0
 
 pub type Generation = u32 where it >= first_generation
 
@@ -43,6 +41,7 @@ Full is Shown {
 
 pub type Pool {
   slots: Slots,
+  runs: Runs = Runs(),
 
   // The number of live objects.
   pub readonly size: Size = 0,
@@ -51,17 +50,7 @@ pub type Pool {
   pub readonly retired: Size = 0,
 
   last_generation: Generation,
-
-  // The number of slots that have ever been used. The rest of the region is untouched.
-  touched: Slot = 0,
-
-  // The start of the run that the next object will be taken from.
-  first_run: Slot = no_run,
-
-  // Whether any object has been given its slot's last generation. Until then nothing can be
-  // retired, so destroying an object doesn't have to load its generation.
-  is_worn: Bool = false,
-} where touched <= slots.capacity
+}
 
 // The size of a region that has room for this many objects.
 pub fn region_size(capacity: Size, object_size: Size) -> Size {
@@ -111,9 +100,16 @@ pub fn Pool.create(edit self) -> Handle fails Full {
     }
   }
 
-  slot = if @first_run != no_run { @take_hole() } else { @take_untouched() }
+  slot = if @runs.has_holes() {
+    @runs.take_hole(edit @slots)
+  } else if @slots.touched < @slots.capacity {
+    @slots.touch()
+  } else {
+    fail Full {}
+  }
+
   generation = @slots.generation(slot) + 1
-  if generation == @last_generation { @is_worn = true }
+  if generation == @last_generation { @runs.is_worn = true }
   @slots.set_generation(slot, generation)
   @slots.set_live(slot)
   @slots.clear(slot)
@@ -137,7 +133,7 @@ pub fn Pool.destroy(edit self, handle: Handle) -> Bool {
 
 // Whether the handle's object is still alive.
 pub inline fn Pool.has(self, handle: Handle) -> Bool {
-  handle.slot < @touched
+  handle.slot < @slots.touched
     and @slots.is_live(handle.slot)
     and @slots.generation(handle.slot) == handle.generation
 }
@@ -152,27 +148,12 @@ inline fn Pool.handle_at(self, slot: Int) -> Handle {
   Handle { slot: u32(slot), generation: @slots.generation(slot) }
 }
 
-fn Pool.take_untouched(edit self) -> Slot fails Full {
-  claim if succeeds {
-    every other: Handle {
-      if @has(other) { other.slot == result or (old self).has(other) }
-    }
-  }
-
-  slot = @touched
-  if slot >= @slots.capacity { fail Full {} }
-  @slots.set_generation(slot, first_generation - 1)
-  if slot % group_size == 0 { @slots.set_mask(slot, 0) }
-  @touched = slot + 1
-  slot
-}
-
 // Destroys the object in a live slot. Inlining this would cost the caller's walk its registers.
 fn Pool.vacate(edit self, slot: Int) {
   claim @slots.has_only_lost(slot, old @slots)
 
-  if not @is_worn and 0 < slot and slot + 1 < @touched {
-    @join_holes(slot)
+  if not @runs.is_worn and 0 < slot and slot + 1 < @slots.touched {
+    @runs.join_holes(edit @slots, slot)
   } else {
     @vacate_anywhere(slot)
   }
@@ -185,12 +166,9 @@ fn Pool.vacate_anywhere(edit self, slot: Int) {
   claim @slots.has_only_lost(slot, old @slots)
 
   is_hole = @slots.generation(slot) < @last_generation
-  @join_runs(slot, is_hole)
-  if not is_hole { @retire(slot) }
-}
-
-fn Pool.retire(edit self, slot: Int) {
-  @slots.set_generation(slot, retired_mark)
-  @join_stretches(slot)
-  @retired += 1
+  @runs.join_runs(edit @slots, slot, is_hole)
+  if not is_hole {
+    retire(edit @slots, slot)
+    @retired += 1
+  }
 }

@@ -1,6 +1,7 @@
 import random
 import sim
 import tasks
+import ./runs { run_length }
 
 // A pool whose slots are all live, and their handles in slot order.
 fn full_pool(capacity: Size, object_size: Size = 4) -> (Pool, List<Handle>) {
@@ -69,9 +70,9 @@ test "both ends of a run store its length as runs join" {
   (filled, handles) = full_pool(7)
   var pool = filled
   for slot in [1, 2, 4, 5] { expect pool.destroy(handles[slot]) }
-  expect List.filled_by(7, slot => pool.run_length(slot)) == [0, 2, 2, 0, 2, 2, 0]
+  expect List.filled_by(7, slot => run_length(pool.slots, slot)) == [0, 2, 2, 0, 2, 2, 0]
   expect pool.destroy(handles[3])
-  expect pool.run_length(1) == 5 and pool.run_length(5) == 5
+  expect run_length(pool.slots, 1) == 5 and run_length(pool.slots, 5) == 5
 }
 
 fn live_slots(pool: Pool) -> List<u32> {
@@ -146,7 +147,7 @@ test "holes and retired slots make one run, and the holes inside it are still fo
   handles = List.filled_by(9, _ => pool.create())
   for slot in [0, 2, 3, 5, 7, 6] { wear_out(edit pool, handles[slot]) }
   for slot in [1, 4] { expect pool.destroy(handles[slot]) }
-  expect pool.run_length(0) == 8 and pool.run_length(7) == 8
+  expect run_length(pool.slots, 0) == 8 and run_length(pool.slots, 7) == 8
   expect live_slots(pool) == [8]
 
   expect List.filled_by(3, _ => pool.create().slot) == [4, 1, 9]
@@ -239,10 +240,10 @@ test "in any other pool, a cursor returns only live objects, even from inside a 
 
 fn expect_run_lengths(pool: Pool, live: [Handle]) {
   var start = 0
-  for end in live.map(handle => Int(handle.slot)).sorted() + [pool.touched] {
+  for end in live.map(handle => Int(handle.slot)).sorted() + [pool.slots.touched] {
     if end > start {
-      expect pool.run_length(start) == end - start
-      expect pool.run_length(end - 1) == end - start
+      expect run_length(pool.slots, start) == end - start
+      expect run_length(pool.slots, end - 1) == end - start
     }
 
     start = end + 1

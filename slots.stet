@@ -36,8 +36,12 @@ pub type Slots {
   masks_at: Size,
   generations_at: Size,
   live_groups: Summary,
+
+  // The number of slots that have ever been used. The rest of the region is untouched.
+  pub readonly touched: Slot = 0,
 }
-  where object_size <= body_size,
+  where touched <= capacity,
+    object_size <= body_size,
     notes_size <= body_size,
     masks_at == capacity * body_size,
     generations_at == masks_at + group_count(capacity) * mask_size,
@@ -88,6 +92,21 @@ pub fn Slots.object(self, slot: Int) -> edit [u8] {
 
   at = @body_at(slot)
   @region[at..at + @object_size]
+}
+
+// Starts to use the next untouched slot, which is then empty and has the generation 0.
+pub fn Slots.touch(edit self) -> Slot {
+  require @touched < @capacity
+  claim result == old @touched and @touched == result + 1
+  claim every slot in 0..result {
+    @is_live(slot) == (old self).is_live(slot) and @generation(slot) == (old self).generation(slot)
+  }
+
+  slot = @touched
+  @set_generation(slot, 0)
+  if slot % group_size == 0 { @set_mask(slot, 0) }
+  @touched = slot + 1
+  slot
 }
 
 // Zeroes a body. A small one takes a few overlapping stores, which cost less than a call to fill.

@@ -13,25 +13,25 @@ const batch_reach = 1024 * group_size
 const batch_jumps = 32
 
 // Whether jumping over every run is faster than reading the masks. These limits came from timing.
-fn Pool.is_nearly_empty(self) -> Bool { @size <= 32 + @touched / 256 }
+fn Pool.is_nearly_empty(self) -> Bool { @size <= 32 + @slots.touched / 256 }
 
-fn Pool.is_dense(self) -> Bool { @size > @touched / 16 }
+fn Pool.is_dense(self) -> Bool { @size > @slots.touched / 16 }
 
 // Calls visit with each object's handle and bytes. It stops at the first call that fails.
 pub fn Pool.each<E>(self, visit: fn(Handle, [u8]) fails E) fails E {
   if @is_nearly_empty() {
-    var slot = @skip_run(0)
-    while slot < @touched {
-      decreases @touched - slot
+    var slot = skip_run(@slots, 0)
+    while slot < @slots.touched {
+      decreases @slots.touched - slot
 
       visit(@handle_at(slot), @slots.object(slot))
-      slot = @skip_run(slot + 1)
+      slot = skip_run(@slots, slot + 1)
     }
 
     return
   }
 
-  var batch = empty_batch(), count = @gather(0, @touched, edit batch)
+  var batch = empty_batch(), count = @gather(0, @slots.touched, edit batch)
   while count > 0 {
     for i in 0..count {
       @slots.prefetch(batch[i + lookahead])
@@ -39,7 +39,7 @@ pub fn Pool.each<E>(self, visit: fn(Handle, [u8]) fails E) fails E {
       visit(@handle_at(slot), @slots.object(slot))
     }
 
-    count = @gather(batch[count - 1] + 1, @touched, edit batch)
+    count = @gather(batch[count - 1] + 1, @slots.touched, edit batch)
   }
 }
 
@@ -47,12 +47,12 @@ pub fn Pool.each<E>(self, visit: fn(Handle, [u8]) fails E) fails E {
 // first call that fails, and keeps that object.
 pub fn Pool.retain<E>(edit self, keep: fn(Handle, edit [u8]) -> Bool fails E) fails E {
   if @is_nearly_empty() {
-    var slot = @skip_run(0)
-    while slot < @touched {
-      decreases @touched - slot
+    var slot = skip_run(@slots, 0)
+    while slot < @slots.touched {
+      decreases @slots.touched - slot
 
       // This is read first, because destroying the object would bury the start of the next run.
-      upcoming = @skip_run(slot + 1)
+      upcoming = skip_run(@slots, slot + 1)
       if not keep(@handle_at(slot), edit @slots.object(slot)) { @vacate(slot) }
       slot = upcoming
     }
@@ -60,7 +60,7 @@ pub fn Pool.retain<E>(edit self, keep: fn(Handle, edit [u8]) -> Bool fails E) fa
     return
   }
 
-  var batch = empty_batch(), count = @gather(0, @touched, edit batch)
+  var batch = empty_batch(), count = @gather(0, @slots.touched, edit batch)
   while count > 0 {
     // The slots to vacate are moved to the front of the batch, which takes no branch. The closure
     // can't see the pool, so it can't tell that they're vacated later.
@@ -79,7 +79,7 @@ pub fn Pool.retain<E>(edit self, keep: fn(Handle, edit [u8]) -> Bool fails E) fa
     }
 
     @vacate_all(batch[..doomed])
-    count = @gather(upcoming, @touched, edit batch)
+    count = @gather(upcoming, @slots.touched, edit batch)
   }
 }
 
@@ -109,9 +109,9 @@ pub type Cursor {
 // Starts a walk that may create and destroy any objects: "while pool.next(edit cursor) is …".
 pub inline fn Pool.cursor(self) -> Cursor {
   // The first batch has one slot, so that a caller who only wants that one doesn't pay for more.
-  var cursor = Cursor { end: @touched, batch: empty_batch() }
-  first = @skip_run(0)
-  if first < @touched {
+  var cursor = Cursor { end: @slots.touched, batch: empty_batch() }
+  first = skip_run(@slots, 0)
+  if first < @slots.touched {
     cursor.batch[0] = u32(first)
     cursor.count = 1
   }
@@ -125,7 +125,7 @@ pub inline fn Pool.cursor(self) -> Cursor {
 // This takes constant time, whatever was destroyed since the last step. It panics if the cursor
 // came from a pool that had touched more slots than this one has.
 pub inline fn Pool.next(self, edit cursor: Cursor) -> Handle? {
-  require cursor.end <= @touched
+  require cursor.end <= @slots.touched
   claim never allocates
   claim terminates
   claim if result is some(handle) { @has(handle) }
@@ -145,7 +145,7 @@ pub inline fn Pool.next(self, edit cursor: Cursor) -> Handle? {
       @slots.prefetch(cursor.batch[cursor.at + lookahead])
       slot = cursor.batch[cursor.at]
       cursor.at += 1
-      if slot < @touched and @slots.is_live(slot) {
+      if slot < @slots.touched and @slots.is_live(slot) {
         cursor.upcoming = slot + 1
         return @handle_at(slot)
       }
@@ -163,15 +163,15 @@ pub inline fn Pool.next(self, edit cursor: Cursor) -> Handle? {
 // Whether the slot that a cursor will look at next is live.
 spec fn Pool.is_ready(self, cursor: Cursor) -> Bool {
   cursor.at < cursor.count
-    and cursor.batch[cursor.at] < @touched
+    and cursor.batch[cursor.at] < @slots.touched
     and @slots.is_live(cursor.batch[cursor.at])
 }
 
 // Lists the next live slots of a walk, as `resume` would find them, and returns how many it listed.
 // That's 0 only if there are no more before `end`.
 fn Pool.gather(self, from: Slot, end: Slot, edit batch: Batch) -> Count {
-  require end <= @touched
-  claim if result > 0 { batch[0] < @touched and @slots.is_live(batch[0]) }
+  require end <= @slots.touched
+  claim if result > 0 { batch[0] < @slots.touched and @slots.is_live(batch[0]) }
 
   slot = @resume(from, end)
   if slot >= end { return 0 }
@@ -187,14 +187,14 @@ fn Pool.gather(self, from: Slot, end: Slot, edit batch: Batch) -> Count {
 
 // Lists a live slot, and some of those after it.
 fn Pool.list_from(self, first: Slot, end: Slot, edit batch: Batch) -> Count {
-  require first < end <= @touched
+  require first < end <= @slots.touched
 
   if @is_nearly_empty() {
     var slot = first, count = 0
     while slot < end and count < batch_jumps {
       batch[count] = u32(slot)
       count += 1
-      slot = @skip_run(slot + 1)
+      slot = skip_run(@slots, slot + 1)
     }
 
     return count
@@ -213,10 +213,10 @@ fn Pool.list_from(self, first: Slot, end: Slot, edit batch: Batch) -> Count {
 // The first live slot from this one on, which may lie inside a run. If there's none before `end`,
 // it returns `end` or more.
 fn Pool.resume(self, from: Slot, end: Slot) -> Int {
-  require end <= @touched
+  require end <= @slots.touched
 
   if from >= end { return end }
-  if from == 0 { return @skip_run(0) }
+  if from == 0 { return skip_run(@slots, 0) }
 
   last = from - 1
   mask = @slots.mask(last)
@@ -225,6 +225,6 @@ fn Pool.resume(self, from: Slot, end: Slot) -> Int {
   if ahead != 0 { return first + ahead.trailing_zeros() }
 
   // A run starts after the group's last live slot. With none, nothing shows where its ends are.
-  if mask != 0 { return @skip_run(first + mask.bit_width()) }
+  if mask != 0 { return skip_run(@slots, first + mask.bit_width()) }
   @slots.first_live_after_group(last) else end
 }
