@@ -8,7 +8,7 @@ part proofs/batches
 
 import cost
 import masks as bit_masks { clear_first_set_bit }
-import ./slots { Slot, group_size }
+import ./slots { Slot, group_size, is_mask_of, is_on }
 
 // A batch is closed once it has this many slots.
 pub const batch_size = 512
@@ -38,8 +38,6 @@ const positions: List<[u8; 8]> = List.filled_by(256, byte => {
   row
 })
 
-pub spec fn is_on(flags: [Bool], slot: Int) -> Bool { 0 <= slot < flags.size and flags[slot] }
-
 // Whether a batch starts with just the live slots in from..to, in rising order.
 pub spec fn lists(batch: Batch, count: Int, live: [Bool], from: Int, to: Int) -> Bool {
   0 <= count <= batch_room
@@ -68,12 +66,6 @@ pub spec fn flags_of(masks: [u8], first: Slot) -> [Bool] {
   claim every slot in 0..result.size { result[slot] == is_in_masks(masks, first, slot) }
 
   range_list(0, 1 << 32).map(slot => is_in_masks(masks, first, slot))
-}
-
-// Whether a mask has the flags of the group that starts at `base`.
-spec fn is_mask_of(mask: u64, live: [Bool], base: Int) -> Bool {
-  base % group_size == 0
-    and every slot in base..base + 64 { is_on(live, slot) == has_bit(mask, slot - base) }
 }
 
 pub inline fn empty_batch() -> Batch { [0; batch_room] }

@@ -150,7 +150,7 @@ inline fn Pool.handle_at(self, slot: Int) -> Handle {
 
 // Destroys the object in a live slot. Inlining this would cost the caller's walk its registers.
 fn Pool.vacate(edit self, slot: Int) {
-  claim @slots.has_only_lost(slot, old @slots)
+  claim @slots.live == (old @slots.live).with_item_at(slot, false)
 
   if not @runs.is_worn and 0 < slot and slot + 1 < @slots.touched {
     @runs.join_holes(edit @slots, slot)
@@ -163,7 +163,7 @@ fn Pool.vacate(edit self, slot: Int) {
 
 // This also handles the first and last slots, and pools that have begun to wear out.
 fn Pool.vacate_anywhere(edit self, slot: Int) {
-  claim @slots.has_only_lost(slot, old @slots)
+  claim @slots.live == (old @slots.live).with_item_at(slot, false)
 
   is_hole = @slots.generation(slot) < @last_generation
   @runs.join_runs(edit @slots, slot, is_hole)

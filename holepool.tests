@@ -332,7 +332,10 @@ test "a walk doesn't look inside a long run, even if the object before it was de
   expect pool.next(edit cursor) == handles[2] and not pool.is_nearly_empty()
   for slot in each([2].list(), [0, 1, 2].list()) { expect pool.destroy(handles[slot]) }
 
-  for slot in [batch_reach + 100, survivor - 100] { pool.slots.set_mask(slot, ~u64(0)) }
+  for slot in [batch_reach + 100, survivor - 100] {
+    layout.forge_mask(edit pool.slots, slot, ~u64(0))
+  }
+
   expect pool.next(edit cursor) == handles[survivor]
   expect live_slots(pool).size == pool.size
 }

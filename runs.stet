@@ -63,7 +63,7 @@ fn Runs.has_hole(self, slots: Slots, start: Int, length: Slot) -> Bool {
 
 // Makes a live slot empty, and joins it to the runs on either side.
 pub inline fn Runs.join_runs(edit self, edit slots: Slots, slot: Int, is_hole: Bool) {
-  claim slots.has_only_lost(slot, old slots)
+  claim slots.live == (old slots.live).with_item_at(slot, false)
 
   before = if slot > 0 { run_length(slots, slot - 1) } else { 0 }
   after = if slot + 1 < slots.touched { run_length(slots, slot + 1) } else { 0 }
@@ -85,7 +85,7 @@ pub inline fn Runs.join_runs(edit self, edit slots: Slots, slot: Int, is_hole: B
 // mustn't be written goes to this slot's own body instead, where it's ignored or overwritten.
 pub inline fn Runs.join_holes(edit self, edit slots: Slots, slot: Int) {
   require 0 < slot, slot + 1 < slots.touched
-  claim slots.has_only_lost(slot, old slots)
+  claim slots.live == (old slots.live).with_item_at(slot, false)
 
   is_live_before = slots.is_live(slot - 1)
   is_live_after = slots.is_live(slot + 1)
@@ -130,8 +130,6 @@ pub fn retire(edit slots: Slots, slot: Int) {
 // Takes the last hole out of the list's first run, and returns it. Any retired slots after it
 // become a run of their own.
 pub inline fn Runs.take_hole(edit self, edit slots: Slots) -> Slot {
-  claim slots.has_same_tags(old slots)
-
   start = @first_run
   last = start + slots.note(start, :run_length) - 1
   after = retired_length(slots, last)
@@ -145,15 +143,11 @@ pub inline fn Runs.take_hole(edit self, edit slots: Slots) -> Slot {
 }
 
 inline fn mark_run(edit slots: Slots, start: Int, length: Slot) {
-  claim slots.has_same_tags(old slots)
-
   slots.set_note(start, :run_length, length)
   slots.set_note(start + length - 1, :run_length, length)
 }
 
 fn Runs.link_run(edit self, edit slots: Slots, start: Int) {
-  claim slots.has_same_tags(old slots)
-
   slots.set_note(start, :previous_run, no_run)
   slots.set_note(start, :next_run, @first_run)
   if @first_run != no_run { slots.set_note(@first_run, :previous_run, start) }
@@ -161,8 +155,6 @@ fn Runs.link_run(edit self, edit slots: Slots, start: Int) {
 }
 
 fn Runs.unlink_run(edit self, edit slots: Slots, start: Int) {
-  claim slots.has_same_tags(old slots)
-
   previous = slots.note(start, :previous_run)
   next = slots.note(start, :next_run)
   if previous == no_run { @first_run = next } else { slots.set_note(previous, :next_run, next) }

@@ -8,7 +8,7 @@
 //
 // Beside the region is a summary of which groups have a live slot.
 
-import ./summary { Summary }
+import ./summary { Summary, first_bit_from, with_bit }
 
 // The number of a slot, or a count of slots. Both are stored in 32 bits.
 pub type Slot = Int where 0 <= it <= max_slots
@@ -22,6 +22,83 @@ pub table Note   | offset: Int {
   next_run       | 4
   run_length     | 8
   retired_length | 12
+}
+
+// Each kind of note, for every touched slot. A live slot's mean nothing.
+pub spec data Notes {
+  previous: List<Slot> = [],
+  next: List<Slot> = [],
+  run_lengths: List<Slot> = [],
+  retired_lengths: List<Slot> = [],
+}
+
+pub spec fn Notes.of_kind(self, note: Note) -> [Slot] {
+  match note {
+    :previous_run => @previous
+    :next_run => @next
+    :run_length => @run_lengths
+    :retired_length => @retired_lengths
+  }
+}
+
+pub spec fn Notes.has_size(self, size: Int) -> Bool {
+  @previous.size == size
+    and @next.size == size
+    and @run_lengths.size == size
+    and @retired_lengths.size == size
+}
+
+pub spec fn Notes.with_note(self, slot: Int, note: Note, value: Slot) -> Notes {
+  require 0 <= slot < @of_kind(note).size
+
+  match note {
+    :previous_run => Notes { ..self, previous: @previous.with_item_at(slot, value) }
+    :next_run => Notes { ..self, next: @next.with_item_at(slot, value) }
+    :run_length => Notes { ..self, run_lengths: @run_lengths.with_item_at(slot, value) }
+    :retired_length => Notes { ..self, retired_lengths: @retired_lengths.with_item_at(slot, value) }
+  }
+}
+
+// Whether each slot but one has the notes that it had before.
+pub spec fn Notes.differ_only_at(self, changed: Int, before: Notes) -> Bool {
+  is_same_but(@previous, before.previous, changed)
+    and is_same_but(@next, before.next, changed)
+    and is_same_but(@run_lengths, before.run_lengths, changed)
+    and is_same_but(@retired_lengths, before.retired_lengths, changed)
+}
+
+pub spec fn is_same_but(now: [Slot], before: [Slot], changed: Int) -> Bool {
+  before.size <= now.size
+    and every slot in 0..before.size { slot == changed or now[slot] == before[slot] }
+}
+
+// Whether the body that starts at this byte holds a slot's notes.
+spec fn Notes.are_in(self, region: [u8], at: Int, slot: Int) -> Bool {
+  0 <= at <= region.size - notes_size
+    and 0 <= slot < @next.size
+    and @has_size(@next.size)
+    and region.load_le32(at + Note.previous_run.offset) == @previous[slot]
+    and region.load_le32(at + Note.next_run.offset) == @next[slot]
+    and region.load_le32(at + Note.run_length.offset) == @run_lengths[slot]
+    and region.load_le32(at + Note.retired_length.offset) == @retired_lengths[slot]
+}
+
+// Takes whatever a body holds as its slot's notes. The slot may be a new one, at the end.
+spec fn Notes.with_body(self, region: [u8], at: Int, slot: Int) -> Notes {
+  require 0 <= at <= region.size - notes_size, 0 <= slot <= @next.size, @has_size(@next.size)
+
+  Notes {
+    previous: put(@previous, slot, region.load_le32(at + Note.previous_run.offset)),
+    next: put(@next, slot, region.load_le32(at + Note.next_run.offset)),
+    run_lengths: put(@run_lengths, slot, region.load_le32(at + Note.run_length.offset)),
+    retired_lengths: put(@retired_lengths, slot, region.load_le32(at + Note.retired_length.offset)),
+  }
+}
+
+spec fn put(values: [Slot], at: Int, value: Slot) -> List<Slot> {
+  require 0 <= at <= values.size
+
+  if at < values.size { values.with_item_at(at, value) } else { values + [value] }
 }
 
 const notes_size = 16
@@ -39,6 +116,11 @@ pub type Slots {
 
   // The number of slots that have ever been used. The rest of the region is untouched.
   pub readonly touched: Slot = 0,
+
+  // What the region says of each touched slot, as plain lists for claims to read.
+  pub readonly live: ProofOnly<List<Bool>> = proof_only([]),
+  pub readonly generations: ProofOnly<List<u32>> = proof_only([]),
+  pub readonly notes: ProofOnly<Notes> = proof_only(Notes {}),
 }
   where touched <= capacity,
     object_size <= body_size,
@@ -46,15 +128,47 @@ pub type Slots {
     masks_at == capacity * body_size,
     generations_at == masks_at + group_count(capacity) * mask_size,
     generations_at + capacity * generation_size <= region.size
+  claim @body_size == max(@object_size, notes_size)
+  claim @live.size == @touched and @generations.size == @touched and @notes.has_size(@touched)
+  claim every slot in 0..@touched {
+    @region.load_le32(@generations_at + slot * generation_size) == @generations[slot]
+  }
+  claim every slot in 0..group_count(@touched) * group_size {
+    has_bit(@region.load_le64(@masks_at + slot / group_size * mask_size), slot % group_size)
+      == is_on(@live, slot)
+  }
+  claim every slot in 0..@touched {
+    @live[slot] or @notes.are_in(@region, slot * @body_size, slot)
+  }
+  // The summary has just the groups that have a live slot.
   claim group_count(@capacity) <= @live_groups.room()
+  claim every group in 0..@live_groups.room() {
+    @live_groups.has(group) == has_any_on(@live, group)
+  }
+
+pub spec fn is_on(flags: [Bool], slot: Int) -> Bool { 0 <= slot < flags.size and flags[slot] }
+
+spec fn has_any_on(flags: [Bool], group: Int) -> Bool {
+  any slot in group * group_size..(group + 1) * group_size { is_on(flags, slot) }
+}
+
+// Whether a slot is the first live one from `from` on, or is the end if there's none.
+pub spec fn is_next_live(live: [Bool], from: Int, slot: Int) -> Bool {
+  0 <= from <= slot <= live.size
+    and (slot == live.size or live[slot])
+    and every other in from..slot { not live[other] }
+}
+
+// Whether a mask has the flags of the group that starts at `base`.
+pub spec fn is_mask_of(mask: u64, live: [Bool], base: Int) -> Bool {
+  base % group_size == 0
+    and every slot in base..base + 64 { is_on(live, slot) == has_bit(mask, slot - base) }
+}
 
 // The number of groups that the first so many slots are in.
 pub fn group_count(slots: Size) -> Size { (slots + group_size - 1) / group_size }
 
-pub fn group_of(slot: Slot) -> Slot { slot >> 6 }
-
-// A slot's bit in its group's mask.
-fn bit_of(slot: Slot) -> u64 { u64(1) << (slot & 63) }
+pub fn group_of(slot: Slot) -> Slot { slot / group_size }
 
 fn body_size_for(object_size: Size) -> Size { max(object_size, notes_size) }
 
@@ -88,30 +202,50 @@ pub fn Slots.new(take region: List<u8>, object_size: Size) -> Slots {
 }
 
 pub fn Slots.object(self, slot: Int) -> edit [u8] {
-  require 0 <= slot < @capacity
+  require 0 <= slot < @touched, @is_live(slot)
 
   at = @body_at(slot)
   @region[at..at + @object_size]
+}
+
+// Whether each object that's live in both states has the same bytes in both.
+pub spec fn Slots.keeps_objects(self, before: Slots) -> Bool {
+  every slot in 0..min(@touched, before.touched) {
+    if @live[slot] and before.live[slot] { @bytes_of(slot) == before.bytes_of(slot) }
+  }
+}
+
+pub spec fn Slots.bytes_of(self, slot: Int) -> [u8] {
+  require 0 <= slot < @touched
+
+  @region[slot * @body_size..slot * @body_size + @object_size]
 }
 
 // Starts to use the next untouched slot, which is then empty and has the generation 0.
 pub fn Slots.touch(edit self) -> Slot {
   require @touched < @capacity
   claim result == old @touched and @touched == result + 1
-  claim every slot in 0..result {
-    @is_live(slot) == (old self).is_live(slot) and @generation(slot) == (old self).generation(slot)
-  }
+  claim @live == old @live + [false] and @generations == old @generations + [u32(0)]
+  claim @notes.differ_only_at(result, old @notes) and @keeps_objects(old self)
 
   slot = @touched
-  @set_generation(slot, 0)
-  if slot % group_size == 0 { @set_mask(slot, 0) }
+  (generation_at, mask_at) = (@generation_at(slot), @mask_at(slot))
+  @region.store_le32(generation_at, 0)
+  if slot % group_size == 0 { @region.store_le64(mask_at, 0) }
   @touched = slot + 1
+  @live = proof_only(@live + [false])
+  @generations = proof_only(@generations + [u32(0)])
+  @notes = proof_only(@notes.with_body(@region, slot * @body_size, slot))
   slot
 }
 
 // Zeroes a body. A small one takes a few overlapping stores, which cost less than a call to fill.
 pub inline fn Slots.clear(edit self, slot: Int) {
-  claim @has_same_tags(old self)
+  proved require is_on(@live, slot)
+  claim every byte in @bytes_of(slot) { byte == 0 }
+  claim every other in 0..@touched {
+    other == slot or @bytes_of(other) == (old self).bytes_of(other)
+  }
 
   start = @body_at(slot)
   end = start + @body_size
@@ -126,85 +260,92 @@ pub inline fn Slots.clear(edit self, slot: Int) {
   }
 }
 
-// Whether two states agree on which slots are live, and on their generations.
-pub spec fn Slots.has_same_tags(self, other: Slots) -> Bool {
-  @capacity == other.capacity and every slot in 0..@capacity {
-    @mask(slot) == other.mask(slot) and @generation(slot) == other.generation(slot)
-  }
-}
-
-// Whether a slot is empty, and each of the others is as live, and of the same generation, as
-// before.
-pub spec fn Slots.has_only_lost(self, lost: Int, before: Slots) -> Bool {
-  @capacity == before.capacity and every slot in 0..@capacity {
-    if slot == lost {
-      not @is_live(slot)
-    } else {
-      @is_live(slot) == before.is_live(slot) and @generation(slot) == before.generation(slot)
-    }
-  }
-}
-
 pub inline fn Slots.note(self, slot: Int, note: Note) -> Slot {
+  require 0 <= slot < @touched
+  claim @live[slot] or result == @notes.of_kind(note)[slot]
+
   @region.load_le32(@body_at(slot) + note.offset)
 }
 
 pub inline fn Slots.set_note(edit self, slot: Int, note: Note, value: Slot) {
-  claim @has_same_tags(old self)
+  require 0 <= slot < @touched
+  claim @notes == (old @notes).with_note(slot, note, value)
+  claim @live[slot] or @keeps_objects(old self)
 
   @region.store_le32(@body_at(slot) + note.offset, u32(value))
+  @notes = proof_only(@notes.with_note(slot, note, value))
 }
 
-pub inline fn Slots.generation(self, slot: Int) -> u32 { @region.load_le32(@generation_at(slot)) }
+pub inline fn Slots.generation(self, slot: Int) -> u32 {
+  require 0 <= slot < @touched
+  claim result == @generations[slot]
+
+  @region.load_le32(@generation_at(slot))
+}
 
 pub inline fn Slots.set_generation(edit self, slot: Int, generation: u32) {
-  claim every other in 0..@capacity {
-    @mask(other) == (old self).mask(other)
-      and @generation(other)
-        == if other == slot { generation } else { (old self).generation(other) }
-  }
+  require 0 <= slot < @touched
+  claim @generations == (old @generations).with_item_at(slot, generation)
+  claim @keeps_objects(old self)
 
   @region.store_le32(@generation_at(slot), generation)
+  @generations = proof_only(@generations.with_item_at(slot, generation))
 }
 
 // The mask of the group that this slot is in.
-pub inline fn Slots.mask(self, slot: Int) -> u64 { @region.load_le64(@mask_at(slot)) }
+pub inline fn Slots.mask(self, slot: Int) -> u64 {
+  require 0 <= slot < @touched
+  claim is_mask_of(result, @live, slot - slot % group_size)
+  claim (result != 0) == has_any_on(@live, group_of(slot))
 
-pub inline fn Slots.set_mask(edit self, slot: Int, mask: u64) {
-  claim every other in 0..@capacity {
-    @generation(other) == (old self).generation(other)
-      and @mask(other)
-        == if group_of(other) == group_of(slot) { mask } else { (old self).mask(other) }
+  mask = @region.load_le64(@mask_at(slot))
+  prove if mask != 0 {
+    is_on(@live, slot - slot % group_size + first_bit_from(mask, 0))
   }
 
-  @region.store_le64(@mask_at(slot), mask)
+  mask
 }
 
-pub inline fn Slots.is_live(self, slot: Int) -> Bool { (@mask(slot) >> (slot & 63)) & 1 == 1 }
+pub inline fn Slots.is_live(self, slot: Int) -> Bool {
+  require 0 <= slot < @touched
+  claim result == @live[slot]
+
+  (@mask(slot) >> (slot & 63)) & 1 == 1
+}
 
 pub inline fn Slots.set_live(edit self, slot: Int) {
-  claim every other in 0..@capacity {
-    @generation(other) == (old self).generation(other)
-      and @is_live(other) == (other == slot or (old self).is_live(other))
-  }
+  require 0 <= slot < @touched
+  claim @live == (old @live).with_item_at(slot, true) and @keeps_objects(old self)
 
   mask = @mask(slot)
-  @set_mask(slot, mask | bit_of(slot))
+  @region.store_le64(@mask_at(slot), with_bit(mask, slot % group_size, true))
   if mask == 0 { @live_groups.set(group_of(slot), true) }
+  @live = proof_only(@live.with_item_at(slot, true))
 }
 
 pub inline fn Slots.set_empty(edit self, slot: Int) {
-  claim @has_only_lost(slot, old self)
+  require 0 <= slot < @touched
+  claim @live == (old @live).with_item_at(slot, false) and @keeps_objects(old self)
+  claim @notes.differ_only_at(slot, old @notes)
 
-  mask = @mask(slot) & ~bit_of(slot)
-  @set_mask(slot, mask)
+  mask = with_bit(@mask(slot), slot % group_size, false)
+  @region.store_le64(@mask_at(slot), mask)
   if mask == 0 { @live_groups.set(group_of(slot), false) }
+  @live = proof_only(@live.with_item_at(slot, false))
+  @notes = proof_only(@notes.with_body(@region, slot * @body_size, slot))
 }
 
-// The first live slot in any group after this slot's.
-pub fn Slots.first_live_after_group(self, slot: Slot) -> Int? {
-  first = (try @live_groups.first_from(group_of(slot) + 1)) * group_size
-  first + @mask(first).trailing_zeros()
+// The first live slot in any group after this slot's, or `touched` if there's none.
+pub fn Slots.first_live_after_group(self, slot: Slot) -> Int {
+  require slot < @touched
+  claim is_next_live(@live, min(slot - slot % group_size + group_size, @touched), result)
+
+  prove every other in 0..@touched {
+    if @live[other] { @live_groups.has(other / group_size) }
+  }
+
+  group = @live_groups.first_from(group_of(slot) + 1) else return @touched
+  group * group_size + first_bit_from(@mask(group * group_size), 0)
 }
 
 // Whether the bodies are too many to stay in a core's own cache. If they aren't, prefetching them

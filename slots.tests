@@ -23,13 +23,24 @@ test "a region has a slot for each body and 8 bytes, as it always had" {
   expect Slots(List.filled(92, u8(0)), 24).capacity == 3
 }
 
+// Slots that are all live, in a region of junk.
+fn live_slots(count: Size, object_size: Size) -> Slots {
+  var slots = Slots(List.filled(region_size(count, object_size), u8(0xee)), object_size)
+  for _ in 0..count {
+    slot = slots.touch()
+    slots.set_live(slot)
+  }
+
+  slots
+}
+
 test "no part of a slot overlaps another, or another slot" {
   object_size = each(0, 1, 15, 16, 17, 64)
   last = each(2, 63, 64)
-  var slots = Slots(List.filled(region_size(last + 1, object_size), u8(0xee)), object_size)
+  var slots = live_slots(last + 1, object_size)
   for slot in 0..=last {
     slots.set_generation(slot, u32(0xffff_ff00 + slot))
-    slots.set_mask(slot, ~u64(group_of(slot)))
+    forge_mask(edit slots, slot, ~u64(2 << group_of(slot)))
   }
 
   slots.object(0).fill(1)
@@ -41,13 +52,13 @@ test "no part of a slot overlaps another, or another slot" {
   expect Note.all.all(note => slots.note(1, note) == max_slots - Int(note))
   for slot in 0..=last {
     expect slots.generation(slot) == 0xffff_ff00 + slot
-    expect slots.mask(slot) == ~u64(group_of(slot))
+    expect slots.mask(slot) == ~u64(2 << group_of(slot))
   }
 }
 
 test "clearing a slot zeroes its object, and leaves its neighbors alone" {
   for object_size in 0..=80 {
-    var slots = Slots(List.filled(region_size(3, object_size), u8(0xee)), object_size)
+    var slots = live_slots(3, object_size)
     slots.clear(1)
     expect slots.object(1) == List.filled(object_size, u8(0))
     for slot in [0, 2] {

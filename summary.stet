@@ -107,7 +107,7 @@ inline fn set_bit(edit words: [u64], at: Size, is_on: Bool) -> u64 {
   word
 }
 
-inline fn with_bit(word: u64, bit: Int, is_on: Bool) -> u64 {
+pub inline fn with_bit(word: u64, bit: Int, is_on: Bool) -> u64 {
   require 0 <= bit < 64
   claim every k in 0..64 {
     has_bit(result, k) == if k == bit { is_on } else { has_bit(word, k) }
@@ -181,7 +181,7 @@ spec fn Summary.passes_no_member(self, from: Int, level: Int, at: Int) -> Bool {
 }
 
 // The lowest set bit from this one on, or 64 if there's none.
-inline fn first_bit_from(word: u64, from: Int) -> Int {
+pub inline fn first_bit_from(word: u64, from: Int) -> Int {
   require 0 <= from < 64
   claim from <= result <= 64
   claim if result < 64 { has_bit(word, result) } else { from > 0 or word == 0 }

@@ -226,5 +226,5 @@ fn Pool.resume(self, from: Slot, end: Slot) -> Int {
 
   // A run starts after the group's last live slot. With none, nothing shows where its ends are.
   if mask != 0 { return skip_run(@slots, first + mask.bit_width()) }
-  @slots.first_live_after_group(last) else end
+  @slots.first_live_after_group(last)
 }
