@@ -109,6 +109,16 @@ pub proof fn insert_wall(
   unfold are_measured(walls.with_item_at(slot, true), now)
 }
 
+pub proof fn write_on_wall(walls: [Bool], before: [Slot], slot: Int, now: [Slot]) {
+  require are_measured(walls, before),
+    is_on(walls, slot),
+    is_same_outside(now, before, slot, slot + 1)
+  claim are_measured(walls, now)
+
+  unfold are_measured(walls, before)
+  unfold are_measured(walls, now)
+}
+
 pub proof fn append_wall(walls: [Bool], before: [Slot], now: [Slot]) {
   require are_measured(walls, before), now.size == walls.size + 1
   require every slot in 0..walls.size { now[slot] == before[slot] }

@@ -9,7 +9,7 @@ pub module
 part walks
 
 import ./batches { Batch, Count, batch_size, empty_batch, lookahead }
-import ./runs { Runs, retire, skip_run }
+import ./runs { Runs, retired_mark, skip_run }
 import ./slots as layout { Slot, Slots, group_size }
 
 // Generations start at 1, so that a handle that's read from zeroed bytes never finds anything.
@@ -51,6 +51,15 @@ pub type Pool {
 
   last_generation: Generation,
 }
+  // The lengths of the runs and stretches are right, and just the runs that have holes are listed.
+  claim @runs.describes(@slots)
+  claim @size == @slots.live.count(is_live => is_live)
+  claim @retired == @slots.generations.count(generation => generation == retired_mark)
+  // No generation is past the last, and no hole has reached it.
+  claim every slot, generation in @slots.generations {
+    generation < @last_generation
+      or (generation == @last_generation and @slots.live[slot] and @runs.is_worn)
+  }
 
 // The size of a region that has room for this many objects.
 pub fn region_size(capacity: Size, object_size: Size) -> Size {
@@ -108,12 +117,15 @@ pub fn Pool.create(edit self) -> Handle fails Full {
     fail Full {}
   }
 
+  spec taken = @slots
+  prove @runs.has_given_up(taken, slot)
   generation = @slots.generation(slot) + 1
   if generation == @last_generation { @runs.is_worn = true }
   @slots.set_generation(slot, generation)
   @slots.set_live(slot)
   @slots.clear(slot)
   @size += 1
+  proof runs.filled(@runs, taken, slot, @slots)
   Handle { slot: u32(slot), generation }
 }
 
@@ -150,25 +162,38 @@ inline fn Pool.handle_at(self, slot: Int) -> Handle {
 
 // Destroys the object in a live slot. Inlining this would cost the caller's walk its registers.
 fn Pool.vacate(edit self, slot: Int) {
-  claim @slots.live == (old @slots.live).with_item_at(slot, false)
+  require 0 <= slot < @slots.touched, @slots.is_live(slot)
+  claim @has_only_lost(slot, old self)
 
   if not @runs.is_worn and 0 < slot and slot + 1 < @slots.touched {
     @runs.join_holes(edit @slots, slot)
+    @size -= 1
   } else {
     @vacate_anywhere(slot)
   }
-
-  @size -= 1
 }
 
 // This also handles the first and last slots, and pools that have begun to wear out.
 fn Pool.vacate_anywhere(edit self, slot: Int) {
-  claim @slots.live == (old @slots.live).with_item_at(slot, false)
+  proved require layout.is_on(@slots.live, slot)
+  claim @has_only_lost(slot, old self)
 
   is_hole = @slots.generation(slot) < @last_generation
   @runs.join_runs(edit @slots, slot, is_hole)
-  if not is_hole {
-    retire(edit @slots, slot)
-    @retired += 1
-  }
+  if not is_hole { @retired += 1 }
+  @size -= 1
+}
+
+// Whether a slot has been emptied, and retired if it was worn out, and the others are as they were.
+spec fn Pool.has_only_lost(self, slot: Int, before: Pool) -> Bool {
+  generations = before.slots.generations
+  0 <= slot < generations.size
+    and @slots.live == before.slots.live.with_item_at(slot, false)
+    and @slots.keeps_objects(before.slots)
+    and @slots.generations
+      == if generations[slot] < @last_generation {
+        generations
+      } else {
+        generations.with_item_at(slot, retired_mark)
+      }
 }

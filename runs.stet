@@ -15,13 +15,16 @@
 // The runs that have a hole are in a doubly linked list, whose links are in each run's first slot.
 // Holes are taken from the other end, so that the links stay where they are.
 
-import ./slots as layout { Slot, Slots }
+part proofs/runs
 
-// Ends the list of runs. No slot has this number.
-const no_run: Slot = layout.max_slots
+import ./chains { is_chain, without_slot }
+import ./gaps { are_measured, is_gap, is_marked, is_same_outside, length_at, starts_gap }
+import ./slots as layout { Notes, Slot, Slots, is_next_live, is_on }
+
+const no_run: Slot = chains.no_slot
 
 // Takes the place of a retired slot's generation.
-const retired_mark: u32 = 0
+pub const retired_mark: u32 = 0
 
 pub type Runs {
   // The start of the run that the next object will be taken from.
@@ -30,14 +33,92 @@ pub type Runs {
   // Whether any object has been given its slot's last generation. Until then nothing can be
   // retired, so destroying an object doesn't have to load its generation.
   pub is_worn: Bool = false,
+
+  // The start of each run in the list, in order.
+  order: ProofOnly<List<Slot>> = proof_only([]),
 }
 
-pub fn Runs.new() -> Runs { Runs {} }
+// Whether all that the notes say is true, given which slots are live and which aren't retired.
+pub spec fn Runs.is_sound(self, live: [Bool], usable: [Bool], notes: Notes) -> Bool {
+  usable.size == live.size
+    and notes.has_size(live.size)
+    and (every slot in 0..live.size { usable[slot] or (@is_worn and not live[slot]) })
+    and are_measured(live, notes.run_lengths)
+    and are_measured(usable, notes.retired_lengths)
+    and @is_linked(notes)
+    and has_runs_with_holes(@order, live, usable, notes.run_lengths)
+}
+
+pub spec fn Runs.describes(self, slots: Slots) -> Bool {
+  @is_sound(slots.live, usable_of(slots.generations), slots.notes)
+}
+
+// Whether it will describe the slots, once this one has an object.
+pub spec fn Runs.has_given_up(self, slots: Slots, slot: Slot) -> Bool {
+  opaque
+
+  claim if result { slot < slots.touched and not slots.live[slot] }
+
+  slot < slots.touched
+    and not slots.live[slot]
+    and @is_sound(
+      slots.live.with_item_at(slot, true),
+      usable_of(slots.generations).with_item_at(slot, true),
+      slots.notes,
+    )
+}
+
+// A flag for each slot, which is on unless it's retired.
+pub spec fn usable_of(generations: [u32]) -> List<Bool> {
+  opaque
+
+  claim result.size == generations.size
+  claim every slot in 0..result.size { result[slot] == (generations[slot] != retired_mark) }
+
+  generations.map(generation => generation != retired_mark)
+}
+
+spec fn Runs.is_linked(self, notes: Notes) -> Bool {
+  is_chain(@order, @first_run, notes.previous, notes.next)
+}
+
+// Whether a list has the start of each run that has a hole, and nothing else.
+spec fn has_runs_with_holes(order: [Slot], live: [Bool], usable: [Bool], lengths: [Slot]) -> Bool {
+  opaque
+
+  lengths.size == live.size and every slot in 0..live.size {
+    order.has(slot) == (starts_gap(live, slot) and has_usable(usable, slot, slot + lengths[slot]))
+  }
+}
+
+spec fn has_usable(usable: [Bool], start: Int, end: Int) -> Bool {
+  any slot in start..end { is_on(usable, slot) }
+}
+
+// Whether the list can be changed without writing in a live object.
+spec fn Runs.can_relink(self, slots: Slots) -> Bool {
+  @is_linked(slots.notes)
+    and every slot in 0..slots.touched { not (@order.has(slot) and slots.live[slot]) }
+}
+
+spec fn has_only_relinked(slots: Slots, before: Slots) -> Bool {
+  slots.keeps_objects(before)
+    and slots.notes.run_lengths == before.notes.run_lengths
+    and slots.notes.retired_lengths == before.notes.retired_lengths
+}
+
+pub fn Runs.new() -> Runs {
+  claim not result.is_worn and result.is_sound([], [], Notes {})
+
+  Runs {}
+}
 
 pub inline fn Runs.has_holes(self) -> Bool { @first_run != no_run }
 
 // The length of the run that starts or ends at this slot, or 0 if the slot is live.
 pub inline fn run_length(slots: Slots, slot: Int) -> Slot {
+  claim result == length_at(slots.live, slots.notes.run_lengths, slot)
+
   if slots.is_live(slot) { 0 } else { slots.note(slot, :run_length) }
 }
 
@@ -53,31 +134,57 @@ fn is_retired(slots: Slots, slot: Int) -> Bool { slots.generation(slot) == retir
 
 // The length of the stretch that starts or ends at this slot, or 0 if the slot isn't retired.
 fn retired_length(slots: Slots, slot: Int) -> Slot {
+  spec usable = usable_of(slots.generations)
+  proved require 0 <= slot < slots.touched, usable[slot] or not slots.live[slot]
+  claim result == length_at(usable, slots.notes.retired_lengths, slot)
+
   if is_retired(slots, slot) { slots.note(slot, :retired_length) } else { 0 }
 }
 
 // Whether a run has a hole, and so belongs in the list. A length of 0 means that there's no run.
 fn Runs.has_hole(self, slots: Slots, start: Int, length: Slot) -> Bool {
+  spec usable = usable_of(slots.generations)
+  proved require 0 <= start <= slots.touched - length, start == 0 or usable[start - 1]
+  proved require length == 0 or usable[start] or (@is_worn and not slots.live[start])
+  proved require are_measured(usable, slots.notes.retired_lengths)
+  claim result == has_usable(usable, start, start + length)
+
+  proof find_first_usable(
+    usable_of(slots.generations),
+    slots.notes.retired_lengths,
+    start,
+    start + length,
+  )
   length > 0 and (not @is_worn or retired_length(slots, start) < length)
 }
 
-// Makes a live slot empty, and joins it to the runs on either side.
+// Makes a live slot a hole or retires it, and joins it to the runs on either side.
 pub inline fn Runs.join_runs(edit self, edit slots: Slots, slot: Int, is_hole: Bool) {
+  proved require @describes(slots), is_on(slots.live, slot), is_hole or @is_worn
+  claim @describes(slots) and slots.keeps_objects(old slots)
   claim slots.live == (old slots.live).with_item_at(slot, false)
+  claim slots.generations
+    == if is_hole {
+      old slots.generations
+    } else {
+      (old slots.generations).with_item_at(slot, retired_mark)
+    }
 
+  proof look_around(self, slots, slot)
   before = if slot > 0 { run_length(slots, slot - 1) } else { 0 }
   after = if slot + 1 < slots.touched { run_length(slots, slot + 1) } else { 0 }
   start = slot - before
-  length = before + 1 + after
-
+  is_hole_before = @has_hole(slots, start, before)
   is_hole_after = @has_hole(slots, slot + 1, after)
-  if is_hole_after { @unlink_run(edit slots, slot + 1) }
-  if (is_hole or is_hole_after) and not @has_hole(slots, start, before) {
-    @link_run(edit slots, start)
-  }
 
-  mark_run(edit slots, start, length)
   slots.set_empty(slot)
+  proof chains.keep(@order, @first_run, old slots.notes, slots.notes)
+  if is_hole_after { @unlink_run(edit slots, slot + 1) }
+  if (is_hole or is_hole_after) and not is_hole_before { @link_run(edit slots, start) }
+  mark_run(edit slots, start, before + 1 + after)
+  proof joined(old self, old slots, slot, is_hole, @order, slots.notes)
+  if not is_hole { retire(edit slots, slot) }
+  prove usable_of(slots.generations) == usable_of(old slots.generations).with_item_at(slot, is_hole)
 }
 
 // Does what `join_runs` does, for a slot with two neighbors in a pool where every empty slot is a
@@ -85,10 +192,15 @@ pub inline fn Runs.join_runs(edit self, edit slots: Slots, slot: Int, is_hole: B
 // mustn't be written goes to this slot's own body instead, where it's ignored or overwritten.
 pub inline fn Runs.join_holes(edit self, edit slots: Slots, slot: Int) {
   require 0 < slot, slot + 1 < slots.touched
+  proved require @describes(slots), slots.live[slot], not @is_worn
+  claim @describes(slots) and slots.keeps_objects(old slots)
   claim slots.live == (old slots.live).with_item_at(slot, false)
 
+  proof look_around(self, slots, slot)
   is_live_before = slots.is_live(slot - 1)
   is_live_after = slots.is_live(slot + 1)
+  slots.set_empty(slot)
+  proof chains.keep(@order, @first_run, old slots.notes, slots.notes)
 
   // A live neighbor has no notes, and loading its body could miss the cache for nothing.
   left = pick(is_live_before, slot, slot - 1)
@@ -96,21 +208,67 @@ pub inline fn Runs.join_holes(edit self, edit slots: Slots, slot: Int) {
   before = pick(is_live_before, 0, slots.note(left, :run_length))
   after = pick(is_live_after, 0, slots.note(right, :run_length))
 
-  // Unlink the run after this slot, if there is one.
-  previous = pick(is_live_after, slot, slots.note(right, :previous_run))
-  next = pick(is_live_after, slot, slots.note(right, :next_run))
-  first = pick(previous == no_run, next, @first_run)
-  slots.set_note(pick(previous == no_run, slot, previous), :next_run, next)
-  slots.set_note(pick(next == no_run, slot, next), :previous_run, previous)
-
-  // Link a run that starts at this slot, if it doesn't join one that's linked already.
-  slots.set_note(pick(is_live_before & (first != no_run), first, slot), :previous_run, slot)
-  slots.set_note(slot, :previous_run, no_run)
-  slots.set_note(slot, :next_run, first)
-  @first_run = pick(is_live_before, slot, first)
-
+  @unlink_unless(is_live_after, edit slots, right, slot)
+  @link_if(is_live_before, edit slots, slot)
   mark_run(edit slots, slot - before, before + 1 + after)
-  slots.set_empty(slot)
+  proof joined(old self, old slots, slot, true, @order, slots.notes)
+  prove usable_of(slots.generations) == usable_of(slots.generations).with_item_at(slot, true)
+}
+
+// Does what `unlink_run` does, or if the run is kept, only writes in the spare slot.
+inline fn Runs.unlink_unless(
+  edit self,
+  is_kept: Bool,
+  edit slots: Slots,
+  start: Slot,
+  spare: Slot,
+) {
+  proved require @can_relink(slots), start < slots.touched, is_kept or @order.has(start)
+  proved require spare < slots.touched, not slots.live[spare], not @order.has(spare)
+  claim @can_relink(slots) and has_only_relinked(slots, old slots)
+  claim every slot in 0..slots.touched {
+    @order.has(slot) == ((old @order).has(slot) and (is_kept or slot != start))
+  }
+
+  proof if not is_kept { chains.read_links(@order, @first_run, slots.notes, start) }
+  previous = pick(is_kept, spare, slots.note(start, :previous_run))
+  next = pick(is_kept, spare, slots.note(start, :next_run))
+  @first_run = pick(previous == no_run, next, @first_run)
+  slots.set_note(pick(previous == no_run, spare, previous), :next_run, next)
+  slots.set_note(pick(next == no_run, spare, next), :previous_run, previous)
+  proof if is_kept {
+    chains.keep(@order, @first_run, old slots.notes, slots.notes)
+  } else {
+    chains.unlink(@order, old @first_run, old slots.notes, start, @first_run, slots.notes)
+  }
+
+  @order = proof_only(if is_kept { @order } else { without_slot(@order, start) })
+}
+
+// Does what `link_run` does, or if the run isn't new, only writes in this slot.
+inline fn Runs.link_if(edit self, is_new: Bool, edit slots: Slots, start: Slot) {
+  proved require @can_relink(slots),
+    start < slots.touched,
+    not slots.live[start],
+    not @order.has(start)
+  claim @can_relink(slots) and has_only_relinked(slots, old slots)
+  claim every slot in 0..slots.touched {
+    @order.has(slot) == ((old @order).has(slot) or (is_new and slot == start))
+  }
+
+  proof chains.read_first(@order, @first_run, slots.notes)
+  first = @first_run
+  slots.set_note(pick(is_new & (first != no_run), first, start), :previous_run, start)
+  slots.set_note(start, :previous_run, no_run)
+  slots.set_note(start, :next_run, first)
+  @first_run = pick(is_new, start, first)
+  proof if is_new {
+    chains.link(@order, first, old slots.notes, start, slots.notes)
+  } else {
+    chains.keep(@order, first, old slots.notes, slots.notes)
+  }
+
+  @order = proof_only(if is_new { [start] + @order } else { @order })
 }
 
 // Both choices are computed first, so that the compiler needs no branch.
@@ -119,17 +277,41 @@ inline fn pick(condition: Bool, if_true: Slot, if_false: Slot) -> Slot {
 }
 
 // Retires an empty slot, and joins it to the stretches on either side.
-pub fn retire(edit slots: Slots, slot: Int) {
-  slots.set_generation(slot, retired_mark)
+fn retire(edit slots: Slots, slot: Int) {
+  spec usable = usable_of(old slots.generations)
+  proved require is_on(usable, slot),
+    not slots.live[slot],
+    are_measured(usable, slots.notes.retired_lengths)
+  proved require every other in 0..slots.touched { usable[other] or not slots.live[other] }
+  claim slots.generations == (old slots.generations).with_item_at(slot, retired_mark)
+  claim are_measured(usable.with_item_at(slot, false), slots.notes.retired_lengths)
+  claim slots.notes == Notes { ..old slots.notes, retired_lengths: slots.notes.retired_lengths }
+  claim slots.keeps_objects(old slots)
+
+  proof gaps.find_ends(usable_of(slots.generations), slots.notes.retired_lengths, slot)
   before = if slot > 0 { retired_length(slots, slot - 1) } else { 0 }
   after = if slot + 1 < slots.touched { retired_length(slots, slot + 1) } else { 0 }
   slots.set_note(slot - before, :retired_length, before + 1 + after)
   slots.set_note(slot + after, :retired_length, before + 1 + after)
+  proof gaps.remove_wall(
+    usable_of(slots.generations),
+    old slots.notes.retired_lengths,
+    slot,
+    slot - before,
+    slot + 1 + after,
+    slots.notes.retired_lengths,
+  )
+  slots.set_generation(slot, retired_mark)
 }
 
 // Takes the last hole out of the list's first run, and returns it. Any retired slots after it
 // become a run of their own.
 pub inline fn Runs.take_hole(edit self, edit slots: Slots) -> Slot {
+  proved require @describes(slots), @has_holes()
+  claim @has_given_up(slots, result) and slots.generations[result] != retired_mark
+  claim slots.keeps_objects(old slots)
+
+  proof find_last_hole(self, slots)
   start = @first_run
   last = start + slots.note(start, :run_length) - 1
   after = retired_length(slots, last)
@@ -139,24 +321,71 @@ pub inline fn Runs.take_hole(edit self, edit slots: Slots) -> Slot {
   if after > 0 { mark_run(edit slots, slot + 1, after) }
   if before > 0 { mark_run(edit slots, start, before) }
   if not @has_hole(slots, start, before) { @unlink_run(edit slots, start) }
+  proof split(old self, old slots, start, slot, last + 1, @order, slots.notes.run_lengths)
+  slot
+}
+
+// Takes the next untouched slot, which leaves the runs as they were.
+pub inline fn Runs.take_untouched(self, edit slots: Slots) -> Slot {
+  require slots.touched < slots.capacity
+  proved require @describes(slots)
+  claim result == old slots.touched
+    and @has_given_up(slots, result)
+    and slots.keeps_objects(old slots)
+  claim slots.live == old slots.live + [false]
+    and slots.generations == old slots.generations + [u32(0)]
+
+  slot = slots.touch()
+  proof appended(self, old slots, slots.notes)
+  prove slots.live.with_item_at(slot, true) == old slots.live + [true]
+  prove usable_of(slots.generations).with_item_at(slot, true)
+    == usable_of(old slots.generations) + [true]
   slot
 }
 
 inline fn mark_run(edit slots: Slots, start: Int, length: Slot) {
+  proved require 0 <= start < start + length <= slots.touched
+  proved require not slots.live[start], not slots.live[start + length - 1]
+  claim is_marked(slots.notes.run_lengths, start, start + length)
+  claim is_same_outside(slots.notes.run_lengths, old slots.notes.run_lengths, start, start + length)
+  claim slots.notes == Notes { ..old slots.notes, run_lengths: slots.notes.run_lengths }
+  claim slots.keeps_objects(old slots)
+
   slots.set_note(start, :run_length, length)
   slots.set_note(start + length - 1, :run_length, length)
 }
 
-fn Runs.link_run(edit self, edit slots: Slots, start: Int) {
+fn Runs.link_run(edit self, edit slots: Slots, start: Slot) {
+  proved require @can_relink(slots),
+    start < slots.touched,
+    not slots.live[start],
+    not @order.has(start)
+  claim @can_relink(slots) and has_only_relinked(slots, old slots)
+  claim every slot in 0..slots.touched {
+    @order.has(slot) == ((old @order).has(slot) or slot == start)
+  }
+
+  proof chains.read_first(@order, @first_run, slots.notes)
   slots.set_note(start, :previous_run, no_run)
   slots.set_note(start, :next_run, @first_run)
   if @first_run != no_run { slots.set_note(@first_run, :previous_run, start) }
+  proof chains.link(@order, @first_run, old slots.notes, start, slots.notes)
   @first_run = start
+  @order = proof_only([start] + @order)
 }
 
-fn Runs.unlink_run(edit self, edit slots: Slots, start: Int) {
+fn Runs.unlink_run(edit self, edit slots: Slots, start: Slot) {
+  proved require @can_relink(slots), @order.has(start)
+  claim @can_relink(slots) and has_only_relinked(slots, old slots)
+  claim every slot in 0..slots.touched {
+    @order.has(slot) == ((old @order).has(slot) and slot != start)
+  }
+
+  proof chains.read_links(@order, @first_run, slots.notes, start)
   previous = slots.note(start, :previous_run)
   next = slots.note(start, :next_run)
   if previous == no_run { @first_run = next } else { slots.set_note(previous, :next_run, next) }
   if next != no_run { slots.set_note(next, :previous_run, previous) }
+  proof chains.unlink(@order, old @first_run, old slots.notes, start, @first_run, slots.notes)
+  @order = proof_only(without_slot(@order, start))
 }

@@ -365,6 +365,8 @@ pub fn Slots.masks(self, first: Int, last: Int) -> [u8] {
 inline fn Slots.body_at(self, slot: Int) -> Int {
   require 0 <= slot < @capacity
   claim 0 <= result and result + @body_size <= @masks_at
+  claim every other in 0..slot { other * @body_size + @body_size <= result }
+  claim every other in slot + 1..@capacity { result + @body_size <= other * @body_size }
 
   slot * @body_size
 }

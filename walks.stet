@@ -53,7 +53,7 @@ pub fn Pool.retain<E>(edit self, keep: fn(Handle, edit [u8]) -> Bool fails E) fa
 
       // This is read first, because destroying the object would bury the start of the next run.
       upcoming = skip_run(@slots, slot + 1)
-      if not keep(@handle_at(slot), edit @slots.object(slot)) { @vacate(slot) }
+      if not ask(edit @slots, @handle_at(slot), keep) { @vacate(slot) }
       slot = upcoming
     }
 
@@ -69,7 +69,7 @@ pub fn Pool.retain<E>(edit self, keep: fn(Handle, edit [u8]) -> Bool fails E) fa
     for i in 0..count {
       @slots.prefetch(batch[i + lookahead])
       slot = batch[i]
-      is_kept = keep(@handle_at(slot), edit @slots.object(slot)) catch failure {
+      is_kept = ask(edit @slots, @handle_at(slot), keep) catch failure {
         @vacate_all(batch[..doomed])
         fail failure
       }
@@ -81,6 +81,19 @@ pub fn Pool.retain<E>(edit self, keep: fn(Handle, edit [u8]) -> Bool fails E) fa
     @vacate_all(batch[..doomed])
     count = @gather(upcoming, @slots.touched, edit batch)
   }
+}
+
+// Lends an object to the closure, which can't write anywhere else.
+inline fn ask<E>(
+  edit slots: Slots,
+  handle: Handle,
+  keep: fn(Handle, edit [u8]) -> Bool fails E,
+) -> Bool fails E {
+  claim every other in 0..slots.touched {
+    other == handle.slot or slots.bytes_of(other) == (old slots).bytes_of(other)
+  }
+
+  keep(handle, edit slots.object(handle.slot))
 }
 
 fn Pool.vacate_all(edit self, slots: [u32]) {
