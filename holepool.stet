@@ -6,7 +6,7 @@
 
 pub module
 
-part walks
+part walks, terms, proofs/holepool
 
 import ./batches { Batch, Count, batch_size, empty_batch, lookahead }
 import ./runs { Runs, retired_mark, skip_run }
@@ -77,6 +77,8 @@ pub fn Pool.new(
   last_generation: Generation = max_generation,
 ) -> Pool {
   require layout.capacity_of(region.size, object_size) <= layout.max_slots
+  claim result.size == 0 and result.retired == 0 and result.object_size() == object_size
+  claim result.last_generation == last_generation
 
   Pool { slots: Slots(region, object_size), last_generation }
 }
@@ -88,6 +90,8 @@ pub fn Pool.with_capacity(
   last_generation: Generation = max_generation,
 ) -> Pool {
   require capacity <= layout.max_slots
+  claim result.capacity() == capacity and result.object_size() == object_size
+  claim result.size == 0 and result.retired == 0 and result.last_generation == last_generation
 
   Pool(List.filled(region_size(capacity, object_size), u8(0)), object_size, last_generation)
 }
@@ -102,31 +106,40 @@ pub fn Pool.create(edit self) -> Handle fails Full {
   claim never allocates
   claim if succeeds { @size == old @size + 1 } else { identical(self, old self) }
 
-  // No other handle comes to life.
+  // `Full` means full.
+  claim fails == (old @size + old @retired == @capacity())
+  claim fails == every slot in 0..@capacity() { (old self).state_of(slot) is :live | :retired }
+
+  // The object goes in a hole, or in untouched space only if there's no hole.
+  claim if succeeds { (old self).state_of(result.slot) is :hole | :untouched }
+  claim if succeeds and (old self).state_of(result.slot) is :untouched {
+    every slot in 0..@capacity() { (old self).state_of(slot) is not :hole }
+  }
+
+  // Its handle is new, and finds zeros.
   claim if succeeds {
-    every other: Handle {
-      if @has(other) { other == result or (old self).has(other) }
-    }
+    @has(result) and not (old self).has(result) and not (old self).is_stale(result)
   }
 
-  slot = if @runs.has_holes() {
-    @runs.take_hole(edit @slots)
-  } else if @slots.touched < @slots.capacity {
-    @slots.touch()
-  } else {
-    fail Full {}
+  claim if succeeds { first_generation <= result.generation <= @last_generation }
+  claim if succeeds {
+    @get(result) is some(bytes)
+      and bytes.size == @object_size()
+      and every byte in bytes { byte == 0 }
   }
 
-  spec taken = @slots
-  prove @runs.has_given_up(taken, slot)
-  generation = @slots.generation(slot) + 1
-  if generation == @last_generation { @runs.is_worn = true }
-  @slots.set_generation(slot, generation)
-  @slots.set_live(slot)
-  @slots.clear(slot)
-  @size += 1
-  proof runs.filled(@runs, taken, slot, @slots)
-  Handle { slot: u32(slot), generation }
+  // Every other handle finds what it did before.
+  claim if succeeds {
+    every other: Handle { other == result or @finds_the_same(other, old self) }
+  }
+
+  claim @revives_nothing(old self)
+
+  proof count_states(self)
+  if not @runs.has_holes() and @slots.touched == @slots.capacity { fail Full {} }
+  handle = @occupy()
+  proof gained(self, handle, old self)
+  handle
 }
 
 // Returns false, and changes nothing, if the handle is stale.
@@ -134,9 +147,16 @@ pub fn Pool.destroy(edit self, handle: Handle) -> Bool {
   claim never allocates
   claim result == (old self).has(handle) and not @has(handle)
   claim if result { @size == old @size - 1 } else { identical(self, old self) }
-  claim every other: Handle {
-    if @has(other) { (old self).has(other) }
+  claim every other: Handle { other == handle or @finds_the_same(other, old self) }
+  claim if result { @is_stale(handle) }
+
+  // The slot is retired if this was its last generation, and otherwise it can be used again.
+  claim if result {
+    @state_of(handle.slot)
+      == if handle.generation == @last_generation { State.retired } else { State.hole }
   }
+
+  claim @revives_nothing(old self)
 
   if not @has(handle) { return false }
   @vacate(handle.slot)
@@ -158,6 +178,21 @@ pub inline fn Pool.get(self, handle: Handle) -> edit [u8]? {
 
 inline fn Pool.handle_at(self, slot: Int) -> Handle {
   Handle { slot: u32(slot), generation: @slots.generation(slot) }
+}
+
+// Puts a new object in a hole, or else in the next untouched slot.
+inline fn Pool.occupy(edit self) -> Handle {
+  proved require @runs.has_holes() or @slots.touched < @slots.capacity
+  claim @has_only_gained(result, old self)
+  claim (result.slot < old @slots.touched) == (old @runs).has_holes()
+
+  slot = @runs.take_slot(edit @slots)
+  spec taken = @slots
+  generation = @slots.start_object(slot)
+  proof runs.filled(@runs, taken, slot, @slots)
+  if generation == @last_generation { @runs.is_worn = true }
+  @size += 1
+  Handle { slot: u32(slot), generation }
 }
 
 // Destroys the object in a live slot. Inlining this would cost the caller's walk its registers.
@@ -182,18 +217,4 @@ fn Pool.vacate_anywhere(edit self, slot: Int) {
   @runs.join_runs(edit @slots, slot, is_hole)
   if not is_hole { @retired += 1 }
   @size -= 1
-}
-
-// Whether a slot has been emptied, and retired if it was worn out, and the others are as they were.
-spec fn Pool.has_only_lost(self, slot: Int, before: Pool) -> Bool {
-  generations = before.slots.generations
-  0 <= slot < generations.size
-    and @slots.live == before.slots.live.with_item_at(slot, false)
-    and @slots.keeps_objects(before.slots)
-    and @slots.generations
-      == if generations[slot] < @last_generation {
-        generations
-      } else {
-        generations.with_item_at(slot, retired_mark)
-      }
 }

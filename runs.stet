@@ -304,9 +304,27 @@ fn retire(edit slots: Slots, slot: Int) {
   slots.set_generation(slot, retired_mark)
 }
 
+// Takes a hole if there is one, and otherwise the next untouched slot.
+pub inline fn Runs.take_slot(edit self, edit slots: Slots) -> Slot {
+  proved require @describes(slots), @has_holes() or slots.touched < slots.capacity
+  claim @has_given_up(slots, result) and slots.keeps_objects(old slots)
+  claim if (old self).has_holes() {
+    slots.live == old slots.live
+      and slots.generations == old slots.generations
+      and slots.generations[result] != retired_mark
+  } else {
+    result == old slots.touched
+      and slots.live == old slots.live + [false]
+      and slots.generations == old slots.generations + [u32(0)]
+  }
+
+  if @has_holes() { return @take_hole(edit slots) }
+  @take_untouched(edit slots)
+}
+
 // Takes the last hole out of the list's first run, and returns it. Any retired slots after it
 // become a run of their own.
-pub inline fn Runs.take_hole(edit self, edit slots: Slots) -> Slot {
+inline fn Runs.take_hole(edit self, edit slots: Slots) -> Slot {
   proved require @describes(slots), @has_holes()
   claim @has_given_up(slots, result) and slots.generations[result] != retired_mark
   claim slots.keeps_objects(old slots)
@@ -326,7 +344,7 @@ pub inline fn Runs.take_hole(edit self, edit slots: Slots) -> Slot {
 }
 
 // Takes the next untouched slot, which leaves the runs as they were.
-pub inline fn Runs.take_untouched(self, edit slots: Slots) -> Slot {
+inline fn Runs.take_untouched(self, edit slots: Slots) -> Slot {
   require slots.touched < slots.capacity
   proved require @describes(slots)
   claim result == old slots.touched

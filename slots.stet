@@ -239,8 +239,23 @@ pub fn Slots.touch(edit self) -> Slot {
   slot
 }
 
+// Makes an empty slot live, with zeroed bytes, and returns its new generation.
+pub inline fn Slots.start_object(edit self, slot: Slot) -> u32 {
+  proved require slot < @touched, not @live[slot], @generations[slot] < u32.max_value()
+  claim result == (old @generations)[slot] + 1
+  claim @generations == (old @generations).with_item_at(slot, result)
+  claim @live == (old @live).with_item_at(slot, true) and @keeps_objects(old self)
+  claim every byte in @bytes_of(slot) { byte == 0 }
+
+  generation = @generation(slot) + 1
+  @set_generation(slot, generation)
+  @set_live(slot)
+  @clear(slot)
+  generation
+}
+
 // Zeroes a body. A small one takes a few overlapping stores, which cost less than a call to fill.
-pub inline fn Slots.clear(edit self, slot: Int) {
+inline fn Slots.clear(edit self, slot: Int) {
   proved require is_on(@live, slot)
   claim every byte in @bytes_of(slot) { byte == 0 }
   claim every other in 0..@touched {
@@ -313,7 +328,7 @@ pub inline fn Slots.is_live(self, slot: Int) -> Bool {
   (@mask(slot) >> (slot & 63)) & 1 == 1
 }
 
-pub inline fn Slots.set_live(edit self, slot: Int) {
+inline fn Slots.set_live(edit self, slot: Int) {
   require 0 <= slot < @touched
   claim @live == (old @live).with_item_at(slot, true) and @keeps_objects(old self)
 

@@ -1,0 +1,73 @@
+// Lemmas for holepool.stet and walks.stet.
+
+part of holepool
+
+// The counts of live and retired slots leave room for a hole just when there is one.
+proof fn count_states(pool: Pool) {
+  spec slots = pool.slots
+  spec has_no_hole = every slot in 0..slots.touched {
+    slots.live[slot] or slots.generations[slot] == retired_mark
+  }
+
+  claim pool.size + pool.retired <= slots.touched
+  claim (pool.size + pool.retired == slots.touched) == has_no_hole
+  claim pool.runs.has_holes() or has_no_hole
+
+  count_apart(pool.slots.live, pool.slots.generations, pool.slots.touched)
+  if not pool.runs.has_holes() { runs.finds_every_hole(pool.runs, pool.slots) }
+}
+
+proof fn count_apart(live: [Bool], generations: [u32], size: Int) {
+  spec total = live[..size].count(is_live => is_live)
+    + generations[..size].count(generation => generation == retired_mark)
+
+  require 0 <= size <= live.size, live.size == generations.size
+  require every slot in 0..size { not (live[slot] and generations[slot] == retired_mark) }
+
+  claim total <= size
+  claim (total == size) == every slot in 0..size { live[slot] or generations[slot] == retired_mark }
+
+  if size > 0 { count_apart(live, generations, size - 1) }
+}
+
+// Whether a slot has been emptied, and retired if it was worn out, and the others are as they were.
+spec fn Pool.has_only_lost(self, slot: Int, before: Pool) -> Bool {
+  generations = before.slots.generations
+  0 <= slot < generations.size
+    and @slots.live == before.slots.live.with_item_at(slot, false)
+    and @slots.keeps_objects(before.slots)
+    and @slots.generations
+      == if generations[slot] < @last_generation {
+        generations
+      } else {
+        generations.with_item_at(slot, retired_mark)
+      }
+}
+
+// Whether an empty slot has a zeroed object in its next generation, and the others are as they
+// were.
+spec fn Pool.has_only_gained(self, handle: Handle, before: Pool) -> Bool {
+  (now, was, slot) = (@slots, before.slots, handle.slot)
+  is_next = if slot < was.touched {
+    before.state_of(slot) is :hole and handle.generation == was.generations[slot] + 1
+  } else {
+    slot == was.touched and handle.generation == first_generation
+  }
+
+  is_next
+    and now.touched == max(was.touched, slot + 1)
+    and now.live[slot]
+    and now.generations[slot] == handle.generation
+    and (every byte in now.bytes_of(slot) { byte == 0 })
+    and now.keeps_objects(was)
+    and every other in 0..was.touched {
+      other == slot
+        or (now.live[other] == was.live[other] and now.generations[other] == was.generations[other])
+    }
+}
+
+proof fn gained(pool: Pool, handle: Handle, before: Pool) {
+  require pool.has_only_gained(handle, before)
+  claim every other: Handle { other == handle or pool.finds_the_same(other, before) }
+  claim pool.revives_nothing(before)
+}

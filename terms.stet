@@ -1,0 +1,36 @@
+// The words that the pool's claims are written in. None of this is compiled.
+
+part of holepool
+
+pub spec type State = untouched | live | hole | retired
+
+pub spec fn Pool.state_of(self, slot: Int) -> State {
+  if not (0 <= slot < @slots.touched) { return :untouched }
+  if @slots.live[slot] { return :live }
+  if @slots.generations[slot] == retired_mark { :retired } else { :hole }
+}
+
+// Whether a handle is refused, and its slot has reached its generation or been retired.
+pub spec fn Pool.is_stale(self, handle: Handle) -> Bool {
+  match @state_of(handle.slot) {
+    :untouched => false
+    :live => handle.generation < @slots.generations[handle.slot]
+    :hole => handle.generation <= @slots.generations[handle.slot]
+    :retired => true
+  }
+}
+
+// Whether every stale handle is still stale, and every retired slot still retired.
+pub spec fn Pool.revives_nothing(self, before: Pool) -> Bool {
+  (every handle: Handle {
+    if before.is_stale(handle) { @is_stale(handle) }
+  })
+    and every slot in 0..before.slots.touched {
+      if before.state_of(slot) is :retired { @state_of(slot) is :retired }
+    }
+}
+
+// Whether a handle is refused by both pools, or finds the same bytes in both.
+pub spec fn Pool.finds_the_same(self, handle: Handle, before: Pool) -> Bool {
+  @has(handle) == before.has(handle) and @get(handle) == before.get(handle)
+}
