@@ -130,6 +130,7 @@ inline fn list_few(mask: u64, base: u32, at: Int, edit batch: Batch, live: Proof
     proof extends(
       earlier,
       at + count,
+      0,
       base + bit,
       batch,
       at + count + Int(bit < 64),
@@ -187,5 +188,5 @@ inline fn list_byte(
   for k in 0..8 { batch[at + k] = slots[k] }
   prove every k in 0..byte.count_ones() { batch[at + k] == base + row[k] }
   prove every i in at..at + byte.count_ones() { batch[i] == base + row[i - at] }
-  proof extends(old batch, at, base, batch, at + byte.count_ones(), base + 8, live)
+  proof extends(old batch, at, 0, base, batch, at + byte.count_ones(), base + 8, live)
 }

@@ -8,9 +8,10 @@ pub module
 
 part walks, terms, proofs/holepool
 
-import ./batches { Batch, Count, batch_size, empty_batch, lookahead }
+import ./batches { Batch, Count, batch_size, empty_batch, lists, lookahead }
 import ./runs { Runs, retired_mark, skip_run }
-import ./slots as layout { Slot, Slots, group_size }
+import ./slots as layout { Slot, Slots, group_size, is_next_live, is_on }
+import ./summary { first_bit_from }
 
 // Generations start at 1, so that a handle that's read from zeroed bytes never finds anything.
 const first_generation: u32 = 1
@@ -210,7 +211,7 @@ fn Pool.vacate(edit self, slot: Int) {
 
 // This also handles the first and last slots, and pools that have begun to wear out.
 fn Pool.vacate_anywhere(edit self, slot: Int) {
-  proved require layout.is_on(@slots.live, slot)
+  proved require is_on(@slots.live, slot)
   claim @has_only_lost(slot, old self)
 
   is_hole = @slots.generation(slot) < @last_generation

@@ -125,8 +125,11 @@ pub inline fn run_length(slots: Slots, slot: Int) -> Slot {
 // The first live slot from here on, or `touched` if there's none. The slot before this one has to
 // be live, if there is one, so that this one isn't inside a run.
 pub inline fn skip_run(slots: Slots, slot: Int) -> Int {
-  claim result >= slot
+  proved require are_measured(slots.live, slots.notes.run_lengths)
+  proved require slot == 0 or is_on(slots.live, slot - 1)
+  claim is_next_live(slots.live, slot, result)
 
+  proof gaps.read_length(slots.live, slots.notes.run_lengths, slot)
   if slot < slots.touched { slot + run_length(slots, slot) } else { slot }
 }
 

@@ -374,6 +374,13 @@ pub inline fn Slots.prefetch(self, slot: u32) {
 
 // The masks of the groups that these slots are in.
 pub fn Slots.masks(self, first: Int, last: Int) -> [u8] {
+  proved require 0 <= first <= last < @touched
+  claim result.size == (last / group_size - first / group_size + 1) * mask_size
+  claim every slot in first..(last / group_size + 1) * group_size {
+    at = (slot / group_size - first / group_size) * mask_size
+    has_bit(result.load_le64(at), slot % group_size) == is_on(@live, slot)
+  }
+
   @region[@mask_at(first)..@mask_at(last) + mask_size]
 }
 

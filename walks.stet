@@ -23,6 +23,7 @@ pub fn Pool.each<E>(self, visit: fn(Handle, [u8]) fails E) fails E {
     var slot = skip_run(@slots, 0)
     while slot < @slots.touched {
       decreases @slots.touched - slot
+      invariant slot == @slots.touched or is_on(@slots.live, slot)
 
       visit(@handle_at(slot), @slots.object(slot))
       slot = skip_run(@slots, slot + 1)
@@ -50,6 +51,7 @@ pub fn Pool.retain<E>(edit self, keep: fn(Handle, edit [u8]) -> Bool fails E) fa
     var slot = skip_run(@slots, 0)
     while slot < @slots.touched {
       decreases @slots.touched - slot
+      invariant slot == @slots.touched or is_on(@slots.live, slot)
 
       // This is read first, because destroying the object would bury the start of the next run.
       upcoming = skip_run(@slots, slot + 1)
@@ -115,12 +117,23 @@ pub type Cursor {
   batch: Batch,
 }
   // Those slots rise, and lie in the part of the walk that's left.
-  tested claim every i in @at..@count {
-    @upcoming <= @batch[i] < @end and (i == @at or @batch[i - 1] < @batch[i])
+  claim every i in @at..@count {
+    @upcoming <= @batch[i] < @end and every earlier in @at..i { @batch[earlier] < @batch[i] }
   }
+
+// Whether the walk has still to look at a slot.
+pub spec fn Cursor.will_reach(self, slot: Int) -> Bool {
+  @upcoming <= slot < @end
+    and (@at >= @count or slot > @batch[@count - 1] or any i in @at..@count { @batch[i] == slot })
+}
 
 // Starts a walk that may create and destroy any objects: "while pool.next(edit cursor) is …".
 pub inline fn Pool.cursor(self) -> Cursor {
+  claim result.end == @slots.touched
+  claim every handle: Handle {
+    if @has(handle) { result.will_reach(handle.slot) }
+  }
+
   // The first batch has one slot, so that a caller who only wants that one doesn't pay for more.
   var cursor = Cursor { end: @slots.touched, batch: empty_batch() }
   first = skip_run(@slots, 0)
@@ -142,8 +155,8 @@ pub inline fn Pool.next(self, edit cursor: Cursor) -> Handle? {
   claim never allocates
   claim terminates
   claim if result is some(handle) { @has(handle) }
-  tested claim if result is some(handle) { old cursor.upcoming <= handle.slot < cursor.upcoming }
-  tested claim if result is some(handle) {
+  claim if result is some(handle) { old cursor.upcoming <= handle.slot < cursor.upcoming }
+  claim if result is some(handle) {
     handle.slot < cursor.end
   } else {
     cursor.upcoming == cursor.end
@@ -151,8 +164,19 @@ pub inline fn Pool.next(self, edit cursor: Cursor) -> Handle? {
 
   claim cursor.end == old cursor.end
 
+  // It passes over no object that the walk had still to reach.
+  claim every owed: Handle {
+    if @has(owed) and (old cursor).will_reach(owed.slot) {
+      result == owed or cursor.will_reach(owed.slot)
+    }
+  }
+
   loop {
     decreases (Int(not @is_ready(cursor)), max(cursor.count - cursor.at, 0))
+    invariant cursor.upcoming == old cursor.upcoming
+    invariant every slot in 0..@slots.touched {
+      if @slots.live[slot] and (old cursor).will_reach(slot) { cursor.will_reach(slot) }
+    }
 
     if cursor.at < cursor.count {
       @slots.prefetch(cursor.batch[cursor.at + lookahead])
@@ -180,64 +204,99 @@ spec fn Pool.is_ready(self, cursor: Cursor) -> Bool {
     and @slots.is_live(cursor.batch[cursor.at])
 }
 
-// Lists the next live slots of a walk, as `resume` would find them, and returns how many it listed.
-// That's 0 only if there are no more before `end`.
+// Whether a batch has the next few live slots in from..end, and is only empty if there are none.
+spec fn Pool.is_next_batch(self, batch: Batch, count: Count, from: Int, end: Int) -> Bool {
+  to = if count > 0 { batch[count - 1] + 1 } else { end }
+  to <= end and lists(batch, count, @slots.live, from, to)
+}
+
+// Lists the next live slots of a walk, and returns how many it listed.
 fn Pool.gather(self, from: Slot, end: Slot, edit batch: Batch) -> Count {
   require end <= @slots.touched
-  claim if result > 0 { batch[0] < @slots.touched and @slots.is_live(batch[0]) }
+  claim @is_next_batch(batch, result, from, end)
 
-  slot = @resume(from, end)
-  if slot >= end { return 0 }
-  count = @list_from(slot, end, edit batch)
+  if from >= end { return 0 }
+  first = @resume(from)
+  if first >= end { return 0 }
+  if @is_nearly_empty() { return @list_by_jumps(first, end, edit batch) }
+  @list_by_masks(first, end, edit batch)
+}
 
-  // Otherwise a cursor could ask for the same batch for ever.
-  if count == 0 or batch[0] != slot or not @slots.is_live(slot) {
-    panic("a batch starts with the live slot that the walk had reached")
+fn Pool.list_by_jumps(self, first: Slot, end: Slot, edit batch: Batch) -> Count {
+  require first < end <= @slots.touched
+  proved require @slots.live[first]
+  claim @is_next_batch(batch, result, first, end)
+
+  var slot = first, count = 0
+  while slot < end and count < batch_jumps {
+    invariant first <= slot and (slot == @slots.touched or is_on(@slots.live, slot))
+    invariant lists(batch, count, @slots.live, first, min(slot, end))
+
+    spec earlier = batch
+    batch[count] = u32(slot)
+    upcoming = skip_run(@slots, slot + 1)
+    proof batches.extends(
+      earlier,
+      count,
+      first,
+      slot,
+      batch,
+      count + 1,
+      min(upcoming, end),
+      @slots.live,
+    )
+    (slot, count) = (upcoming, count + 1)
   }
 
   count
 }
 
-// Lists a live slot, and some of those after it.
-fn Pool.list_from(self, first: Slot, end: Slot, edit batch: Batch) -> Count {
+fn Pool.list_by_masks(self, first: Slot, end: Slot, edit batch: Batch) -> Count {
   require first < end <= @slots.touched
-
-  if @is_nearly_empty() {
-    var slot = first, count = 0
-    while slot < end and count < batch_jumps {
-      batch[count] = u32(slot)
-      count += 1
-      slot = skip_run(@slots, slot + 1)
-    }
-
-    return count
-  }
+  proved require @slots.live[first]
+  claim @is_next_batch(batch, result, first, end)
 
   masks = @slots.masks(first, min(first + batch_reach, end) - 1)
-  var count = batches.list_live(masks, first, @is_dense(), edit batch)
+  listed = batches.list_live(masks, first, @is_dense(), edit batch)
+  spec flags = batches.flags_of(masks, first)
+  spec limit = first - first % group_size + masks.size * 8
+  prove every slot in 0..flags.size {
+    flags[slot] == (first <= slot < limit and is_on(@slots.live, slot))
+  }
+
+  proof batches.lists_part(batch, listed, flags, @slots.live, first, limit)
 
   // The last group may have objects that were created after the walk began.
-  while count > 0 and batch[count - 1] >= end { count -= 1 }
+  var count = listed
+  while count > 0 and batch[count - 1] >= end {
+    invariant 0 < count <= listed
+
+    count -= 1
+  }
 
   // A full batch's last entries are only there to be prefetched. The next batch lists them again.
-  if count >= batch_size and @slots.is_large() { count - lookahead } else { count }
+  if count >= batch_size and @slots.is_large() { count -= lookahead }
+  proof batches.shortens(batch, listed, @slots.live, first, count)
+  count
 }
 
-// The first live slot from this one on, which may lie inside a run. If there's none before `end`,
-// it returns `end` or more.
-fn Pool.resume(self, from: Slot, end: Slot) -> Int {
-  require end <= @slots.touched
+// The first live slot from this one on, which may lie inside a run, or `touched` if there's none.
+fn Pool.resume(self, from: Slot) -> Int {
+  require from < @slots.touched
+  claim is_next_live(@slots.live, from, result)
 
-  if from >= end { return end }
   if from == 0 { return skip_run(@slots, 0) }
 
   last = from - 1
   mask = @slots.mask(last)
-  first = last - last % group_size
-  ahead = mask & (~u64(1) <<% (last & 63))
-  if ahead != 0 { return first + ahead.trailing_zeros() }
 
-  // A run starts after the group's last live slot. With none, nothing shows where its ends are.
-  if mask != 0 { return skip_run(@slots, first + mask.bit_width()) }
-  @slots.first_live_after_group(last)
+  // With no live slot in the group, nothing in it shows where its run ends.
+  if mask == 0 { return @slots.first_live_after_group(last) }
+
+  base = last - last % group_size
+  run_start = base + mask.bit_width()
+  proof highest_bit(mask)
+  prove is_on(@slots.live, run_start - 1)
+  if run_start <= from { return skip_run(@slots, run_start) }
+  base + first_bit_from(mask, from - base)
 }

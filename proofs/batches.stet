@@ -2,17 +2,18 @@
 
 part of batches
 
-// A batch that listed the slots before `from` has had those in from..to added to it.
-proof fn extends(
+// A batch that listed the slots in first..from has had those in from..to added to it.
+pub proof fn extends(
   earlier: Batch,
   at: Int,
+  first: Int,
   from: Int,
   batch: Batch,
   count: Int,
   to: Int,
   live: [Bool],
 ) {
-  require lists(earlier, at, live, 0, from), at <= count <= batch_room, 0 <= from <= to
+  require lists(earlier, at, live, first, from), at <= count <= batch_room, first <= from <= to
   require every i in 0..at { batch[i] == earlier[i] }
   require every i in at..count { from <= batch[i] < to and is_on(live, batch[i]) }
   require every j in at..count {
@@ -25,7 +26,29 @@ proof fn extends(
     }
   }
 
-  claim lists(batch, count, live, 0, to)
+  claim lists(batch, count, live, first, to)
+}
+
+pub proof fn shortens(batch: Batch, listed: Count, live: [Bool], first: Int, count: Int) {
+  require 0 < count <= listed, lists(batch, listed, live, first, batch[listed - 1] + 1)
+  claim lists(batch, count, live, first, batch[count - 1] + 1)
+}
+
+// What was listed from the flags of the slots in first..limit is also a list from all the flags.
+pub proof fn lists_part(
+  batch: Batch,
+  count: Count,
+  part: [Bool],
+  live: [Bool],
+  first: Int,
+  limit: Int,
+) {
+  require lists(batch, count, part, 0, if count > 0 { batch[count - 1] + 1 } else { first + 1 })
+  require first < limit <= part.size, is_on(live, first)
+  require every slot in 0..part.size { part[slot] == (first <= slot < limit and is_on(live, slot)) }
+  claim count > 0 and batch[0] == first and lists(batch, count, live, first, batch[count - 1] + 1)
+
+  prove is_on(part, first)
 }
 
 // The build works this out, so that a proof can rely on the table.

@@ -71,3 +71,11 @@ proof fn gained(pool: Pool, handle: Handle, before: Pool) {
   claim every other: Handle { other == handle or pool.finds_the_same(other, before) }
   claim pool.revives_nothing(before)
 }
+
+proof fn highest_bit(mask: u64) {
+  require mask != 0
+  claim has_bit(mask, mask.bit_width() - 1)
+  claim every k in 0..64 {
+    if has_bit(mask, k) { k < mask.bit_width() }
+  }
+}
