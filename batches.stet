@@ -8,7 +8,7 @@ part proofs/batches
 
 import cost
 import masks as bit_masks { clear_first_set_bit }
-import ./slots { Slot, group_size, is_mask_of, is_on }
+import ./slots { Slot, group_size, is_mask_of, is_next_live, is_on }
 
 // A batch is closed once it has this many slots.
 pub const batch_size = 512

@@ -19,28 +19,61 @@ fn Pool.is_dense(self) -> Bool { @size > @slots.touched / 16 }
 
 // Calls visit with each object's handle and bytes. It stops at the first call that fails.
 pub fn Pool.each<E>(self, visit: fn(Handle, [u8]) fails E) fails E {
+  // It shows only live objects, with their own bytes, in rising order, and leaves none out.
+  claim before show(handle, bytes) { @get(handle) is some(own) and own == bytes } except [visit]
+  claim before show(handle) {
+    every show(earlier) returned _ { earlier.slot < handle.slot }
+  } except [visit]
+
+  claim if succeeds {
+    every handle: Handle {
+      if @has(handle) { show(handle) called }
+    }
+  } except [visit]
+
   if @is_nearly_empty() {
     var slot = skip_run(@slots, 0)
     while slot < @slots.touched {
       decreases @slots.touched - slot
       invariant slot == @slots.touched or is_on(@slots.live, slot)
+      invariant @has_shown_up_to(slot)
 
-      visit(@handle_at(slot), @slots.object(slot))
+      show(@handle_at(slot), @slots.object(slot), visit)
       slot = skip_run(@slots, slot + 1)
     }
 
     return
   }
 
-  var batch = empty_batch(), count = @gather(0, @slots.touched, edit batch)
-  while count > 0 {
+  var batch = empty_batch(), from = 0
+  loop {
+    decreases @slots.touched - from
+    invariant 0 <= from <= @slots.touched and @has_shown_up_to(from)
+
+    count = @gather(from, @slots.touched, edit batch)
+    if count == 0 { return }
+    proof batches.read_in_order(batch, count, @slots.live, from)
     for i in 0..count {
+      invariant @has_shown_up_to(batches.done_before(batch, i, from))
+
       @slots.prefetch(batch[i + lookahead])
       slot = batch[i]
-      visit(@handle_at(slot), @slots.object(slot))
+      show(@handle_at(slot), @slots.object(slot), visit)
     }
 
-    count = @gather(batch[count - 1] + 1, @slots.touched, edit batch)
+    from = batch[count - 1] + 1
+  }
+}
+
+// Every call of the closure goes through here, so that claims can name those calls.
+inline fn show<E>(handle: Handle, bytes: [u8], visit: fn(Handle, [u8]) fails E) fails E {
+  visit(handle, bytes)
+}
+
+// Whether just the objects before this slot have been shown.
+spec fn Pool.has_shown_up_to(self, slot: Int) -> Bool {
+  (every show(handle) returned _ { handle.slot < slot }) and every handle: Handle {
+    if @has(handle) and handle.slot < slot { show(handle) called }
   }
 }
 

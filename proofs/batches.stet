@@ -131,3 +131,16 @@ proof fn next_byte(mask: u64, j: Int) {
 
   claim every k in 0..8 { has_bit(byte, k) == has_bit(mask, j * 8 + k) }
 }
+
+// Where a walk has got to when it's about to visit a batch's entry.
+pub spec fn done_before(batch: Batch, i: Int, from: Int) -> Int {
+  if 0 < i <= batch_room { batch[i - 1] + 1 } else { from }
+}
+
+// Each entry is the first live slot after the one before it.
+pub proof fn read_in_order(batch: Batch, count: Count, live: [Bool], from: Int) {
+  require count > 0, from >= 0, lists(batch, count, live, from, batch[count - 1] + 1)
+  claim every i in 0..count {
+    batch[i] < live.size and is_next_live(live, done_before(batch, i, from), batch[i])
+  }
+}
