@@ -52,6 +52,8 @@ pub type Pool {
 
   last_generation: Generation,
 }
+  // A stale handle stays stale, and a retired slot stays retired.
+  claim every pub method except [get] { @revives_nothing(old self) }
   // The lengths of the runs and stretches are right, and just the runs that have holes are listed.
   claim @runs.describes(@slots)
   claim @size == @slots.live.count(is_live => is_live)
@@ -134,8 +136,6 @@ pub fn Pool.create(edit self) -> Handle fails Full {
     every other: Handle { other == result or @finds_the_same(other, old self) }
   }
 
-  claim @revives_nothing(old self)
-
   proof count_states(self)
   if not @runs.has_holes() and @slots.touched == @slots.capacity { fail Full {} }
   handle = @occupy()
@@ -149,15 +149,7 @@ pub fn Pool.destroy(edit self, handle: Handle) -> Bool {
   claim result == (old self).has(handle) and not @has(handle)
   claim if result { @size == old @size - 1 } else { identical(self, old self) }
   claim every other: Handle { other == handle or @finds_the_same(other, old self) }
-  claim if result { @is_stale(handle) }
-
-  // The slot is retired if this was its last generation, and otherwise it can be used again.
-  claim if result {
-    @state_of(handle.slot)
-      == if handle.generation == @last_generation { State.retired } else { State.hole }
-  }
-
-  claim @revives_nothing(old self)
+  claim if result { @has_destroyed(handle) }
 
   if not @has(handle) { return false }
   @vacate(handle.slot)
@@ -198,7 +190,7 @@ inline fn Pool.occupy(edit self) -> Handle {
 
 // Destroys the object in a live slot. Inlining this would cost the caller's walk its registers.
 fn Pool.vacate(edit self, slot: Int) {
-  require 0 <= slot < @slots.touched, @slots.is_live(slot)
+  proved require is_on(@slots.live, slot)
   claim @has_only_lost(slot, old self)
 
   if not @runs.is_worn and 0 < slot and slot + 1 < @slots.touched {

@@ -208,6 +208,29 @@ pub fn Slots.object(self, slot: Int) -> edit [u8] {
   @region[at..at + @object_size]
 }
 
+// A walk has proved that its slots are live, so it uses these two, which don't test that again.
+pub inline fn Slots.read_object(self, slot: Int) -> [u8] {
+  proved require is_on(@live, slot)
+  claim result == @bytes_of(slot)
+
+  at = @body_at(slot)
+  @region[at..at + @object_size]
+}
+
+pub inline fn Slots.edit_object<E>(
+  edit self,
+  slot: Int,
+  change: fn(edit [u8]) -> Bool fails E,
+) -> Bool fails E {
+  proved require is_on(@live, slot)
+  claim every other in 0..@touched {
+    other == slot or @bytes_of(other) == (old self).bytes_of(other)
+  }
+
+  at = @body_at(slot)
+  change(edit @region[at..at + @object_size])
+}
+
 // Whether each object that's live in both states has the same bytes in both.
 pub spec fn Slots.keeps_objects(self, before: Slots) -> Bool {
   every slot in 0..min(@touched, before.touched) {

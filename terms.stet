@@ -34,3 +34,16 @@ pub spec fn Pool.revives_nothing(self, before: Pool) -> Bool {
 pub spec fn Pool.finds_the_same(self, handle: Handle, before: Pool) -> Bool {
   @has(handle) == before.has(handle) and @get(handle) == before.get(handle)
 }
+
+// Whether a handle is stale, and its slot is retired if that was its last generation, or else a
+// hole.
+pub spec fn Pool.has_destroyed(self, handle: Handle) -> Bool {
+  @is_stale(handle)
+    and @state_of(handle.slot)
+      == if handle.generation == @last_generation { State.retired } else { State.hole }
+}
+
+// Whether a slot is live in both, and has the same bytes.
+spec fn holds_the_same(a: Slots, b: Slots, slot: Int) -> Bool {
+  is_on(a.live, slot) and is_on(b.live, slot) and a.bytes_of(slot) == b.bytes_of(slot)
+}

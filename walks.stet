@@ -38,7 +38,7 @@ pub fn Pool.each<E>(self, visit: fn(Handle, [u8]) fails E) fails E {
       invariant slot == @slots.touched or is_on(@slots.live, slot)
       invariant @has_shown_up_to(slot)
 
-      show(@handle_at(slot), @slots.object(slot), visit)
+      show(@handle_at(slot), @slots.read_object(slot), visit)
       slot = skip_run(@slots, slot + 1)
     }
 
@@ -58,7 +58,7 @@ pub fn Pool.each<E>(self, visit: fn(Handle, [u8]) fails E) fails E {
 
       @slots.prefetch(batch[i + lookahead])
       slot = batch[i]
-      show(@handle_at(slot), @slots.object(slot), visit)
+      show(@handle_at(slot), @slots.read_object(slot), visit)
     }
 
     from = batch[count - 1] + 1
@@ -80,11 +80,38 @@ spec fn Pool.has_shown_up_to(self, slot: Int) -> Bool {
 // Lets keep change each object, and destroys those for which it returns false. It stops at the
 // first call that fails, and keeps that object.
 pub fn Pool.retain<E>(edit self, keep: fn(Handle, edit [u8]) -> Bool fails E) fails E {
+  // It asks only about live objects, in rising order, and leaves none out.
+  claim before ask(_, handle) {
+    (old self).has(handle) and every ask(_, earlier) returned _ { earlier.slot < handle.slot }
+  } except [keep]
+
+  claim if succeeds {
+    every handle: Handle {
+      if (old self).has(handle) { ask(_, handle) returned _ }
+    }
+  } except [keep]
+
+  // It destroys just those that were refused, even if a later call fails.
+  claim every handle: Handle {
+    @has(handle) == ((old self).has(handle) and not ask(_, handle) returned false)
+  } except [keep]
+
+  claim every handle: Handle {
+    if (old self).has(handle) and not @has(handle) { @has_destroyed(handle) }
+  }
+
+  // The closure gets an object's bytes as they were, and what it leaves there is kept.
+  claim before ask(lent, handle) { holds_the_same(lent, old @slots, handle.slot) } except [keep]
+  claim every ask(left, handle) returned is_kept {
+    if is_kept { holds_the_same(@slots, left, handle.slot) }
+  } except [keep]
+
   if @is_nearly_empty() {
     var slot = skip_run(@slots, 0)
     while slot < @slots.touched {
       decreases @slots.touched - slot
       invariant slot == @slots.touched or is_on(@slots.live, slot)
+      invariant @has_asked_up_to(slot, [], old self)
 
       // This is read first, because destroying the object would bury the start of the next run.
       upcoming = skip_run(@slots, slot + 1)
@@ -95,13 +122,29 @@ pub fn Pool.retain<E>(edit self, keep: fn(Handle, edit [u8]) -> Bool fails E) fa
     return
   }
 
-  var batch = empty_batch(), count = @gather(0, @slots.touched, edit batch)
-  while count > 0 {
+  var batch = empty_batch(), from = 0
+  loop {
+    decreases @slots.touched - from
+    invariant 0 <= from <= @slots.touched and @has_asked_up_to(from, [], old self)
+
+    count = @gather(from, @slots.touched, edit batch)
+    if count == 0 { return }
+    proof batches.read_in_order(batch, count, @slots.live, from)
+    spec listed = batch
+    spec live = @slots.live
+    upcoming = batch[count - 1] + 1
+
     // The slots to vacate are moved to the front of the batch, which takes no branch. The closure
     // can't see the pool, so it can't tell that they're vacated later.
-    upcoming = batch[count - 1] + 1
     var doomed = 0
     for i in 0..count {
+      spec done = batches.done_before(listed, i, from)
+
+      invariant 0 <= doomed <= i and @slots.live == live
+      invariant every k in i..count { batch[k] == listed[k] }
+      invariant are_live_and_rising(batch[..doomed], live, done)
+      invariant @has_asked_up_to(done, batch[..doomed], old self)
+
       @slots.prefetch(batch[i + lookahead])
       slot = batch[i]
       is_kept = ask(edit @slots, @handle_at(slot), keep) catch failure {
@@ -109,13 +152,33 @@ pub fn Pool.retain<E>(edit self, keep: fn(Handle, edit [u8]) -> Bool fails E) fa
         fail failure
       }
 
+      spec earlier = batch[..doomed]
       batch[doomed] = slot
       doomed += Int(not is_kept)
+      prove batch[..doomed] == if is_kept { earlier } else { earlier + [slot] }
     }
 
     @vacate_all(batch[..doomed])
-    count = @gather(upcoming, @slots.touched, edit batch)
+    from = upcoming
   }
+}
+
+// Whether just the objects before this slot have been asked about, and the answers obeyed, apart
+// from the doomed slots that are still to be vacated.
+spec fn Pool.has_asked_up_to(self, done: Int, doomed: [u32], before: Pool) -> Bool {
+  @has_only_shrunk(before)
+    and (every slot in 0..@slots.touched {
+      if slot >= done and before.slots.live[slot] { holds_the_same(@slots, before.slots, slot) }
+    })
+    and (every ask(left, handle) returned is_kept {
+      handle.slot < done
+        and before.has(handle)
+        and is_kept == (is_on(@slots.live, handle.slot) and not doomed.has(handle.slot))
+        and (not is_kept or holds_the_same(@slots, left, handle.slot))
+    })
+    and every handle: Handle {
+      if before.has(handle) and handle.slot < done { ask(_, handle) returned _ }
+    }
 }
 
 // Lends an object to the closure, which can't write anywhere else.
@@ -124,15 +187,23 @@ inline fn ask<E>(
   handle: Handle,
   keep: fn(Handle, edit [u8]) -> Bool fails E,
 ) -> Bool fails E {
+  proved require is_on(slots.live, handle.slot)
   claim every other in 0..slots.touched {
     other == handle.slot or slots.bytes_of(other) == (old slots).bytes_of(other)
   }
 
-  keep(handle, edit slots.object(handle.slot))
+  slots.edit_object(handle.slot, (edit bytes) => keep(handle, edit bytes))
 }
 
-fn Pool.vacate_all(edit self, slots: [u32]) {
-  for slot in slots { @vacate(slot) }
+fn Pool.vacate_all(edit self, doomed: [u32]) {
+  proved require are_live_and_rising(doomed, @slots.live, @slots.touched)
+  claim @has_only_lost_all(doomed, old self)
+
+  for at, slot in doomed {
+    invariant @has_only_lost_all(doomed[..at], old self)
+
+    @vacate(slot)
+  }
 }
 
 // A place in a walk. It borrows nothing, so the pool can change between steps, and any number of

@@ -79,3 +79,27 @@ proof fn highest_bit(mask: u64) {
     if has_bit(mask, k) { k < mask.bit_width() }
   }
 }
+
+// Whether each slot is as it was, or has been vacated.
+spec fn Pool.has_only_shrunk(self, before: Pool) -> Bool {
+  (now, was) = (@slots, before.slots)
+  now.touched == was.touched and every slot in 0..now.touched {
+    is_retired = was.live[slot] and not now.live[slot] and was.generations[slot] == @last_generation
+    (was.live[slot] or not now.live[slot])
+      and now.generations[slot] == if is_retired { retired_mark } else { was.generations[slot] }
+  }
+}
+
+spec fn Pool.has_only_lost_all(self, doomed: [u32], before: Pool) -> Bool {
+  @has_only_shrunk(before)
+    and @slots.keeps_objects(before.slots)
+    and every slot in 0..@slots.touched {
+      @slots.live[slot] == (before.slots.live[slot] and not doomed.has(u32(slot)))
+    }
+}
+
+spec fn are_live_and_rising(slots: [u32], live: [Bool], end: Int) -> Bool {
+  every j in 0..slots.size {
+    slots[j] < end and is_on(live, slots[j]) and every i in 0..j { slots[i] < slots[j] }
+  }
+}
