@@ -20,11 +20,16 @@ pub spec fn Pool.is_stale(self, handle: Handle) -> Bool {
   }
 }
 
-// Whether every stale handle is still stale, and every retired slot still retired.
-pub spec fn Pool.revives_nothing(self, before: Pool) -> Bool {
-  (every handle: Handle {
-    if before.is_stale(handle) { @is_stale(handle) }
-  })
+// Whether time has only gone forward. A live handle is live or stale, a stale one is still stale,
+// and a retired slot is still retired.
+pub spec fn Pool.is_later_than(self, before: Pool) -> Bool {
+  before.slots.touched <= @slots.touched
+    and (every handle: Handle {
+      if before.has(handle) { @has(handle) or @is_stale(handle) }
+    })
+    and (every handle: Handle {
+      if before.is_stale(handle) { @is_stale(handle) }
+    })
     and every slot in 0..before.slots.touched {
       if before.state_of(slot) is :retired { @state_of(slot) is :retired }
     }
@@ -47,3 +52,16 @@ pub spec fn Pool.has_destroyed(self, handle: Handle) -> Bool {
 spec fn holds_the_same(a: Slots, b: Slots, slot: Int) -> Bool {
   is_on(a.live, slot) and is_on(b.live, slot) and a.bytes_of(slot) == b.bytes_of(slot)
 }
+
+// Whether the walk has still to look at a slot.
+pub spec fn Cursor.will_reach(self, slot: Int) -> Bool {
+  @upcoming <= slot < @end
+    and (@at >= @count or slot > @batch[@count - 1] or any i in @at..@count { @batch[i] == slot })
+}
+
+pub spec fn Cursor.has_passed(self, slot: Int) -> Bool { slot < @upcoming }
+
+pub spec fn Cursor.slots_left(self) -> Int { @end - @upcoming }
+
+// Whether `next` accepts this cursor.
+pub spec fn Pool.suits(self, cursor: Cursor) -> Bool { cursor.end <= @slots.touched }

@@ -225,12 +225,6 @@ pub type Cursor {
     @upcoming <= @batch[i] < @end and every earlier in @at..i { @batch[earlier] < @batch[i] }
   }
 
-// Whether the walk has still to look at a slot.
-pub spec fn Cursor.will_reach(self, slot: Int) -> Bool {
-  @upcoming <= slot < @end
-    and (@at >= @count or slot > @batch[@count - 1] or any i in @at..@count { @batch[i] == slot })
-}
-
 // Starts a walk that may create and destroy any objects: "while pool.next(edit cursor) is …".
 pub inline fn Pool.cursor(self) -> Cursor {
   claim result.end == @slots.touched

@@ -69,7 +69,7 @@ spec fn Pool.has_only_gained(self, handle: Handle, before: Pool) -> Bool {
 proof fn gained(pool: Pool, handle: Handle, before: Pool) {
   require pool.has_only_gained(handle, before)
   claim every other: Handle { other == handle or pool.finds_the_same(other, before) }
-  claim pool.revives_nothing(before)
+  claim pool.is_later_than(before)
 }
 
 proof fn highest_bit(mask: u64) {

@@ -1,0 +1,130 @@
+// Rules about many calls, each as a function that makes them. This file is only here for its
+// proofs, and the package's users can't import it.
+
+import ./holepool { Handle, Pool }
+
+// Each way in which a caller can change a pool.
+pub type Change =
+  | create
+  | destroy(Handle)
+  | write(Handle, Size, u8)
+  | destroy_by_retain(List<Handle>)
+
+spec fn is_aimed_at(change: Change, handle: Handle) -> Bool {
+  match change {
+    :create => false
+    :destroy(target) | :write(target, _, _) => target == handle
+    :destroy_by_retain(_) => true
+  }
+}
+
+fn apply(edit pool: Pool, change: Change) {
+  claim pool.is_later_than(old pool)
+  claim every handle: Handle {
+    if (old pool).has(handle) and not is_aimed_at(change, handle) {
+      pool.finds_the_same(handle, old pool)
+    }
+  }
+
+  match change {
+    :create => _ = pool.create() catch _ { return }
+    :destroy(handle) => _ = pool.destroy(handle)
+    :write(handle, at, byte) => if edit pool.get(handle) is some(bytes) and at < bytes.size {
+      bytes[at] = byte
+    }
+    :destroy_by_retain(doomed) => pool.retain((handle, edit _) => not doomed.has(handle))
+  }
+}
+
+fn apply_all(edit pool: Pool, changes: [Change]) {
+  claim pool.is_later_than(old pool)
+
+  for change in changes {
+    invariant pool.is_later_than(old pool)
+
+    apply(edit pool, change)
+  }
+}
+
+// Once a live handle has come to be refused, by whatever means, it's refused for ever.
+pub fn stays_refused(edit pool: Pool, handle: Handle, first: [Change], later: [Change]) -> Bool {
+  claim result
+
+  if not pool.has(handle) { return true }
+  apply_all(edit pool, first)
+  if pool.has(handle) { return true }
+  apply_all(edit pool, later)
+  not pool.has(handle) and pool.get(handle) is none and not pool.destroy(handle)
+}
+
+// No handle is given out twice.
+pub fn gives_new_handles(edit pool: Pool, between: [Change]) -> Bool {
+  claim if succeeds { result }
+
+  first = pool.create()
+  apply_all(edit pool, between)
+  pool.create() != first
+}
+
+// An object keeps its bytes, whatever is created, destroyed or written around it.
+pub fn leaves_alone(edit pool: Pool, changes: [Change]) {
+  claim every handle: Handle {
+    if (old pool).has(handle) and not any change in changes { is_aimed_at(change, handle) } {
+      pool.finds_the_same(handle, old pool)
+    }
+  }
+
+  for done, change in changes {
+    invariant every handle: Handle {
+      if (old pool).has(handle)
+          and not any earlier in changes[..done] { is_aimed_at(earlier, handle) } {
+        pool.finds_the_same(handle, old pool)
+      }
+    }
+
+    apply(edit pool, change)
+  }
+}
+
+// Counts a cursor's visits to one object, with any changes before each step. The walk ends, and
+// visits a survivor exactly once, and any other object at most once.
+pub fn count_visits(edit pool: Pool, handle: Handle, between: [List<Change>]) -> Int {
+  claim terminates
+  claim result <= 1
+  claim if (old pool).has(handle) and pool.has(handle) { result == 1 }
+
+  var cursor = pool.cursor(), visits = 0, rest = between
+  loop {
+    decreases max(cursor.slots_left(), 0)
+    invariant pool.is_later_than(old pool) and pool.suits(cursor)
+    invariant visits == 0 or (visits == 1 and cursor.has_passed(handle.slot))
+    invariant if (old pool).has(handle) and pool.has(handle) {
+      visits == 1 or cursor.will_reach(handle.slot)
+    }
+
+    if not rest.is_empty() {
+      apply_all(edit pool, rest[0])
+      rest = rest[1..]
+    }
+
+    found = pool.next(edit cursor) else return visits
+    if found == handle { visits += 1 }
+  }
+}
+
+// `each` ends if its closure does.
+pub fn each_ends(pool: Pool) {
+  claim terminates
+
+  pool.each((_, _) => {})
+}
+
+// So does `retain`, with a closure that writes in each object and refuses any choice of them.
+pub fn retain_ends(edit pool: Pool, doomed: [Handle], byte: u8) {
+  claim terminates
+
+  pool.retain((handle, edit bytes) => {
+    bytes.fill(byte)
+    not doomed.has(handle)
+  })
+}
