@@ -8,6 +8,7 @@ pub module
 
 part walks, terms, proofs/holepool
 
+import cost
 import ./batches { Batch, Count, batch_size, empty_batch, lists, lookahead }
 import ./runs { Runs, retired_mark, skip_run }
 import ./slots as layout { Slot, Slots, group_size, is_next_live, is_on }
@@ -107,6 +108,8 @@ pub fn Pool.object_size(self) -> Size { @slots.object_size }
 // before. It fails only if every slot is live or retired.
 pub fn Pool.create(edit self) -> Handle fails Full {
   claim never allocates
+  claim never panics
+  claim cost.steps() <= 20 + @object_size() / 16
   claim if succeeds { @size == old @size + 1 } else { identical(self, old self) }
 
   // `Full` means full.
@@ -146,6 +149,8 @@ pub fn Pool.create(edit self) -> Handle fails Full {
 // Returns false, and changes nothing, if the handle is stale.
 pub fn Pool.destroy(edit self, handle: Handle) -> Bool {
   claim never allocates
+  claim never panics
+  claim cost.steps() <= 20
   claim result == (old self).has(handle) and not @has(handle)
   claim if result { @size == old @size - 1 } else { identical(self, old self) }
   claim every other: Handle { other == handle or @finds_the_same(other, old self) }

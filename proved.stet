@@ -90,6 +90,7 @@ pub fn leaves_alone(edit pool: Pool, changes: [Change]) {
 // visits a survivor exactly once, and any other object at most once.
 pub fn count_visits(edit pool: Pool, handle: Handle, between: [List<Change>]) -> Int {
   claim terminates
+  claim never panics
   claim result <= 1
   claim if (old pool).has(handle) and pool.has(handle) { result == 1 }
 
@@ -115,6 +116,7 @@ pub fn count_visits(edit pool: Pool, handle: Handle, between: [List<Change>]) ->
 // `each` ends if its closure does.
 pub fn each_ends(pool: Pool) {
   claim terminates
+  claim never panics
 
   pool.each((_, _) => {})
 }
@@ -122,6 +124,7 @@ pub fn each_ends(pool: Pool) {
 // So does `retain`, with a closure that writes in each object and refuses any choice of them.
 pub fn retain_ends(edit pool: Pool, doomed: [Handle], byte: u8) {
   claim terminates
+  claim never panics
 
   pool.retain((handle, edit bytes) => {
     bytes.fill(byte)

@@ -390,9 +390,9 @@ pub fn Slots.first_live_after_group(self, slot: Slot) -> Int {
 // only costs time.
 pub inline fn Slots.is_large(self) -> Bool { @masks_at > 1_000_000 }
 
-// Starts loading a slot's body. Any number will do, since this is only a hint.
+// Starts loading a slot's body. Any number will do, and may wrap, since this is only a hint.
 pub inline fn Slots.prefetch(self, slot: u32) {
-  if @is_large() { @region.prefetch(slot * @body_size) }
+  if @is_large() { @region.prefetch(Int(slot) *% @body_size) }
 }
 
 // The masks of the groups that these slots are in.

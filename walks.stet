@@ -9,6 +9,9 @@ part of holepool
 // A batch reads the masks of at most this many slots, so that it takes constant time.
 const batch_reach = 1024 * group_size
 
+// The most steps that listing a batch can take. The prover counts each lane of a vector as a step.
+const max_batch_steps = (batch_reach / group_size + 1) * batches.steps_per_mask + 1000
+
 // In a nearly empty pool, a batch makes at most this many jumps, since each may miss the cache.
 const batch_jumps = 32
 
@@ -251,7 +254,9 @@ pub inline fn Pool.cursor(self) -> Cursor {
 pub inline fn Pool.next(self, edit cursor: Cursor) -> Handle? {
   require cursor.end <= @slots.touched
   claim never allocates
+  claim never panics
   claim terminates
+  claim cost.steps() <= max_batch_steps + 2 * batch_size
   claim if result is some(handle) { @has(handle) }
   claim if result is some(handle) { old cursor.upcoming <= handle.slot < cursor.upcoming }
   claim if result is some(handle) {
@@ -271,6 +276,7 @@ pub inline fn Pool.next(self, edit cursor: Cursor) -> Handle? {
 
   loop {
     decreases (Int(not @is_ready(cursor)), max(cursor.count - cursor.at, 0))
+    invariant cost.steps() <= if @is_ready(cursor) { max_batch_steps + 1000 } else { cursor.at }
     invariant cursor.upcoming == old cursor.upcoming
     invariant every slot in 0..@slots.touched {
       if @slots.live[slot] and (old cursor).will_reach(slot) { cursor.will_reach(slot) }
@@ -312,6 +318,7 @@ spec fn Pool.is_next_batch(self, batch: Batch, count: Count, from: Int, end: Int
 fn Pool.gather(self, from: Slot, end: Slot, edit batch: Batch) -> Count {
   require end <= @slots.touched
   claim @is_next_batch(batch, result, from, end)
+  claim cost.steps() <= max_batch_steps
 
   if from >= end { return 0 }
   first = @resume(from)

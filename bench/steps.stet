@@ -49,5 +49,9 @@ fn main() {
     Console.print("{micros(longest_step(pool))}  1 slot in {gap} live, of 1,000,000")
   }
 
+  // The pool counts as dense, so its sparse half is listed in the way that suits full masks.
+  var uneven = full_pool(1_000_000).0
+  uneven.retain((handle, edit _) => handle.slot < 500_000 or handle.slot % 128 == 0)
+  Console.print("{micros(longest_step(uneven))}  half full, and then 1 slot in 128")
   Console.print("{micros(step_after_massacre(5_000_000))}  after 5,000,000 are destroyed")
 }
