@@ -320,6 +320,8 @@ fn Pool.gather(self, from: Slot, end: Slot, edit batch: Batch) -> Count {
   claim @is_next_batch(batch, result, from, end)
   claim cost.steps() <= max_batch_steps
 
+  // Inlined, this would cost the caller's loop its registers.
+  hint.no_inline()
   if from >= end { return 0 }
   first = @resume(from)
   if first >= end { return 0 }
