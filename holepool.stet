@@ -140,6 +140,8 @@ pub fn Pool.create(edit self) -> Handle fails Full {
     every other: Handle { other == result or @finds_the_same(other, old self) }
   }
 
+  claim if succeeds { @has_same_states_but(result.slot, old self) }
+
   proof count_states(self)
   if not @runs.has_holes() and @slots.touched == @slots.capacity { fail Full {} }
   handle = @occupy()
@@ -155,7 +157,9 @@ pub fn Pool.destroy(edit self, handle: Handle) -> Bool {
   claim result == (old self).has(handle) and not @has(handle)
   claim if result { @size == old @size - 1 } else { identical(self, old self) }
   claim every other: Handle { other == handle or @finds_the_same(other, old self) }
-  claim if result { @has_destroyed(handle) }
+  claim if result {
+    @has_destroyed(handle) and @has_same_states_but(handle.slot, old self)
+  }
 
   if not @has(handle) { return false }
   @vacate(handle.slot)

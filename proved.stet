@@ -1,7 +1,7 @@
 // Rules about many calls, each as a function that makes them. This file is only here for its
 // proofs, and the package's users can't import it.
 
-import ./holepool { Handle, Pool }
+import ./holepool { Cursor, Handle, Pool }
 
 // Each way in which a caller can change a pool.
 pub type Change =
@@ -111,6 +111,15 @@ pub fn count_visits(edit pool: Pool, handle: Handle, between: [List<Change>]) ->
     found = pool.next(edit cursor) else return visits
     if found == handle { visits += 1 }
   }
+}
+
+// A walk that has ended stays ended.
+pub fn stays_ended(edit pool: Pool, edit cursor: Cursor, changes: [Change]) -> Bool {
+  claim result
+
+  if pool.next(edit cursor) is not none { return true }
+  apply_all(edit pool, changes)
+  pool.next(edit cursor) is none
 }
 
 // `each` ends if its closure does.

@@ -10,6 +10,10 @@ pub spec fn Pool.state_of(self, slot: Int) -> State {
   if @slots.generations[slot] == retired_mark { :retired } else { :hole }
 }
 
+pub spec fn Pool.has_same_states_but(self, changed: Int, before: Pool) -> Bool {
+  every slot in 0..@capacity() { slot == changed or @state_of(slot) == before.state_of(slot) }
+}
+
 // Whether a handle is refused, and its slot has reached its generation or been retired.
 pub spec fn Pool.is_stale(self, handle: Handle) -> Bool {
   match @state_of(handle.slot) {

@@ -25,7 +25,7 @@ pub fn Pool.each<E>(self, visit: fn(Handle, [u8]) fails E) fails E {
   // It shows only live objects, with their own bytes, in rising order, and leaves none out.
   claim before show(handle, bytes) { @get(handle) is some(own) and own == bytes } except [visit]
   claim before show(handle) {
-    every show(earlier) returned _ { earlier.slot < handle.slot }
+    not show failed _ and every show(earlier) returned _ { earlier.slot < handle.slot }
   } except [visit]
 
   claim if succeeds {
@@ -85,7 +85,9 @@ spec fn Pool.has_shown_up_to(self, slot: Int) -> Bool {
 pub fn Pool.retain<E>(edit self, keep: fn(Handle, edit [u8]) -> Bool fails E) fails E {
   // It asks only about live objects, in rising order, and leaves none out.
   claim before ask(_, handle) {
-    (old self).has(handle) and every ask(_, earlier) returned _ { earlier.slot < handle.slot }
+    (old self).has(handle)
+      and not ask failed _
+      and every ask(_, earlier) returned _ { earlier.slot < handle.slot }
   } except [keep]
 
   claim if succeeds {
@@ -103,11 +105,19 @@ pub fn Pool.retain<E>(edit self, keep: fn(Handle, edit [u8]) -> Bool fails E) fa
     if (old self).has(handle) and not @has(handle) { @has_destroyed(handle) }
   }
 
+  claim every slot in 0..@capacity() {
+    (old self).state_of(slot) is :live or @state_of(slot) == (old self).state_of(slot)
+  }
+
   // The closure gets an object's bytes as they were, and what it leaves there is kept.
   claim before ask(lent, handle) { holds_the_same(lent, old @slots, handle.slot) } except [keep]
   claim every ask(left, handle) returned is_kept {
     if is_kept { holds_the_same(@slots, left, handle.slot) }
   } except [keep]
+
+  claim every handle: Handle { ask(_, handle) called or @finds_the_same(handle, old self) } except [
+    keep,
+  ]
 
   if @is_nearly_empty() {
     var slot = skip_run(@slots, 0)
@@ -256,7 +266,7 @@ pub inline fn Pool.next(self, edit cursor: Cursor) -> Handle? {
   claim never allocates
   claim never panics
   claim terminates
-  claim cost.steps() <= max_batch_steps + 2 * batch_size
+  claim cost.steps() <= 220_000
   claim if result is some(handle) { @has(handle) }
   claim if result is some(handle) { old cursor.upcoming <= handle.slot < cursor.upcoming }
   claim if result is some(handle) {
