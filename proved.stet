@@ -122,21 +122,22 @@ pub fn stays_ended(edit pool: Pool, edit cursor: Cursor, changes: [Change]) -> B
   pool.next(edit cursor) is none
 }
 
-// `each` ends if its closure does.
-pub fn each_ends(pool: Pool) {
-  claim terminates
+// A function that takes a closure is proved for those that the package gives it. These two give
+// `each` and `retain` closures that fail at any object, write in it, and refuse any choice of them.
+pub data Stopped {}
+
+pub fn each_until(pool: Pool, stop: Handle) fails Stopped {
   claim never panics
 
-  pool.each((_, _) => {})
+  pool.each((handle, _) => if handle == stop { fail Stopped {} })
 }
 
-// So does `retain`, with a closure that writes in each object and refuses any choice of them.
-pub fn retain_ends(edit pool: Pool, doomed: [Handle], byte: u8) {
-  claim terminates
+pub fn retain_until(edit pool: Pool, stop: Handle, doomed: [Handle], contents: [u8]) fails Stopped {
   claim never panics
 
   pool.retain((handle, edit bytes) => {
-    bytes.fill(byte)
+    if contents.size == bytes.size { bytes.copy_from(contents) }
+    if handle == stop { fail Stopped {} }
     not doomed.has(handle)
   })
 }

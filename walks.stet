@@ -22,6 +22,8 @@ fn Pool.is_dense(self) -> Bool { @size > @slots.touched / 16 }
 
 // Calls visit with each object's handle and bytes. It stops at the first call that fails.
 pub fn Pool.each<E>(self, visit: fn(Handle, [u8]) fails E) fails E {
+  claim terminates
+
   // It shows only live objects, with their own bytes, in rising order, and leaves none out.
   claim before show(handle, bytes) { @get(handle) is some(own) and own == bytes } except [visit]
   claim before show(handle) {
@@ -83,6 +85,8 @@ spec fn Pool.has_shown_up_to(self, slot: Int) -> Bool {
 // Lets keep change each object, and destroys those for which it returns false. It stops at the
 // first call that fails, and keeps that object.
 pub fn Pool.retain<E>(edit self, keep: fn(Handle, edit [u8]) -> Bool fails E) fails E {
+  claim terminates
+
   // It asks only about live objects, in rising order, and leaves none out.
   claim before ask(_, handle) {
     (old self).has(handle)
