@@ -189,7 +189,6 @@ inline fn list_byte(
   }
 
   for k in 0..8 { batch[at + k] = slots[k] }
-  prove every k in 0..byte.count_ones() { batch[at + k] == base + row[k] }
   prove every i in at..at + byte.count_ones() { batch[i] == base + row[i - at] }
   proof extends(old batch, at, 0, base, batch, at + byte.count_ones(), base + 8, live)
 }

@@ -40,8 +40,6 @@ pub proof fn read_first(order: [Slot], first: Slot, notes: Notes) {
   } else {
     order.has(first) and first < notes.next.size
   }
-
-  unfold is_chain(order, first, notes.previous, notes.next)
 }
 
 pub proof fn read_links(order: [Slot], first: Slot, notes: Notes, slot: Slot) {
@@ -51,8 +49,6 @@ pub proof fn read_links(order: [Slot], first: Slot, notes: Notes, slot: Slot) {
     or (order.has(notes.previous[slot]) and notes.previous[slot] < notes.next.size)
   claim notes.next[slot] == no_slot
     or (order.has(notes.next[slot]) and notes.next[slot] < notes.next.size)
-
-  unfold is_chain(order, first, notes.previous, notes.next)
 }
 
 // The links of a slot that isn't in the list don't matter.
@@ -68,9 +64,6 @@ pub proof fn keep(order: [Slot], first: Slot, before: Notes, now: Notes) {
   }
 
   claim is_chain(order, first, now.previous, now.next)
-
-  unfold is_chain(order, first, before.previous, before.next)
-  unfold is_chain(order, first, now.previous, now.next)
 }
 
 pub proof fn link(order: [Slot], first: Slot, before: Notes, slot: Slot, now: Notes) {
@@ -87,9 +80,6 @@ pub proof fn link(order: [Slot], first: Slot, before: Notes, slot: Slot, now: No
   }
 
   claim is_chain([slot] + order, slot, now.previous, now.next)
-
-  unfold is_chain(order, first, before.previous, before.next)
-  unfold is_chain([slot] + order, slot, now.previous, now.next)
 }
 
 pub proof fn unlink(
@@ -117,7 +107,6 @@ pub proof fn unlink(
   claim is_chain(rest, new_first, now.previous, now.next)
   claim every other in 0..size { rest.has(other) == (other != slot and order.has(other)) }
 
-  unfold is_chain(order, first, before.previous, before.next)
   unfold without_slot(order, slot)
   at = order.find(slot) else 0
   left = order.without(at)

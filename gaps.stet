@@ -1,4 +1,4 @@
-// What it means for gaps to store their lengths, and why joining or splitting one keeps that true.
+// What it means for gaps to store their lengths, and why joining two keeps that true.
 //
 // A *gap* is all the slots between two *walls*. For a run the walls are the live slots, and for a
 // stretch they're the slots that aren't retired. Nothing here is compiled.
@@ -56,8 +56,6 @@ pub proof fn read_length(walls: [Bool], lengths: [Slot], slot: Int) {
   require are_measured(walls, lengths)
   claim if starts_gap(walls, slot) { is_gap(walls, slot, slot + lengths[slot]) }
   claim if ends_gap(walls, slot) { is_gap(walls, slot + 1 - lengths[slot], slot + 1) }
-
-  unfold are_measured(walls, lengths)
 }
 
 // A wall's neighbors say how far the gap would reach without it.
@@ -70,9 +68,6 @@ pub proof fn find_ends(walls: [Bool], lengths: [Slot], slot: Int) {
   claim start == slot or is_gap(walls, start, slot)
   claim end == slot + 1 or is_gap(walls, slot + 1, end)
   claim is_gap(walls.with_item_at(slot, false), start, end)
-
-  read_length(walls, lengths, slot - 1)
-  read_length(walls, lengths, slot + 1)
 }
 
 pub proof fn remove_wall(
@@ -87,87 +82,4 @@ pub proof fn remove_wall(
   require is_gap(walls.with_item_at(slot, false), start, end)
   require is_marked(now, start, end), is_same_outside(now, before, start, end), start <= slot < end
   claim are_measured(walls.with_item_at(slot, false), now)
-
-  keep_other_gaps(walls, before, start, end, walls.with_item_at(slot, false), now)
-  unfold are_measured(walls.with_item_at(slot, false), now)
-}
-
-pub proof fn insert_wall(
-  walls: [Bool],
-  before: [Slot],
-  slot: Int,
-  start: Int,
-  end: Int,
-  now: [Slot],
-) {
-  require are_measured(walls, before), is_gap(walls, start, end), start <= slot < end
-  require is_marked(now, start, slot), is_marked(now, slot + 1, end)
-  require is_same_outside(now, before, start, end)
-  claim are_measured(walls.with_item_at(slot, true), now)
-
-  keep_other_gaps(walls, before, start, end, walls.with_item_at(slot, true), now)
-  unfold are_measured(walls.with_item_at(slot, true), now)
-}
-
-pub proof fn write_on_wall(walls: [Bool], before: [Slot], slot: Int, now: [Slot]) {
-  require are_measured(walls, before),
-    is_on(walls, slot),
-    is_same_outside(now, before, slot, slot + 1)
-  claim are_measured(walls, now)
-
-  unfold are_measured(walls, before)
-  unfold are_measured(walls, now)
-}
-
-pub proof fn append_wall(walls: [Bool], before: [Slot], now: [Slot]) {
-  require are_measured(walls, before), now.size == walls.size + 1
-  require every slot in 0..walls.size { now[slot] == before[slot] }
-  claim are_measured(walls + [true], now)
-
-  longer = walls + [true]
-  prove every slot in 0..walls.size {
-    if starts_gap(longer, slot) { is_gap(longer, slot, slot + now[slot]) }
-  } by {
-    read_length(walls, before, slot)
-  }
-
-  prove every slot in 0..walls.size {
-    if ends_gap(longer, slot) { is_gap(longer, slot + 1 - now[slot], slot + 1) }
-  } by {
-    read_length(walls, before, slot)
-  }
-
-  unfold are_measured(longer, now)
-}
-
-// A change between two walls does nothing to the gaps beyond them.
-proof fn keep_other_gaps(
-  walls: [Bool],
-  before: [Slot],
-  start: Int,
-  end: Int,
-  changed: [Bool],
-  now: [Slot],
-) {
-  require are_measured(walls, before), is_same_outside(now, before, start, end)
-  require 0 <= start < end <= walls.size,
-    start == 0 or walls[start - 1],
-    end == walls.size or walls[end]
-  require changed.size == walls.size,
-    every slot in 0..walls.size { start <= slot < end or changed[slot] == walls[slot] }
-  claim every slot in 0..walls.size {
-    if starts_gap(changed, slot) and not (start <= slot < end) {
-      is_gap(changed, slot, slot + now[slot])
-    }
-  } by {
-    read_length(walls, before, slot)
-  }
-
-  claim every slot in 0..walls.size {
-    if ends_gap(changed, slot) and not (start <= slot < end) {
-      is_gap(changed, slot + 1 - now[slot], slot + 1)
-    }
-  } by {
-    read_length(walls, before, slot)
-  }
 }

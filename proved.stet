@@ -39,11 +39,7 @@ fn apply(edit pool: Pool, change: Change) {
 fn apply_all(edit pool: Pool, changes: [Change]) {
   claim pool.is_later_than(old pool)
 
-  for change in changes {
-    invariant pool.is_later_than(old pool)
-
-    apply(edit pool, change)
-  }
+  for change in changes { apply(edit pool, change) }
 }
 
 // Once a live handle has come to be refused, by whatever means, it's refused for ever.
@@ -74,16 +70,7 @@ pub fn leaves_alone(edit pool: Pool, changes: [Change]) {
     }
   }
 
-  for done, change in changes {
-    invariant every handle: Handle {
-      if (old pool).has(handle)
-          and not any earlier in changes[..done] { is_aimed_at(earlier, handle) } {
-        pool.finds_the_same(handle, old pool)
-      }
-    }
-
-    apply(edit pool, change)
-  }
+  for change in changes { apply(edit pool, change) }
 }
 
 // Counts a cursor's visits to one object, with any changes before each step. The walk ends, and

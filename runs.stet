@@ -129,7 +129,6 @@ pub inline fn skip_run(slots: Slots, slot: Int) -> Int {
   proved require slot == 0 or is_on(slots.live, slot - 1)
   claim is_next_live(slots.live, slot, result)
 
-  proof gaps.read_length(slots.live, slots.notes.run_lengths, slot)
   if slot < slots.touched { slot + run_length(slots, slot) } else { slot }
 }
 
@@ -152,12 +151,6 @@ fn Runs.has_hole(self, slots: Slots, start: Int, length: Slot) -> Bool {
   proved require are_measured(usable, slots.notes.retired_lengths)
   claim result == has_usable(usable, start, start + length)
 
-  proof find_first_usable(
-    usable_of(slots.generations),
-    slots.notes.retired_lengths,
-    start,
-    start + length,
-  )
   length > 0 and (not @is_worn or retired_length(slots, start) < length)
 }
 
@@ -358,9 +351,6 @@ inline fn Runs.take_untouched(self, edit slots: Slots) -> Slot {
 
   slot = slots.touch()
   proof appended(self, old slots, slots.notes)
-  prove slots.live.with_item_at(slot, true) == old slots.live + [true]
-  prove usable_of(slots.generations).with_item_at(slot, true)
-    == usable_of(old slots.generations) + [true]
   slot
 }
 

@@ -47,11 +47,6 @@ pub fn Summary.new(room: Size) -> Summary {
       bits > 1 and bits == levels[level - 1].size and levels[0].size * 64 >= room
     }
 
-    invariant every at in 1..level { levels[at - 1].size <= levels[at].size * 64 }
-    invariant every words in levels {
-      every word in words { word == 0 }
-    }
-
     bits = max((bits + 63) / 64, 1)
     levels.push(List.filled(bits, u64(0)))
     if bits == 1 { break }
@@ -74,9 +69,7 @@ pub fn Summary.set(edit self, number: Size, is_member: Bool) {
   hint.no_inline()
   var at = number, is_on = is_member
   for level in 0..@levels.size {
-    invariant @levels.size == old @levels.size
-    invariant every k in 0..@levels.size { @levels[k].size == (old @levels)[k].size }
-    invariant every k in level..@levels.size { @levels[k] == (old @levels)[k] }
+    // The levels below this one have been mended, and this one is wrong in at most one bit.
     invariant every k in 1..level { sums_up(@levels[k], @levels[k - 1]) }
     invariant if level == 0 {
       at == number and is_on == is_member

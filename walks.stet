@@ -291,7 +291,6 @@ pub inline fn Pool.next(self, edit cursor: Cursor) -> Handle? {
   loop {
     decreases (Int(not @is_ready(cursor)), max(cursor.count - cursor.at, 0))
     invariant cost.steps() <= if @is_ready(cursor) { max_batch_steps + 1000 } else { cursor.at }
-    invariant cursor.upcoming == old cursor.upcoming
     invariant every slot in 0..@slots.touched {
       if @slots.live[slot] and (old cursor).will_reach(slot) { cursor.will_reach(slot) }
     }
@@ -385,8 +384,6 @@ fn Pool.list_by_masks(self, first: Slot, end: Slot, edit batch: Batch) -> Count 
     flags[slot] == (first <= slot < limit and is_on(@slots.live, slot))
   }
 
-  proof batches.lists_part(batch, listed, flags, @slots.live, first, limit)
-
   // The last group may have objects that were created after the walk began.
   var count = listed
   while count > 0 and batch[count - 1] >= end {
@@ -397,7 +394,6 @@ fn Pool.list_by_masks(self, first: Slot, end: Slot, edit batch: Batch) -> Count 
 
   // A full batch's last entries are only there to be prefetched. The next batch lists them again.
   if count >= batch_size and @slots.is_large() { count -= lookahead }
-  proof batches.shortens(batch, listed, @slots.live, first, count)
   count
 }
 
@@ -417,7 +413,6 @@ fn Pool.resume(self, from: Slot) -> Int {
   base = last - last % group_size
   run_start = base + mask.bit_width()
   proof highest_bit(mask)
-  prove is_on(@slots.live, run_start - 1)
   if run_start <= from { return skip_run(@slots, run_start) }
   base + first_bit_from(mask, from - base)
 }

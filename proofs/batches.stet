@@ -29,28 +29,6 @@ pub proof fn extends(
   claim lists(batch, count, live, first, to)
 }
 
-pub proof fn shortens(batch: Batch, listed: Count, live: [Bool], first: Int, count: Int) {
-  require 0 < count <= listed, lists(batch, listed, live, first, batch[listed - 1] + 1)
-  claim lists(batch, count, live, first, batch[count - 1] + 1)
-}
-
-// What was listed from the flags of the slots in first..limit is also a list from all the flags.
-pub proof fn lists_part(
-  batch: Batch,
-  count: Count,
-  part: [Bool],
-  live: [Bool],
-  first: Int,
-  limit: Int,
-) {
-  require lists(batch, count, part, 0, if count > 0 { batch[count - 1] + 1 } else { first + 1 })
-  require first < limit <= part.size, is_on(live, first)
-  require every slot in 0..part.size { part[slot] == (first <= slot < limit and is_on(live, slot)) }
-  claim count > 0 and batch[0] == first and lists(batch, count, live, first, batch[count - 1] + 1)
-
-  prove is_on(part, first)
-}
-
 // The build works this out, so that a proof can rely on the table.
 const are_positions_right: Bool = check_positions(positions)
 
@@ -125,9 +103,7 @@ proof fn next_byte(mask: u64, j: Int) {
   require 0 <= j < 8
 
   spec byte = u8.wrap(mask >> (j * 8))
-  claim ones_in_low_bytes(mask, j + 1) == ones_in_low_bytes(mask, j) + byte.count_ones() by {
-    cases j
-  }
+  claim ones_in_low_bytes(mask, j + 1) == ones_in_low_bytes(mask, j) + byte.count_ones()
 
   claim every k in 0..8 { has_bit(byte, k) == has_bit(mask, j * 8 + k) }
 }

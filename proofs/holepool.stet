@@ -13,21 +13,7 @@ proof fn count_states(pool: Pool) {
   claim (pool.size + pool.retired == slots.touched) == has_no_hole
   claim pool.runs.has_holes() or has_no_hole
 
-  count_apart(pool.slots.live, pool.slots.generations, pool.slots.touched)
   if not pool.runs.has_holes() { runs.finds_every_hole(pool.runs, pool.slots) }
-}
-
-proof fn count_apart(live: [Bool], generations: [u32], size: Int) {
-  spec total = live[..size].count(is_live => is_live)
-    + generations[..size].count(generation => generation == retired_mark)
-
-  require 0 <= size <= live.size, live.size == generations.size
-  require every slot in 0..size { not (live[slot] and generations[slot] == retired_mark) }
-
-  claim total <= size
-  claim (total == size) == every slot in 0..size { live[slot] or generations[slot] == retired_mark }
-
-  if size > 0 { count_apart(live, generations, size - 1) }
 }
 
 // Whether a slot has been emptied, and retired if it was worn out, and the others are as they were.

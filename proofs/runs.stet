@@ -9,9 +9,7 @@ pub proof fn finds_every_hole(runs: Runs, slots: Slots) {
     slots.live[slot] or slots.generations[slot] == retired_mark
   } by {
     start = run_start(slots.live, slot)
-    chains.read_first(runs.order, runs.first_run, slots.notes)
     look_up(runs, slots, start)
-    prove is_on(usable_of(slots.generations), slot)
   }
 }
 
@@ -32,35 +30,6 @@ proof fn look_up(runs: Runs, slots: Slots, slot: Int) {
   claim if starts_gap(slots.live, slot) { is_gap(slots.live, slot, end) }
   claim runs.order.has(slot)
     == (starts_gap(slots.live, slot) and has_usable(usable_of(slots.generations), slot, end))
-
-  gaps.read_length(slots.live, slots.notes.run_lengths, slot)
-  unfold has_runs_with_holes(
-    runs.order,
-    slots.live,
-    usable_of(slots.generations),
-    slots.notes.run_lengths,
-  )
-}
-
-proof fn lists_no_live_slot(runs: Runs, slots: Slots) {
-  require runs.describes(slots)
-  claim runs.can_relink(slots)
-
-  prove every slot in 0..slots.touched { not (runs.order.has(slot) and slots.live[slot]) } by {
-    look_up(runs, slots, slot)
-  }
-}
-
-// A stretch ends at a slot that isn't retired.
-proof fn find_first_usable(usable: [Bool], lengths: [Slot], start: Int, end: Int) {
-  require are_measured(usable, lengths),
-    0 <= start <= end <= usable.size,
-    start == 0 or usable[start - 1]
-  claim has_usable(usable, start, end) == (start + length_at(usable, lengths, start) < end)
-
-  gaps.read_length(usable, lengths, start)
-  first = start + length_at(usable, lengths, start)
-  prove first >= end or is_on(usable, first)
 }
 
 // What lies on either side of a live slot.
@@ -80,12 +49,6 @@ proof fn look_around(runs: Runs, slots: Slots, slot: Int) {
       and has_usable(usable, slot + 1, end) == (slot + 1 < end))
 
   gaps.find_ends(slots.live, slots.notes.run_lengths, slot)
-  lists_no_live_slot(runs, slots)
-  first = slot - length_at(slots.live, slots.notes.run_lengths, slot - 1)
-  look_up(runs, slots, first)
-  if slot + 1 < slots.touched { look_up(runs, slots, slot + 1) }
-  prove runs.is_worn or is_on(usable_of(slots.generations), first)
-  prove runs.is_worn or slot + 1 == slots.touched or is_on(usable_of(slots.generations), slot + 1)
 }
 
 // A slot has joined the runs on either side, which has left this list and these notes.
@@ -109,37 +72,7 @@ proof fn joined(runs: Runs, slots: Slots, slot: Int, is_hole: Bool, order: [Slot
   claim has_runs_with_holes(order, live, usable.with_item_at(slot, is_hole), notes.run_lengths)
 
   lengths = slots.notes.run_lengths
-  first = slot - length_at(slots.live, lengths, slot - 1)
-  beyond = slot + 1 + length_at(slots.live, lengths, slot + 1)
-  was_usable = usable_of(slots.generations)
-  now_usable = was_usable.with_item_at(slot, is_hole)
-  now_live = slots.live.with_item_at(slot, false)
   gaps.find_ends(slots.live, lengths, slot)
-  gaps.remove_wall(slots.live, lengths, slot, first, beyond, notes.run_lengths)
-  gaps.write_on_wall(was_usable, slots.notes.retired_lengths, slot, notes.retired_lengths)
-  prove every other in 0..slots.touched {
-    order.has(other)
-      == (starts_gap(now_live, other)
-        and has_usable(now_usable, other, other + notes.run_lengths[other]))
-  } by {
-    look_up(runs, slots, other)
-    change_usable(was_usable, slot, is_hole, other, other + notes.run_lengths[other])
-    cases other == first, first < other < beyond
-  }
-
-  unfold has_runs_with_holes(order, now_live, now_usable, notes.run_lengths)
-}
-
-proof fn change_usable(usable: [Bool], slot: Int, is_usable: Bool, start: Int, end: Int) {
-  require 0 <= slot < usable.size
-  claim has_usable(usable.with_item_at(slot, is_usable), start, end)
-    == if start <= slot < end {
-      has_usable(usable, start, slot) or is_usable or has_usable(usable, slot + 1, end)
-    } else {
-      has_usable(usable, start, end)
-    }
-
-  prove is_on(usable.with_item_at(slot, is_usable), slot) == is_usable
 }
 
 // The first run's last hole is just before the stretch that ends it, if one does.
@@ -154,8 +87,6 @@ proof fn find_last_hole(runs: Runs, slots: Slots) {
   claim runs.can_relink(slots) and runs.order.has(start) and is_gap(slots.live, start, end)
   claim start <= hole and is_on(usable, hole) and not has_usable(usable, hole + 1, end)
 
-  chains.read_first(runs.order, runs.first_run, slots.notes)
-  lists_no_live_slot(runs, slots)
   look_up(runs, slots, runs.first_run)
   last = runs.first_run + slots.notes.run_lengths[runs.first_run] - 1
   gaps.read_length(usable_of(slots.generations), slots.notes.retired_lengths, last)
@@ -185,43 +116,12 @@ proof fn split(
 
   claim usable.with_item_at(hole, true) == usable
   claim are_measured(live, lengths) and has_runs_with_holes(order, live, usable, lengths)
-
-  flags = usable_of(slots.generations)
-  now_live = slots.live.with_item_at(hole, true)
-  gaps.insert_wall(slots.live, slots.notes.run_lengths, hole, start, end, lengths)
-  prove every other in 0..slots.touched {
-    order.has(other)
-      == (starts_gap(now_live, other) and has_usable(flags, other, other + lengths[other]))
-  } by {
-    look_up(runs, slots, other)
-    cases other == start, other == hole + 1
-  }
-
-  unfold has_runs_with_holes(order, now_live, flags, lengths)
 }
 
 proof fn appended(runs: Runs, slots: Slots, notes: Notes) {
   require runs.describes(slots), slots.touched < layout.max_slots
   require notes.has_size(slots.touched + 1), notes.differ_only_at(slots.touched, slots.notes)
   claim runs.is_sound(slots.live + [true], usable_of(slots.generations) + [true], notes)
-
-  usable = usable_of(slots.generations)
-  gaps.append_wall(slots.live, slots.notes.run_lengths, notes.run_lengths)
-  gaps.append_wall(usable, slots.notes.retired_lengths, notes.retired_lengths)
-  chains.keep(runs.order, runs.first_run, slots.notes, notes)
-  if runs.order.has(slots.touched) {
-    chains.read_links(runs.order, runs.first_run, slots.notes, slots.touched)
-  }
-
-  prove every slot in 0..slots.touched {
-    runs.order.has(slot)
-      == (starts_gap(slots.live + [true], slot)
-        and has_usable(usable + [true], slot, slot + notes.run_lengths[slot]))
-  } by {
-    look_up(runs, slots, slot)
-  }
-
-  unfold has_runs_with_holes(runs.order, slots.live + [true], usable + [true], notes.run_lengths)
 }
 
 // A slot that was given up now has an object.
@@ -231,6 +131,4 @@ pub proof fn filled(runs: Runs, before: Slots, slot: Slot, slots: Slots) {
     slots.generations[slot] != retired_mark
   require slots.generations == before.generations.with_item_at(slot, slots.generations[slot])
   claim runs.describes(slots)
-
-  prove usable_of(slots.generations) == usable_of(before.generations).with_item_at(slot, true)
 }
