@@ -351,3 +351,12 @@ test "a step makes only a few jumps in a nearly empty pool" {
 
   expect pool.next(edit cursor) is none
 }
+
+test "a step reads fewer masks in the sparse part of a dense pool" {
+  var pool = full_pool(40_000).0
+  pool.retain((handle, edit _) => handle.slot % 128 == 0 or handle.slot >= 35_000)
+  var cursor = pool.cursor()
+  for slot in [0, 128] { expect (try pool.next(edit cursor)).slot == slot }
+  expect cursor.count <= 128
+  expect remaining_slots(pool, edit cursor).size == pool.size - 2
+}

@@ -9,6 +9,9 @@ part of holepool
 // A batch reads the masks of at most this many slots, so that it takes constant time.
 const batch_reach = 1024 * group_size
 
+// A dense pool's masks each take longer to list, and half this many usually fill a batch.
+const dense_reach = 256 * group_size
+
 // The most steps that listing a batch can take. The prover counts each lane of a vector as a step.
 const max_batch_steps = (batch_reach / group_size + 1) * batches.steps_per_mask + 1000
 
@@ -376,7 +379,8 @@ fn Pool.list_by_masks(self, first: Slot, end: Slot, edit batch: Batch) -> Count 
   proved require @slots.live[first]
   claim @is_next_batch(batch, result, first, end)
 
-  masks = @slots.masks(first, min(first + batch_reach, end) - 1)
+  reach = if @is_dense() { dense_reach } else { batch_reach }
+  masks = @slots.masks(first, min(first + reach, end) - 1)
   listed = batches.list_live(masks, first, @is_dense(), edit batch)
   spec flags = batches.flags_of(masks, first)
   spec limit = first - first % group_size + masks.size * 8
