@@ -3,6 +3,7 @@
 ## Open questions about the spec
 - **May a walk do more than destroy the current object?** The spec only names that case. We allow any creating and destroying, since a bullet that hits destroys its target too. A step is then still constant time.
 - **Is an object that's created during a walk visited?** The spec doesn't say. It may be, if it fills a hole that's still ahead, and never more than once.
+- **Must all of the pool's memory be in the region?** We allocate a summary beside it, of about 8 bytes for each 4,096 slots, when the pool is made. Rule 6 needs it, and inside the region it would cost slots to callers who have already sized theirs.
 
 ## Rules that must always hold
 1. Once I've destroyed an object, its handle is refused for ever, whatever takes its slot.

@@ -49,7 +49,9 @@ demo/main.stet is a longer example, with a cursor and with objects that refer to
 ## Speed
 Creating, destroying and stepping take constant time, even across a mix of holes and retired slots, and whatever was destroyed between two steps of a cursor. One that's left deep inside a run gets out by a summary of the masks, which has at most five levels.
 
-A walk jumps over a run to the next live object, and then lists a batch of up to about 500 that follow it, from a mask with a bit for each slot. So most steps are very short, and one in each batch takes up to a few microseconds. In a pool that's nearly empty, a walk just jumps from each object to the next.
+A walk jumps over a run to the next live object, and then lists a batch of up to about 500 that follow it, from a mask with a bit for each slot. In a pool that's nearly empty, a walk just jumps from each object to the next, and a cursor lists 32 at a time.
+
+So most steps are very short, and one in each batch is longer. bench/steps.stet times the longest, on 1,000,000 slots of 32 bytes. It took up to 5 microseconds with 1 slot in 128 to 250 live, and 3 with 1 in 1,024. Those are medians of repeated walks, so a cold cache adds to them. The step after 5,000,000 objects were destroyed took 2.
 
 bench/main.stet gave these times on a shared Xeon, in nanoseconds for each live object of 32 bytes. They vary by a factor of two or more from run to run, and the larger pool mostly waits for memory.
 
@@ -66,15 +68,35 @@ bench/frames.stet times a game's frame loop, in which waves of 32-byte objects f
 Walks are tuned for many objects. A cursor holds its batch, so it takes 2.7 KB, and about 20 ns to start. Listing costs the most for each object when about 1 slot in 100 to 250 is live.
 
 ## What's proved, and what's only tested
-These are proved, for calls that return. "Accepted" means that `has` returns true.
-- `destroy` returns true exactly when its handle was accepted, and right afterward that handle is refused. If it returns false, it has changed nothing.
-- `destroy` makes no refused handle accepted, and `create` does so for none but the one that it returns. A `create` that fails has changed nothing.
-- A cursor's step returns only an accepted handle. It also ends, because each new batch is checked to start with a live slot, and the step panics if one doesn't.
+These are proved for pools of any size, whatever the region held at first. "Accepted" means that `has` returns true. terms.stet defines the other words that the claims use, and proved.stet has the rules that span many calls.
 
-The compiler checks that `create`, `destroy` and `next` don't allocate. Slot numbers that are read from the region are checked against the capacity at run time.
+**Handles and bytes**
+- `create` returns a handle that's accepted, that the pool has never returned before, and whose bytes are 0.
+- `destroy` returns true exactly when its handle was accepted. Once an object is destroyed, by `destroy` or by `retain`, its handle is refused for ever.
+- Creating an object, destroying one, or writing a byte of one through `get` leaves every other handle finding what it did, with the same bytes. A `create` that fails, or a `destroy` that returns false, changes nothing.
 
-The rest is only tested:
-- That `create` never returns an old handle again, that objects keep their bytes, that a walk misses no survivor, that holes are filled first, that `Full` means full, and that worn-out slots are retired. tests/model.tests compares the pool with a plain list of slots, on generated steps and by searching the states of small pools. tests/plain.tests compares larger pools with a plain one, handle for handle.
-- That a cursor only moves forward, so that a walk never returns a slot twice, and that it stays within the slots that were touched when it began. These are `tested` claims on `next` and `Cursor`.
-- Constant time. test/scale.stet runs the worst shapes on two million slots, where a search would take hours. Another test checks that a walk in batches doesn't look inside a long run.
-- The real limit on generations. A test starts just short of it, and slow/wrap.stet goes all the way.
+**Slots**
+- `create` only uses untouched space if there's no hole, and fails exactly when every slot is live or retired. `size` and `retired` count those slots.
+- A slot is retired exactly when the object with its last generation is destroyed, and is never used again.
+- Both ends of every run, and of every stretch of retired slots, store its length. The list of runs has just those with a hole, and the summary has just the groups of 64 slots that have a live one.
+
+**Walks**
+- A cursor's step returns only an accepted handle, moves forward, and stays within the slots that were touched when the walk began. Whatever is created and destroyed between steps, the walk ends and stays ended. It visits each survivor exactly once, and any other object at most once.
+- `each` and `retain` visit only live objects, each once, in the order of their slots. They visit none after the closure fails, and if they succeed they've left none out. They end if the closure does.
+- `retain` destroys just the objects that the closure refused, even if it then fails. The others keep the bytes that the closure left, or their old ones if it didn't reach them.
+
+**Time**
+- `create`, `destroy` and `next` never panic, unless `next` is given a cursor from a pool that has touched more slots. The compiler checks that they don't allocate.
+- Their work has a limit that doesn't depend on the pool's size or history. In the prover's count, which is roughly of loop iterations, it's 20 for `destroy`, and the same for `create` plus one for each 16 bytes that it zeroes. For `next` it's 220,000. That's a loose limit, which counts each lane of a vector, so it only shows that a step's work doesn't grow with the pool.
+
+**Where the proofs stop**
+- The claims on `each` and `retain` are about their calls of `show` and `ask`, two helpers that call the closure. That those hand it the object and pass on its answer is only tested.
+- Those claims are proved for the closures in this project, which include ones that fail, write and refuse any objects. A program that relies on them in its own claims has them proved again for its closures.
+- Nothing is claimed of whether a walk visits an object that's created during it, or of which hole a new object gets.
+
+**Only tested**
+- How many slots `Pool(region, object_size)` makes of a region that you sized yourself.
+- That holes are filled in the same order as by a plain pool. tests/plain.tests compares the two, handle for handle. tests/model.tests checks the spec's rules against a plain list of slots, on generated steps and by searching the states of small pools.
+- That `each` and `retain` take time for each survivor and not for each slot. test/scale.stet runs the worst shapes on two million slots, where a search would take hours. Other tests check that a walk doesn't look inside a long run, and that one step lists only so much. The times above are only measured.
+
+Slot numbers that are read from the region are still checked at run time. slow/wrap.stet, which is run by hand, uses up all 2^32 - 1 generations of a slot.
