@@ -9,7 +9,6 @@ pub module
 part walks, terms, proofs/holepool
 
 import cost
-import hint
 import ./batches { Batch, Count, batch_size, empty_batch, lists, lookahead }
 import ./runs { Runs, retired_mark, skip_run }
 import ./slots as layout { Slot, Slots, group_size, is_next_live, is_on }

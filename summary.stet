@@ -4,7 +4,6 @@
 // below, which is set if that word isn't 0. The top level is one word.
 
 import cost
-import hint
 
 // Enough for the groups of the largest pool.
 const max_levels = 5
@@ -65,8 +64,6 @@ pub fn Summary.set(edit self, number: Size, is_member: Bool) {
     @has(n) == if n == number { is_member } else { (old self).has(n) }
   }
 
-  // Few calls of create or destroy get here, and the rest shouldn't pay for this loop's registers.
-  hint.no_inline()
   var at = number, is_on = is_member
   for level in 0..@levels.size {
     // The levels below this one have been mended, and this one is wrong in at most one bit.

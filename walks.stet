@@ -330,14 +330,13 @@ spec fn Pool.is_next_batch(self, batch: Batch, count: Count, from: Int, end: Int
   to <= end and lists(batch, count, @slots.live, from, to)
 }
 
-// Lists the next live slots of a walk, and returns how many it listed.
+// Lists the next live slots of a walk, and returns how many it listed. Its helpers are inline so
+// that it's too large to be inlined itself, which would cost the caller's loop its registers.
 fn Pool.gather(self, from: Slot, end: Slot, edit batch: Batch) -> Count {
   require end <= @slots.touched
   claim @is_next_batch(batch, result, from, end)
   claim cost.steps() <= max_batch_steps
 
-  // Inlined, this would cost the caller's loop its registers.
-  hint.no_inline()
   if from >= end { return 0 }
   first = @resume(from)
   if first >= end { return 0 }
@@ -345,7 +344,7 @@ fn Pool.gather(self, from: Slot, end: Slot, edit batch: Batch) -> Count {
   @list_by_masks(first, end, edit batch)
 }
 
-fn Pool.list_by_jumps(self, first: Slot, end: Slot, edit batch: Batch) -> Count {
+inline fn Pool.list_by_jumps(self, first: Slot, end: Slot, edit batch: Batch) -> Count {
   require first < end <= @slots.touched
   proved require @slots.live[first]
   claim @is_next_batch(batch, result, first, end)
@@ -374,7 +373,7 @@ fn Pool.list_by_jumps(self, first: Slot, end: Slot, edit batch: Batch) -> Count 
   count
 }
 
-fn Pool.list_by_masks(self, first: Slot, end: Slot, edit batch: Batch) -> Count {
+inline fn Pool.list_by_masks(self, first: Slot, end: Slot, edit batch: Batch) -> Count {
   require first < end <= @slots.touched
   proved require @slots.live[first]
   claim @is_next_batch(batch, result, first, end)
@@ -402,7 +401,7 @@ fn Pool.list_by_masks(self, first: Slot, end: Slot, edit batch: Batch) -> Count 
 }
 
 // The first live slot from this one on, which may lie inside a run, or `touched` if there's none.
-fn Pool.resume(self, from: Slot) -> Int {
+inline fn Pool.resume(self, from: Slot) -> Int {
   require from < @slots.touched
   claim is_next_live(@slots.live, from, result)
 
