@@ -86,8 +86,8 @@ These are proved for pools of any size, whatever the region held at first. "Acce
 - `retain` destroys just the objects that the closure refused, even if it then fails. The others keep the bytes that the closure left, or their old ones if it didn't reach them.
 
 **Time**
-- `create`, `destroy` and `next` never panic, unless `next` is given a cursor from a pool that has touched more slots. The compiler checks that they don't allocate.
-- Their work has a limit that doesn't depend on the pool's size or history. In the prover's count, which is roughly of loop iterations, it's 20 for `destroy`, and the same for `create` plus one for each 16 bytes that it zeroes. For `next` it's 220,000. That's a loose limit, which counts each lane of a vector, so it only shows that a step's work doesn't grow with the pool.
+- `create`, `destroy` and `next` always end, and never panic, unless `next` is given a cursor from a pool that has touched more slots. The compiler checks that they don't allocate.
+- Whatever was destroyed, a cursor's step lists at most one batch. For that it makes at most 33 jumps, lists at most 1,025 masks, and asks the summary at most once. The summary has at most five levels.
 
 **Where the proofs stop**
 - The claims on `each` and `retain` are about their calls of `show` and `ask`, two helpers that call the closure. That those hand it the object and pass on its answer is only tested.
@@ -97,6 +97,6 @@ These are proved for pools of any size, whatever the region held at first. "Acce
 **Only tested**
 - How many slots `Pool(region, object_size)` makes of a region that you sized yourself.
 - That holes are filled in the same order as by a plain pool. tests/plain.tests compares the two, handle for handle. tests/model.tests checks the spec's rules against a plain list of slots, on generated steps and by searching the states of small pools.
-- That `each` and `retain` take time for each survivor and not for each slot. test/scale.stet runs the worst shapes on two million slots, where a search would take hours. Other tests check that a walk doesn't look inside a long run, and that one step lists only so much. The times above are only measured.
+- Constant time, beyond those limits on a step, and that `each` and `retain` take time for each survivor and not for each slot. test/scale.stet runs the worst shapes on two million slots, where a search would take hours. Other tests check that a walk doesn't look inside a long run, and that one step lists only so much. The times above are only measured.
 
 Slot numbers that are read from the region are still checked at run time. slow/wrap.stet, which is run by hand, uses up all 2^32 - 1 generations of a slot.

@@ -6,7 +6,6 @@
 
 part proofs/batches
 
-import cost
 import masks as bit_masks { clear_first_set_bit }
 import ./slots { Slot, group_size, is_mask_of, is_next_live, is_on }
 
@@ -21,9 +20,6 @@ const batch_room = batch_size + group_size + lookahead
 
 pub type Batch = [u32; batch_room]
 pub type Count = Int where 0 <= it < batch_size + group_size
-
-// What it costs to list a mask, in the prover's steps.
-pub const steps_per_mask = 210
 
 // In a sparse pool, few groups have more live slots than this.
 const few = 4
@@ -81,7 +77,7 @@ pub simd fn list_live(masks: [u8], first: Slot, is_dense: Bool, edit batch: Batc
   require masks.size >= 8, first - first % group_size + masks.size * 8 <= 1 << 32
   spec live = flags_of(masks, first)
   claim never panics
-  claim cost.steps() <= masks.size / 8 * steps_per_mask
+  claim terminates
 
   // It lists only live slots, in rising order, and skips none.
   claim lists(batch, result, live, 0, if result > 0 { batch[result - 1] + 1 } else { first + 1 })

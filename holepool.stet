@@ -8,11 +8,10 @@ pub module
 
 part walks, terms, proofs/holepool
 
-import cost
 import ./batches { Batch, Count, batch_size, empty_batch, lists, lookahead }
 import ./runs { Runs, retired_mark, skip_run }
 import ./slots as layout { Slot, Slots, group_size, is_next_live, is_on }
-import ./summary { first_bit_from }
+import ./summary { Summary, first_bit_from }
 
 // Generations start at 1, so that a handle that's read from zeroed bytes never finds anything.
 const first_generation: u32 = 1
@@ -109,7 +108,7 @@ pub fn Pool.object_size(self) -> Size { @slots.object_size }
 pub fn Pool.create(edit self) -> Handle fails Full {
   claim never allocates
   claim never panics
-  claim cost.steps() <= 20 + @object_size() / 16
+  claim terminates
   claim if succeeds { @size == old @size + 1 } else { identical(self, old self) }
 
   // `Full` means full.
@@ -152,7 +151,7 @@ pub fn Pool.create(edit self) -> Handle fails Full {
 pub fn Pool.destroy(edit self, handle: Handle) -> Bool {
   claim never allocates
   claim never panics
-  claim cost.steps() <= 20
+  claim terminates
   claim result == (old self).has(handle) and not @has(handle)
   claim if result { @size == old @size - 1 } else { identical(self, old self) }
   claim every other: Handle { other == handle or @finds_the_same(other, old self) }

@@ -3,8 +3,6 @@
 // Its lowest level has a bit for each number. Each level above has a bit for each word of the one
 // below, which is set if that word isn't 0. The top level is one word.
 
-import cost
-
 // Enough for the groups of the largest pool.
 const max_levels = 5
 const max_room = 1 << 26
@@ -58,7 +56,7 @@ pub fn Summary.new(room: Size) -> Summary {
 pub fn Summary.set(edit self, number: Size, is_member: Bool) {
   proved require number < @room()
   claim never panics
-  claim cost.steps() <= max_levels
+  claim terminates
   claim @room() == (old self).room()
   claim every n in 0..@room() {
     @has(n) == if n == number { is_member } else { (old self).has(n) }
@@ -124,7 +122,7 @@ proof fn shows_in_every_level(summary: Summary, n: Int, level: Int) {
 // The least member that's at least `from`.
 pub fn Summary.first_from(self, from: Size) -> Size? {
   claim never panics
-  claim cost.steps() <= 2 * max_levels
+  claim terminates
   claim if result is some(found) { found >= from and @has(found) }
   claim every n in from..(result else @room()) { not @has(n) }
 

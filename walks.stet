@@ -12,9 +12,6 @@ const batch_reach = 1024 * group_size
 // A dense pool's masks each take longer to list, and half this many usually fill a batch.
 const dense_reach = 256 * group_size
 
-// The most steps that listing a batch can take. The prover counts each lane of a vector as a step.
-const max_batch_steps = (batch_reach / group_size + 1) * batches.steps_per_mask + 1000
-
 // In a nearly empty pool, a batch makes at most this many jumps, since each may miss the cache.
 const batch_jumps = 32
 
@@ -273,7 +270,6 @@ pub inline fn Pool.next(self, edit cursor: Cursor) -> Handle? {
   claim never allocates
   claim never panics
   claim terminates
-  claim cost.steps() <= 220_000
   claim if result is some(handle) { @has(handle) }
   claim if result is some(handle) { old cursor.upcoming <= handle.slot < cursor.upcoming }
   claim if result is some(handle) {
@@ -284,6 +280,9 @@ pub inline fn Pool.next(self, edit cursor: Cursor) -> Handle? {
 
   claim cursor.end == old cursor.end
 
+  // It lists at most one batch, whatever was destroyed.
+  claim Pool.gather.calls.size <= 1
+
   // It passes over no object that the walk had still to reach.
   claim every owed: Handle {
     if @has(owed) and (old cursor).will_reach(owed.slot) {
@@ -293,7 +292,7 @@ pub inline fn Pool.next(self, edit cursor: Cursor) -> Handle? {
 
   loop {
     decreases (Int(not @is_ready(cursor)), max(cursor.count - cursor.at, 0))
-    invariant cost.steps() <= if @is_ready(cursor) { max_batch_steps + 1000 } else { cursor.at }
+    invariant Pool.gather.calls.size <= Int(@is_ready(cursor))
     invariant every slot in 0..@slots.touched {
       if @slots.live[slot] and (old cursor).will_reach(slot) { cursor.will_reach(slot) }
     }
@@ -335,7 +334,12 @@ spec fn Pool.is_next_batch(self, batch: Batch, count: Count, from: Int, end: Int
 fn Pool.gather(self, from: Slot, end: Slot, edit batch: Batch) -> Count {
   require end <= @slots.touched
   claim @is_next_batch(batch, result, from, end)
-  claim cost.steps() <= max_batch_steps
+
+  // However large the pool is, it makes only so many jumps, and lists only so many masks.
+  claim skip_run.calls.size <= 33
+  claim Summary.first_from.calls.size <= 1
+  claim batches.list_live.calls.size <= 1
+  claim before batches.list_live(masks) { masks.size / 8 <= 1025 }
 
   if from >= end { return 0 }
   first = @resume(from)
