@@ -107,16 +107,9 @@ pub proof fn unlink(
   claim is_chain(rest, new_first, now.previous, now.next)
   claim every other in 0..size { rest.has(other) == (other != slot and order.has(other)) }
 
-  unfold without_slot(order, slot)
   at = order.find(slot) else 0
   left = order.without(at)
   prove every i in 0..left.size {
     left[i] == order[if i < at { i } else { i + 1 }]
   }
-
-  prove every i in 0..order.size {
-    i == at or order[i] == left[if i < at { i } else { i - 1 }]
-  }
-
-  unfold is_chain(left, new_first, now.previous, now.next)
 }

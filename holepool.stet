@@ -190,6 +190,8 @@ inline fn Pool.occupy(edit self) -> Handle {
   slot = @runs.take_slot(edit @slots)
   spec taken = @slots
   generation = @slots.start_object(slot)
+
+  // Now that the slot is live, the runs describe the slots again.
   proof runs.filled(@runs, taken, slot, @slots)
   if generation == @last_generation { @runs.is_worn = true }
   @size += 1

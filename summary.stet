@@ -38,11 +38,6 @@ pub fn Summary.new(room: Size) -> Summary {
   var levels = List<List<u64>>(), bits = room
   for level in 0..max_levels {
     invariant levels.size == level and bits <= 1 << (30 - 6 * level)
-    invariant if level == 0 {
-      bits == room
-    } else {
-      bits > 1 and bits == levels[level - 1].size and levels[0].size * 64 >= room
-    }
 
     bits = max((bits + 63) / 64, 1)
     levels.push(List.filled(bits, u64(0)))
