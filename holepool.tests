@@ -121,6 +121,28 @@ test "a retain that fails has destroyed what it refused, in that batch and in ea
   expect live_slots(pool) == all.filter(slot => slot % 3 == 0 or slot >= stop)
 }
 
+// A pool of 4 is walked by jumps, and one of 1,200 in batches.
+test "a walk reports a failure at any object, and retain keeps what was written before it" {
+  (count, stop) = each((4, 0), (4, 3), (1200, 0), (1200, 511), (1200, 512), (1200, 1199))
+  (filled, handles) = full_pool(count)
+  var pool = filled, visits = 0
+  expect pool.each((handle, _) => {
+    visits += 1
+    if handle.slot == stop { fail Stopped { slot: handle.slot } }
+  }) fails Stopped { .. }
+
+  expect visits == stop + 1
+  expect pool.retain((handle, edit bytes) => {
+    bytes.store_le32(0, 7)
+    if handle.slot == stop { fail Stopped { slot: handle.slot } }
+    true
+  }) fails Stopped { .. }
+
+  for slot, handle in handles {
+    expect (try pool.get(handle)).load_le32(0) == if slot <= stop { 7 } else { 0 }
+  }
+}
+
 // No generated test would get this far, so it starts just short of the limit.
 test "a slot is retired before its generation can wrap around" {
   var pool = Pool.with_capacity(2, 4)

@@ -36,6 +36,9 @@ pub fn Pool.each<E>(self, visit: fn(Handle, [u8]) fails E) fails E {
     }
   } except [visit]
 
+  // It fails just when the closure does.
+  claim fails == (show failed _) except [visit]
+
   if @is_nearly_empty() {
     var slot = skip_run(@slots, 0)
     while slot < @slots.touched {
@@ -100,6 +103,9 @@ pub fn Pool.retain<E>(edit self, keep: fn(Handle, edit [u8]) -> Bool fails E) fa
     }
   } except [keep]
 
+  // It fails just when the closure does.
+  claim fails == (ask failed _) except [keep]
+
   // It destroys just those that were refused, even if a later call fails.
   claim every handle: Handle {
     @has(handle) == ((old self).has(handle) and not ask(_, handle) returned false)
@@ -118,6 +124,8 @@ pub fn Pool.retain<E>(edit self, keep: fn(Handle, edit [u8]) -> Bool fails E) fa
   claim every ask(left, handle) returned is_kept {
     if is_kept { holds_the_same(@slots, left, handle.slot) }
   } except [keep]
+
+  claim every ask(left, handle) failed _ { holds_the_same(@slots, left, handle.slot) } except [keep]
 
   claim every handle: Handle { ask(_, handle) called or @finds_the_same(handle, old self) } except [
     keep,
