@@ -83,6 +83,11 @@ pub fn Pool.new(
   claim result.size == 0 and result.retired == 0 and result.object_size() == object_size
   claim result.last_generation == last_generation
 
+  // No slot is wasted, and the region grows by at most 4 bytes.
+  claim region.size < region_size(result.capacity() + 1, object_size)
+  claim region_size(result.capacity(), object_size) <= region.size + 4
+  claim result.capacity() >= region.size / (max(object_size, 16) + 8)
+
   Pool { slots: Slots(region, object_size), last_generation }
 }
 
