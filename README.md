@@ -90,8 +90,8 @@ These are proved for pools of any size, whatever the region held at first. "Acce
 - Whatever was destroyed, a cursor's step lists at most one batch. For that it makes at most 33 jumps, lists at most 1,025 masks, and asks the summary at most once. The summary has at most five levels.
 
 **Where the proofs stop**
-- The claims on `each` and `retain` are about their calls of `show` and `ask`, two helpers that call the closure. That those hand it the object and pass on its answer is only tested.
-- Those claims are proved for the closures in this project, which include ones that fail, write and refuse any objects. A program that relies on them in its own claims has them proved again for its closures.
+- The claims on `each` and `retain` are about their calls of `show` and `ask`, two helpers that call the closure. proofs/closures.stet proves that those call it once with the object, keep what it writes, and pass on its answer or failure.
+- All of that is proved for the closures in this project, which include ones that fail, write and refuse any objects. Your own claims can rely on what `retain` does whatever its closure says, such as that it revives no handle. We couldn't prove from outside which objects a given closure keeps.
 - Nothing is claimed of whether a walk visits an object that's created during it, or of which hole a new object gets.
 
 **Only tested**

@@ -6,7 +6,7 @@
 
 pub module
 
-part walks, terms, proofs/holepool
+part walks, terms, proofs/holepool, proofs/closures
 
 import ./batches { Batch, Count, batch_size, empty_batch, lists, lookahead }
 import ./runs { Runs, retired_mark, skip_run }
