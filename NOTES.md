@@ -1,6 +1,7 @@
 # Notes
 
 ## Open questions about the spec
+- **Should a pool refuse another pool's handle or cursor?** It doesn't. `ships.destroy(shot)` can destroy a ship, and after a pool is replaced by a new one or an older copy, a destroyed object's handle can find a new object. A cursor may panic there. An id for each pool would catch the wrong pool, but needs bits of the handle and an id from the caller, and wouldn't catch an older copy.
 - **May a walk do more than destroy the current object?** The spec only names that case. We allow any creating and destroying, since a bullet that hits destroys its target too. A step is then still constant time.
 - **Is an object that's created during a walk visited?** The spec doesn't say. It may be, if it fills a hole that's still ahead, and never more than once.
 - **Must all of the pool's memory be in the region?** We allocate a summary beside it, of about 8 bytes for each 4,096 slots, when the pool is made. Rule 6 needs it, and inside the region it would cost slots to callers who have already sized theirs.

@@ -38,13 +38,13 @@ fn main() {
 | `retain(keep)` | Lets you change every object, and destroys those for which `keep` returns false. |
 | `cursor()`, `next(edit cursor)` | Walks while you create and destroy any objects. One that's created on the way may or may not be visited. |
 | `size`, `retired`, `capacity()`, `object_size()` | Count the live objects, the retired slots, all the slots, and an object's bytes. |
-| `handle.bits()`, `Handle.from_bits(n)` | Convert a handle to a u64 and back, so that an object can hold one. 0 is never an object's handle. |
+| `handle.bits()`, `Handle.from_bits(n)` | Convert a handle to a u64 and back, so that an object can hold one. The low 32 bits are `handle.slot`, and the high 32 are `handle.generation`. 0 is never an object's handle. |
 
 demo/main.stet is a longer example, with a cursor and with objects that refer to each other.
 
 - **Memory.** A slot takes its object's size, or 16 bytes if that's more, plus 4 bytes and a bit. Beside the region, both constructors allocate a summary of about 8 bytes for each 4,096 slots. The pool never grows, and can have up to 2^32 - 1 slots.
-- **Retirement.** A slot can be used 2^32 - 1 times, and then stays empty, since its generation would wrap. A loop that does nothing but reuse one slot gets there in about a minute. Both constructors take a lower `last_generation`, for handles that have to fit in fewer bits.
-- **One pool.** Nothing ties a handle or a cursor to its pool. With another pool, it may find an unrelated object. `next` panics if that pool has touched fewer slots than the cursor's own had when the walk began, which is also true of an older copy of the same pool.
+- **Retirement.** A slot can be used 2^32 - 1 times, and then stays empty, since its generation would wrap. A loop that does nothing but reuse one slot gets there in about a minute. Both constructors take a lower `last_generation`, for handles that have to fit in fewer bits. You pack those yourself, since `bits()` always needs more than 32. A pool then wears out sooner: it's `Full` for good after `capacity * last_generation` objects.
+- **One pool.** Nothing ties a handle or a cursor to its pool. New pools all give out the same handles, so one that's used with the wrong pool is likely to find an unrelated object, and can destroy it. `next` panics if that pool has touched fewer slots than the cursor's own had when the walk began. A copy counts as another pool, so if you go back to one, drop the handles and cursors that you got after it was made.
 
 ## Speed
 Creating, destroying and stepping take constant time, even across a mix of holes and retired slots, and whatever was destroyed between two steps of a cursor. One that's left deep inside a run gets out by a summary of the masks, which has at most five levels.
@@ -76,17 +76,18 @@ These are proved for pools of any size, whatever the region held at first. "Acce
 - Creating an object, destroying one, or writing a byte of one through `get` leaves every other handle finding what it did, with the same bytes. A `create` that fails, or a `destroy` that returns false, changes nothing.
 
 **Slots**
+- `with_capacity` makes just the slots that you ask for. `Pool(region, object_size)` makes all that fit by `region_size`, and at least one for each object's size (or 16 bytes) plus 8.
 - `create` only uses untouched space if there's no hole, and fails exactly when every slot is live or retired. `size` and `retired` count those slots.
 - A slot is retired exactly when the object with its last generation is destroyed, and is never used again.
 - Both ends of every run, and of every stretch of retired slots, store its length. The list of runs has just those with a hole, and the summary has just the groups of 64 slots that have a live one.
 
 **Walks**
 - A cursor's step returns only an accepted handle, moves forward, and stays within the slots that were touched when the walk began. Whatever is created and destroyed between steps, the walk ends and stays ended. It visits each survivor exactly once, and any other object at most once.
-- `each` and `retain` visit only live objects, each once, in the order of their slots. They visit none after the closure fails, and if they succeed they've left none out. They end if the closure does.
-- `retain` destroys just the objects that the closure refused, even if it then fails. The others keep the bytes that the closure left, or their old ones if it didn't reach them.
+- `each` and `retain` visit only live objects, each once, in the order of their slots. They fail just when the closure does, and visit none after that. If they succeed they've left none out. They end if the closure does.
+- `retain` destroys just the objects that the closure refused, even if it then fails. The others, including one that it failed on, keep the bytes that the closure left, or their old ones if it didn't reach them.
 
 **Time**
-- `create`, `destroy` and `next` always end, and never panic, unless `next` is given a cursor from a pool that has touched more slots. The compiler checks that they don't allocate.
+- `create`, `destroy` and `next` always end, and never panic, unless `next` is given a cursor from a pool that has touched more slots. The compiler checks that they don't allocate. `must not panic` doesn't see this in your program unless you call them from a function that says `claim never panics`.
 - Whatever was destroyed, a cursor's step lists at most one batch. For that it makes at most 33 jumps, lists at most 1,025 masks, and asks the summary at most once. The summary has at most five levels.
 
 **Where the proofs stop**
@@ -95,7 +96,6 @@ These are proved for pools of any size, whatever the region held at first. "Acce
 - Nothing is claimed of whether a walk visits an object that's created during it, or of which hole a new object gets.
 
 **Only tested**
-- How many slots `Pool(region, object_size)` makes of a region that you sized yourself.
 - That holes are filled in the same order as by a plain pool. tests/plain.tests compares the two, handle for handle. tests/model.tests checks the spec's rules against a plain list of slots, on generated steps and by searching the states of small pools.
 - Constant time, beyond those limits on a step, and that `each` and `retain` take time for each survivor and not for each slot. test/scale.stet runs the worst shapes on two million slots, where a search would take hours. Other tests check that a walk doesn't look inside a long run, and that one step lists only so much. The times above are only measured.
 
