@@ -1,23 +1,26 @@
 # Notes
 
 ## Open questions about the spec
-- **Should a pool refuse another pool's handle or cursor?** It doesn't. `ships.destroy(shot)` can destroy a ship, and after a pool is replaced by a new one or an older copy, a destroyed object's handle can find a new object. A cursor may panic there. An id for each pool would catch the wrong pool, but needs bits of the handle and an id from the caller, and wouldn't catch an older copy.
-- **May a walk do more than destroy the current object?** The spec only names that case. We allow any creating and destroying, since a bullet that hits destroys its target too. A step is then still constant time.
-- **Is an object that's created during a walk visited?** The spec doesn't say. It may be, if it fills a hole that's still ahead, and never more than once.
-- **Must all of the pool's memory be in the region?** We allocate a summary beside it, of about 8 bytes for each 4,096 slots, when the pool is made. Rule 6 needs it, and inside the region it would cost slots to callers who have already sized theirs.
+- **Whose touched slots may a restore's time depend on?** We take it to be both the save's and the pool's, since the pool has to forget what it held. That costs one word of the summary for each 4,096 slots that it had touched.
 
 ## Rules that must always hold
-1. Once I've destroyed an object, its handle is refused for ever, whatever takes its slot.
-2. My object's bytes change only when I change them, and its handle works until I destroy it.
-3. A walk visits each surviving object exactly once, and never a destroyed one, even if I destroy the current one.
+1. Once I've destroyed an object, its handle is refused for ever, whatever takes its slot. Only a restore undoes that.
+2. My object's bytes change only when I change them, and its handle works until I destroy it. A restore replaces every object.
+3. A walk visits each surviving object exactly once, and never a destroyed one, whatever I create and destroy on the way. A restore ends every walk that the pool had begun, for good and without a panic.
 4. Holes are filled before untouched space is used, and I'm told that the pool is full only when every slot is live or retired.
-5. A slot whose generation would wrap is never used again.
+5. A slot whose generation would wrap is never used again. Only a restore undoes that.
 6. Creating, destroying and stepping take constant time, however many slots are empty or retired, and whatever I destroy between two steps.
+7. A restored pool carries on just as the saved one would have, so a handle that was stale at the save stays refused, and a slot that was retired stays retired. A handle that was given out after the save is refused until a replay gives it out again.
+8. Saving changes nothing in the pool. Nor does a refused restore, and my walks go on.
+9. No bytes that I restore can make the pool break these rules, panic, hang or use memory out of proportion to their length. A save that's cut short, lengthened or changed in one byte is refused as damaged.
+10. A save holds none of a destroyed object's bytes, and nothing that the region held at first. It doesn't depend on the machine or the capacity, and takes at most 64 bytes, plus the live objects' bytes, plus 8 for each touched slot.
+11. Saving and restoring take time in proportion to the save's size and the touched slots, and never to the capacity.
 
 ## Other rules
-- Which hole a new object gets isn't promised. Untouched slots are used in rising order.
+- Which hole a new object gets isn't promised, except that a restored pool chooses as the saved one would have. Untouched slots are used in rising order.
 - A cursor never visits a slot that was untouched when its walk began, and once it has ended it stays ended.
 - If the closure of `each` or `retain` fails, the walk stops there. `retain` keeps that object, and doesn't undo what it had done.
 - An object's size may be 0. Bytes at the end of the region that are too few for a slot go unused.
 - A region has at least one slot for each object's size (or 16 bytes) plus 8, so one that a caller sized by that older rule is still enough. To keep that true of a single slot, the pool may grow the region by up to 4 bytes.
 - Asking for more than 2^32 - 1 slots is the caller's mistake, and panics.
+- Bytes with a right checksum are still damaged if they describe a pool that breaks a rule, even where they're also mismatched or too large.
