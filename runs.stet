@@ -400,3 +400,15 @@ fn Runs.unlink_run(edit self, edit slots: Slots, start: Slot) {
   proof chains.unlink(@order, old @first_run, old slots.notes, start, @first_run, slots.notes)
   @order = proof_only(without_slot(@order, start))
 }
+
+// Appends the start of each run in the list, in order, and returns how many there are.
+pub fn Runs.pack_starts(self, slots: Slots, edit out: List<u8>) -> Slot {
+  var start = @first_run, count = 0
+  while start != no_run {
+    out.put_le32(u32(start))
+    start = slots.note(start, :next_run)
+    count += 1
+  }
+
+  count
+}

@@ -407,6 +407,23 @@ pub fn Slots.masks(self, first: Int, last: Int) -> [u8] {
   @region[@mask_at(first)..@mask_at(last) + mask_size]
 }
 
+// The touched slots' generations, as the region has them.
+pub fn Slots.touched_generations(self) -> [u8] {
+  @region[@generations_at..@generations_at + @touched * generation_size]
+}
+
+// The masks of the groups that have a touched slot.
+pub fn Slots.touched_masks(self) -> [u8] {
+  @region[@masks_at..@masks_at + group_count(@touched) * mask_size]
+}
+
+// Appends the live objects' bytes, in the order of their slots.
+pub fn Slots.pack_objects(self, edit out: List<u8>) {
+  for slot in 0..@touched {
+    if @is_live(slot) { out.extend(@read_object(slot)) }
+  }
+}
+
 inline fn Slots.body_at(self, slot: Int) -> Int {
   require 0 <= slot < @capacity
   claim 0 <= result and result + @body_size <= @masks_at
