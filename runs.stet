@@ -26,6 +26,9 @@ const no_run: Slot = chains.no_slot
 // Takes the place of a retired slot's generation.
 pub const retired_mark: u32 = 0
 
+// The bytes that a run's start takes in a save.
+pub const start_size = 4
+
 pub type Runs {
   // The start of the run that the next object will be taken from.
   first_run: Slot = no_run,

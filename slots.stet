@@ -102,8 +102,8 @@ spec fn put(values: [Slot], at: Int, value: Slot) -> List<Slot> {
 }
 
 const notes_size = 16
-const mask_size = 8
-const generation_size = 4
+pub const mask_size = 8
+pub const generation_size = 4
 
 pub type Slots {
   region: List<u8>,
