@@ -53,8 +53,8 @@ pub type Pool {
 
   last_generation: Generation,
 }
-  // A stale handle stays stale, and a retired slot stays retired.
-  claim every pub method except [get] { @is_later_than(old self) }
+  // A stale handle stays stale, and a retired slot stays retired, until a restore.
+  claim every pub method except [get, restore] { @is_later_than(old self) }
   // The lengths of the runs and stretches are right, and just the runs that have holes are listed.
   claim @runs.describes(@slots)
   claim @size == @slots.live.count(is_live => is_live)

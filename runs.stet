@@ -19,7 +19,7 @@ part proofs/runs
 
 import ./chains { is_chain, without_slot }
 import ./gaps { are_measured, is_gap, is_marked, is_same_outside, length_at, starts_gap }
-import ./slots as layout { Notes, Slot, Slots, is_next_live, is_on }
+import ./slots as layout { Note, Notes, Slot, Slots, is_next_live, is_on }
 
 const no_run: Slot = chains.no_slot
 
@@ -414,4 +414,35 @@ pub fn Runs.pack_starts(self, slots: Slots, edit out: List<u8>) -> Slot {
   }
 
   count
+}
+
+// Writes the notes of restored slots, and lists the runs in the order that `pack_starts` wrote.
+pub fn Runs.restore(edit slots: Slots, starts: [u8], is_worn: Bool) -> Runs {
+  measure_gaps(edit slots, :run_length)
+  if is_worn { measure_gaps(edit slots, :retired_length) }
+
+  var runs = Runs { is_worn }
+  for i in reverse 0..starts.size / start_size {
+    runs.link_run(edit slots, starts.load_le32(i * start_size))
+  }
+
+  runs
+}
+
+// Notes the length of every run, or of every stretch, at both of its ends.
+inline fn measure_gaps(edit slots: Slots, note: Note) {
+  var start = 0
+  for end in 0..slots.touched + 1 {
+    if end < slots.touched and is_in_gap(slots, end, note) { continue }
+    if start < end {
+      slots.set_note(start, note, end - start)
+      slots.set_note(end - 1, note, end - start)
+    }
+
+    start = end + 1
+  }
+}
+
+inline fn is_in_gap(slots: Slots, slot: Int, note: Note) -> Bool {
+  if note is :run_length { not slots.is_live(slot) } else { is_retired(slots, slot) }
 }

@@ -1,4 +1,4 @@
-// Saves a pool as bytes.
+// Saves a pool as bytes, and restores it from them.
 
 part of holepool
 
@@ -6,4 +6,49 @@ part of holepool
 // small, so one buffer can serve every frame.
 pub fn Pool.save(self, edit buffer: List<u8>) {
   save_format.write(@slots, @runs, @size, @last_generation, edit buffer)
+}
+
+// Why a restore was refused. If several apply, it's the first.
+pub type RestoreError = damaged | mismatched | too_small
+
+RestoreError is Shown {
+  fn text(self) -> Text {
+    match self {
+      :damaged => "the bytes aren't a save of a known version"
+      :mismatched => "the save's object size or last generation differs from the pool's"
+      :too_small => "the save has touched more slots than the pool has"
+    }
+  }
+}
+
+// Replaces all that the pool holds by a save, which may come from any pool, and may be forged. The
+// pool keeps its region and capacity. If the save is refused, nothing changes.
+//
+// Drop any handles that were given out after the save, since a replay will give them out again.
+pub fn Pool.restore(edit self, bytes: [u8]) fails RestoreError {
+  save = save_format.read(bytes) else fail :damaged
+  if save.object_size != @object_size() or save.last_generation != @last_generation {
+    fail :mismatched
+  }
+
+  if save.touched > @capacity() { fail :too_small }
+
+  @slots.restore(save.touched, save.generations, save.masks)
+  (retired, is_worn) = count_wear(@slots, @last_generation)
+  @runs = Runs.restore(edit @slots, save.starts, is_worn)
+  @slots.unpack_objects(save.objects)
+  @size = save.live_count
+  @retired = retired
+}
+
+// How many slots are retired, and whether any has reached its last generation.
+fn count_wear(slots: Slots, last_generation: Generation) -> (Size, Bool) {
+  var retired = 0, on_last = 0
+  for slot in 0..slots.touched {
+    generation = slots.generation(slot)
+    retired += Int(generation == retired_mark)
+    on_last += Int(generation == last_generation)
+  }
+
+  (retired, retired + on_last > 0)
 }

@@ -114,7 +114,7 @@ pub type Slots {
   generations_at: Size,
   live_groups: Summary,
 
-  // The number of slots that have ever been used. The rest of the region is untouched.
+  // The number of slots that have been used. The rest are untouched, and may hold anything.
   pub readonly touched: Slot = 0,
 
   // What the region says of each touched slot, as plain lists for claims to read.
@@ -421,6 +421,33 @@ pub fn Slots.touched_masks(self) -> [u8] {
 pub fn Slots.pack_objects(self, edit out: List<u8>) {
   for slot in 0..@touched {
     if @is_live(slot) { out.extend(@read_object(slot)) }
+  }
+}
+
+// Replaces the touched slots by saved ones. Their bodies are left holding whatever they did.
+pub fn Slots.restore(edit self, touched: Slot, generations: [u8], masks: [u8]) {
+  require touched <= @capacity
+  require generations.size == touched * generation_size
+  require masks.size == group_count(touched) * mask_size
+
+  @live_groups.clear(group_count(@touched))
+  for group in 0..group_count(touched) {
+    if masks.load_le64(group * mask_size) != 0 { @live_groups.set(group, true) }
+  }
+
+  @region[@generations_at..@generations_at + generations.size].copy_from(generations)
+  @region[@masks_at..@masks_at + masks.size].copy_from(masks)
+  @touched = touched
+}
+
+// Gives the live objects the bytes that `pack_objects` wrote.
+pub fn Slots.unpack_objects(edit self, objects: [u8]) {
+  var at = 0
+  for slot in 0..@touched {
+    if @is_live(slot) {
+      @object(slot).copy_from(objects[at..at + @object_size])
+      at += @object_size
+    }
   }
 }
 

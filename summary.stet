@@ -80,6 +80,15 @@ pub fn Summary.set(edit self, number: Size, is_member: Bool) {
   }
 }
 
+// Removes every member. They have to be below `end`, so that only those words need to be written.
+pub fn Summary.clear(edit self, end: Size) {
+  var words = end
+  for level in 0..@levels.size {
+    words = (words + 63) / 64
+    @levels[level][..words].fill(0)
+  }
+}
+
 // Returns the word that the bit is in.
 inline fn set_bit(edit words: [u64], at: Size, is_on: Bool) -> u64 {
   require at < words.size * 64

@@ -20,3 +20,12 @@ test "a summary has only the levels that it needs" {
   expect [0, 64, 65, 4096, 4097, max_room].map(room => Summary(room).levels.size)
     == [1, 1, 2, 2, 3, 5]
 }
+
+test "clearing a summary leaves nothing in any level" {
+  var summary = Summary(max_room)
+  for last in edges {
+    for n in edges.filter(n => n <= last) { summary.set(n, true) }
+    summary.clear(last + 1)
+    expect edges.all(n => summary.first_from(n) is none)
+  }
+}

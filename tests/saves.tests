@@ -1,7 +1,8 @@
 // Saves and restores pools, as a user would.
 
 import codec
-import holepool { Handle, Pool }
+import holepool { Full, Handle, Pool, RestoreError }
+import ./forgery { Forgery }
 
 fn handle_of(slot: u32, generation: u32) -> Handle {
   Handle.from_bits((u64(generation) << 32) | u64(slot))
@@ -62,4 +63,111 @@ test "a save keeps to its size limit with as many runs as there can be" {
   for _ in 0..touched { _ = pool.create() }
   pool.retain((handle, edit _) => handle.slot % 2 == 1)
   expect save_of(pool).size <= 64 + pool.size * pool.object_size() + 8 * touched
+}
+
+// Each object's slot, generation and bytes, in the order of a walk.
+fn contents(pool: Pool) -> List<(u32, u32, List<u8>)> {
+  var found = List<(u32, u32, List<u8>)>(), cursor = pool.cursor()
+  pool.each((handle, bytes) => {
+    expect pool.next(edit cursor) == handle
+    found.push((handle.slot, handle.generation, bytes.list()))
+  })
+
+  expect pool.next(edit cursor) is none and pool.size == found.size
+  found
+}
+
+fn expect_creates(edit pool: Pool, expected: [(u32, u32)]) {
+  for (slot, generation) in expected {
+    handle = pool.create()
+    expect handle == handle_of(slot, generation)
+    expect pool.get(handle) is some(bytes) and bytes.all(byte => byte == 0)
+  }
+}
+
+test "a restored pool has the saved objects, and fills its holes in the same order" {
+  var restored = Pool.with_capacity(8, 4)
+  restored.restore(try codec.from_hex(version_1_save))
+  var pools = [pool_with_holes(), restored]
+  for edit pool in pools {
+    expect contents(pool)
+      == [u32(0), 2, 4, 6].map(slot => (slot, u32(1), List.filled(4, u8(slot + 10))))
+    for next in [(u32(5), u32(2)), (1, 2), (3, 2), (7, 1)] {
+      expect [u32(1), 3, 5].all(slot => not pool.has(handle_of(slot, 1)))
+      expect_creates(edit pool, [next])
+    }
+
+    expect pool.create() fails Full {}
+  }
+}
+
+test "restoring into a larger pool replaces what it held, and grows the saved one" {
+  save = save_of(pool_with_holes())
+  var pool = Pool.with_capacity(1000, 4)
+  for _ in 0..200 { _ = create_filled(edit pool, 0xff) }
+  pool.restore(save)
+  expect contents(pool) == contents(pool_with_holes())
+  expect pool.capacity() == 1000 and save_of(pool) == save
+  expect not pool.has(handle_of(7, 1)) and not pool.has(handle_of(199, 1))
+  expect_creates(edit pool, [(5, 2), (1, 2), (3, 2), (7, 1), (8, 1)])
+}
+
+test "a smaller pool needs room for the touched slots, and not just the live ones" {
+  save = save_of(pool_with_holes())
+  var seven = Pool.with_capacity(7, 4), six = Pool.with_capacity(6, 4)
+  seven.restore(save)
+  expect_creates(edit seven, [(5, 2), (1, 2), (3, 2)])
+  expect seven.create() fails Full {}
+  expect six.restore(save) fails :too_small
+}
+
+test "a restored pool keeps its retired slots, and goes on retiring them" {
+  var saved = Pool.with_capacity(3, 4, last_generation: 2)
+  for _ in 0..3 { expect saved.destroy(saved.create()) }
+  expect_creates(edit saved, [(1, 2)])
+
+  var pool = Pool.with_capacity(3, 4, last_generation: 2)
+  pool.restore(save_of(saved))
+  expect pool.size == 1 and pool.retired == 1
+  expect pool.destroy(handle_of(1, 2)) and pool.retired == 2
+  expect_creates(edit pool, [(2, 1)])
+  expect pool.create() fails Full {}
+}
+
+// A slot with two neighbors is destroyed by a faster path, until the pool knows that it's worn.
+test "a restored pool retires its first slot, if that was saved in its last generation" {
+  var saved = Pool.with_capacity(3, 4, last_generation: 2)
+  expect_creates(edit saved, [(0, 1), (1, 1), (2, 1)])
+  expect saved.destroy(handle_of(1, 1))
+  expect_creates(edit saved, [(1, 2)])
+
+  var pool = Pool.with_capacity(3, 4, last_generation: 2)
+  pool.restore(save_of(saved))
+  expect pool.destroy(handle_of(1, 2)) and pool.retired == 1
+}
+
+test "a restore is refused for the first reason that applies" {
+  save = save_of(pool_with_holes())
+  var pool = each(
+    Pool.with_capacity(8, 5),
+    Pool.with_capacity(8, 4, last_generation: 255),
+    Pool.with_capacity(2, 5),
+  )
+
+  expect pool.restore(save) fails :mismatched
+  expect pool.restore(save[..save.size - 1]) fails :damaged
+  expect pool.restore(Forgery { starts: [] }.bytes()) fails :damaged
+  expect "{RestoreError.damaged}" == "the bytes aren't a save of a known version"
+}
+
+test "a new pool's save empties any pool of its kind, even of no slots" {
+  save = save_of(Pool.with_capacity(10, 0))
+  var pool = Pool.with_capacity(10, 0), nothing = Pool.with_capacity(0, 0)
+  expect_creates(edit pool, [(0, 1), (1, 1)])
+  pool.restore(save)
+  expect contents(pool).is_empty()
+  expect_creates(edit pool, [(0, 1)])
+
+  nothing.restore(save)
+  expect nothing.create() fails Full {}
 }
