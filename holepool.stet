@@ -52,6 +52,9 @@ pub type Pool {
   pub readonly retired: Size = 0,
 
   last_generation: Generation,
+
+  // How often this pool has been restored. It isn't saved, and only serves to end older walks.
+  restores: Int = 0,
 }
   // A stale handle stays stale, and a retired slot stays retired, until a restore.
   claim every pub method except [get, restore] { @is_later_than(old self) }

@@ -22,7 +22,7 @@ RestoreError is Shown {
 }
 
 // Replaces all that the pool holds by a save, which may come from any pool, and may be forged. The
-// pool keeps its region and capacity. If the save is refused, nothing changes.
+// pool keeps its region and capacity, and its walks end. If the save is refused, nothing changes.
 //
 // Drop any handles that were given out after the save, since a replay will give them out again.
 pub fn Pool.restore(edit self, bytes: [u8]) fails RestoreError {
@@ -39,7 +39,11 @@ pub fn Pool.restore(edit self, bytes: [u8]) fails RestoreError {
   @slots.unpack_objects(save.objects)
   @size = save.live_count
   @retired = retired
+  @restores = @restores.checked_add(1) else out_of_restores()
 }
+
+// At one restore each nanosecond, this is 292 years away.
+fn out_of_restores() -> never { panic("a pool can only be restored 2^63 - 1 times") }
 
 // How many slots are retired, and whether any has reached its last generation.
 fn count_wear(slots: Slots, last_generation: Generation) -> (Size, Bool) {

@@ -240,6 +240,9 @@ pub type Cursor {
   // Where untouched space began when the walk did, so that a walk doesn't chase its own creations.
   end: Slot,
 
+  // How often the pool had been restored when the walk began. One more restore ends the walk.
+  restores: Int,
+
   // The slots to look at next are those in batch[at..count]. They were live when they were listed.
   at: Count = 0,
   count: Count = 0,
@@ -258,7 +261,7 @@ pub inline fn Pool.cursor(self) -> Cursor {
   }
 
   // The first batch has one slot, so that a caller who only wants that one doesn't pay for more.
-  var cursor = Cursor { end: @slots.touched, batch: empty_batch() }
+  var cursor = Cursor { end: @slots.touched, restores: @restores, batch: empty_batch() }
   first = skip_run(@slots, 0)
   if first < @slots.touched {
     cursor.batch[0] = u32(first)
@@ -270,11 +273,12 @@ pub inline fn Pool.cursor(self) -> Cursor {
 
 // Steps to the next live object, or returns none at the end of the walk. Each object that lives
 // through the whole walk is returned exactly once, and one that's created during it at most once.
+// A walk that began before a restore has ended.
 //
 // This takes constant time, whatever was destroyed since the last step. It panics if the cursor
 // came from a pool that had touched more slots than this one has.
 pub inline fn Pool.next(self, edit cursor: Cursor) -> Handle? {
-  require cursor.end <= @slots.touched
+  require cursor.restores != @restores or cursor.end <= @slots.touched
   claim never allocates
   claim never panics
   claim terminates
@@ -296,6 +300,11 @@ pub inline fn Pool.next(self, edit cursor: Cursor) -> Handle? {
     if @has(owed) and (old cursor).will_reach(owed.slot) {
       result == owed or cursor.will_reach(owed.slot)
     }
+  }
+
+  if cursor.restores != @restores {
+    (cursor.upcoming, cursor.count) = (cursor.end, 0)
+    return none
   }
 
   loop {

@@ -171,3 +171,78 @@ test "a new pool's save empties any pool of its kind, even of no slots" {
   nothing.restore(save)
   expect nothing.create() fails Full {}
 }
+
+test "a rollback undoes what followed the save, and ends the walks for good" {
+  var pool = Pool.with_capacity(4, 4)
+  first = create_filled(edit pool, 7)
+  save = save_of(pool)
+  expect pool.destroy(first)
+  expect_creates(edit pool, [(0, 2), (1, 1)])
+  var cursor = pool.cursor(), unused = pool.cursor()
+
+  pool.restore(save)
+  expect try pool.get(first) == [7, 7, 7, 7]
+  expect not pool.has(handle_of(0, 2)) and not pool.has(handle_of(1, 1))
+  expect pool.next(edit cursor) is none
+
+  expect pool.destroy(first)
+  expect_creates(edit pool, [(0, 2), (1, 1)])
+  expect pool.next(edit cursor) is none and pool.next(edit unused) is none
+  expect contents(pool).map(((slot, generation, _)) => (slot, generation)) == [(0, 2), (1, 1)]
+}
+
+test "a walk that began before the save has ended too, however often that's restored" {
+  var pool = pool_with_holes(), cursor = pool.cursor()
+  for _ in 0..each(0..=5) { _ = pool.next(edit cursor) }
+  save = save_of(pool)
+  for _ in 0..each(1, 2) { pool.restore(save) }
+  expect pool.next(edit cursor) is none and contents(pool).size == 4
+}
+
+test "a save that's cut, lengthened or changed in a byte is refused, and walks go on" {
+  var pool = Pool.with_capacity(8, 4)
+  expect_creates(edit pool, [(0, 1), (1, 1)])
+  var cursor = pool.cursor()
+  expect pool.next(edit cursor) == handle_of(0, 1)
+  before = save_of(pool)
+
+  save = save_of(pool_with_holes())
+  expect pool.restore(save + [u8(0)]) fails :damaged
+  for at in 0..save.size {
+    expect pool.restore(save[..at]) fails :damaged
+    var changed = copy save
+    for flipped in 1..256 {
+      changed[at] = save[at] ^ u8(flipped)
+      expect pool.restore(changed) fails :damaged
+    }
+  }
+
+  expect save_of(pool) == before and pool.next(edit cursor) == handle_of(1, 1)
+}
+
+test "a save that's mismatched or too large changes nothing either" {
+  var pool = Pool.with_capacity(2, 4)
+  expect_creates(edit pool, [(0, 1), (1, 1)])
+  var cursor = pool.cursor()
+  before = save_of(pool)
+  expect pool.restore(Forgery {}.bytes()) fails :mismatched
+  expect pool.restore(save_of(pool_with_holes())) fails :too_small
+  expect save_of(pool) == before and pool.next(edit cursor) == handle_of(0, 1)
+}
+
+// Only a cursor whose group has been emptied asks the summary where the next object is.
+test "a cursor gets out of an emptied group by the saved objects, and not the replaced ones" {
+  var saved = Pool.with_capacity(9000, 4), pool = Pool.with_capacity(20_000, 4)
+  for _ in 0..9000 { _ = saved.create() }
+  for _ in 0..20_000 { _ = pool.create() }
+  saved.retain((handle, edit _) => handle.slot is 0 | 5000)
+  pool.retain((handle, edit _) => handle.slot is not 4000..=6000)
+  pool.restore(save_of(saved))
+
+  var cursor = pool.cursor()
+  for slot in [u32(0), 5000] {
+    expect pool.next(edit cursor) == handle_of(slot, 1) and pool.destroy(handle_of(slot, 1))
+  }
+
+  expect pool.next(edit cursor) is none
+}
