@@ -8,6 +8,9 @@ type ModelSlot = untouched | hole | retired | live(Handle, List<u8>)
 // A walk that's under way, which still owes a visit to each of these objects that survives.
 type Walk { cursor: Cursor, owed: List<Handle>, visited: List<Handle> = [] }
 
+// A save, and the model as it was then.
+type Checkpoint { save: List<u8>, slots: List<ModelSlot>, issued: List<Handle> }
+
 // A pool and its model. Each method does one thing to both, and expects them to agree.
 type Pair {
   pool: Pool,
@@ -15,6 +18,11 @@ type Pair {
   uses_per_slot: Int,
   issued: List<Handle> = [],
   walks: List<Walk> = [],
+  checkpoints: List<Checkpoint> = [],
+
+  // The handles and cursors that were held at a restore.
+  earlier_handles: Set<Handle> = Set(),
+  ended: List<Cursor> = [],
 }
 
 fn Pair.new(capacity: Size, object_size: Size, uses_per_slot: Int, junk: u8) -> Pair {
@@ -106,7 +114,34 @@ fn Pair.finish_walks(edit self) {
   while not @walks.is_empty() { _ = @advance(0) }
 }
 
+fn Pair.save(edit self) {
+  var save = List<u8>()
+  @pool.save(edit save)
+  touched = @slots.count(slot => slot is not :untouched)
+  expect save.size <= 64 + @live_handles().size * @pool.object_size() + 8 * touched
+  @checkpoints.push(Checkpoint { save, slots: @slots, issued: @issued })
+}
+
+// The checkpoint may be from a future that an earlier restore undid.
+fn Pair.restore(edit self, index: Int) {
+  checkpoint = @checkpoints[index]
+  @pool.restore(checkpoint.save)
+  @earlier_handles.extend(@issued)
+  (@slots, @issued) = (checkpoint.slots, checkpoint.issued)
+  while @walks.pop() is some(walk) { @ended.push(walk.cursor) }
+
+  var again = List<u8>()
+  @pool.save(edit again)
+  expect again == checkpoint.save
+}
+
 fn Pair.compare(self) {
+  for handle in @earlier_handles { expect @issued.has(handle) or not @pool.has(handle) }
+  for ended in @ended {
+    var cursor = copy ended
+    expect @pool.next(edit cursor) is none
+  }
+
   expect @pool.size == @live_handles().size
   expect @pool.retired == @slots.count(slot => slot is :retired)
   for handle in @issued {
@@ -124,7 +159,15 @@ fn Pair.compare(self) {
 }
 
 // A number picks one of the live handles, or one of all that were ever issued.
-type Step = create | destroy_live(u8) | destroy_any(u8) | retain(u32) | start_walk | advance(u8)
+type Step =
+  | create
+  | destroy_live(u8)
+  | destroy_any(u8)
+  | retain(u32)
+  | start_walk
+  | advance(u8)
+  | save
+  | restore(u8)
 
 fn picked(handles: [Handle], pick: u8) -> Handle? {
   if handles.is_empty() { none } else { handles[Int(pick) % handles.size] }
@@ -138,6 +181,8 @@ fn Pair.apply(edit self, step: Step) {
     :retain(mask) => @retain(mask)
     :start_walk => @start_walk()
     :advance(pick) => if not @walks.is_empty() { _ = @advance(Int(pick) % @walks.size) }
+    :save => @save()
+    :restore(pick) => if not @checkpoints.is_empty() { @restore(Int(pick) % @checkpoints.size) }
   }
 }
 
@@ -176,6 +221,23 @@ test "it agrees with the model as it fills and drains" (seed: u8, uses: Uses?) {
       pair.apply(:advance(u8(rng.below(256))))
     }
 
+    pair.compare()
+  }
+
+  pair.finish_walks()
+}
+
+test "it agrees with the model as it's rolled back and forward" (seed: u8, uses: Uses?) {
+  var pair = Pair(24, 5, uses else many_uses, 0xa5), rng = random.new(seed)
+  for _ in 0..12 {
+    for _ in 0..15 {
+      pair.apply(if rng.below(10) < 6 { :create } else { :destroy_live(u8(rng.below(256))) })
+    }
+
+    pair.start_walk()
+    pair.save()
+    pair.apply(:advance(0))
+    if rng.below(2) == 0 { pair.restore(rng.below(pair.checkpoints.size)) }
     pair.compare()
   }
 

@@ -3,6 +3,7 @@
 
 import holepool { Full, Handle, Pool }
 import random
+import ./forgery { Forgery }
 
 type State = live | hole | retired
 
@@ -159,6 +160,16 @@ fn Twins.churn(edit self) {
   expect owed.all(handle => visited.has(handle) or not @pool.has(handle))
 }
 
+// Moves to a new pool by way of a save. The plain pool just carries on.
+fn Twins.migrate(edit self, spare_slots: Size) {
+  var save = List<u8>()
+  @pool.save(edit save)
+  @plain.capacity = @plain.states.size + spare_slots
+  region = List.filled(holepool.region_size(@plain.capacity, 16), u8(@rng.below(256)))
+  @pool = Pool(region, 16, @plain.last_generation)
+  @pool.restore(save)
+}
+
 fn Twins.compare(self) {
   var visited = List<Handle>()
   @pool.each((handle, bytes) => {
@@ -192,7 +203,7 @@ test "a cursor misses no survivor while groups are emptied and refilled around i
 }
 
 type Percent = Int where 0 <= it <= 100
-type Step = create(u8) | fill | retain(Percent) | attack(Percent) | churn | thin
+type Step = create(u8) | fill | retain(Percent) | attack(Percent) | churn | thin | migrate(u8)
 type Capacity = Int where 0 <= it <= 900
 type Uses = u32 where 1 <= it <= 4
 
@@ -212,8 +223,103 @@ test "it gives the plain pool's answers" (
       :attack(percent) => twins.attack(percent * 9 / 10)
       :churn => twins.churn()
       :thin => twins.retain(3)
+      :migrate(spare_slots) => twins.migrate(spare_slots)
     }
 
     twins.compare()
   }
+}
+
+test "a pool that's restored in every frame gives the answers of a plain one that never is" {
+  var twins = Twins(600, each(2, 4, many_uses), 1)
+  for frame in 0..60 {
+    twins.create(if frame % 20 == 0 { 500 } else { 20 })
+    twins.retain(85)
+    twins.migrate(50)
+    twins.attack(2)
+    twins.compare()
+  }
+}
+
+// Whether a plain pool could have come to be in this state.
+fn PlainPool.keeps_rules(self) -> Bool {
+  var starts = List<Int>()
+  for slot, state in @states {
+    if state is :live and not (1 <= @generations[slot] <= @last_generation) { return false }
+    if state is :hole and @generations[slot] >= @last_generation { return false }
+    if (slot == 0 or @states[slot - 1] is :live) and @run_from(slot).has(:hole) {
+      starts.push(slot)
+    }
+  }
+
+  @runs.sorted() == starts
+}
+
+// It has to have from 1 to 64 slots.
+fn PlainPool.forge(self) -> List<u8> {
+  var mask = u64(0), objects = List<u8>()
+  for handle in @handles() {
+    mask |= u64(1) << handle.slot
+    for _ in 0..2 { objects.put_le64(handle.bits()) }
+  }
+
+  Forgery {
+    object_size: 16,
+    last_generation: @last_generation,
+    touched: u32(@states.size),
+    live_count: u32(mask.count_ones()),
+    generations: @generations,
+    masks: [mask],
+    starts: @runs.reversed().map(start => u32(start)),
+    objects,
+  }.bytes()
+}
+
+// Returns whether the forgery was accepted. If it was, the pool is used until it has worn out.
+fn try_forgery(plain: PlainPool) -> Bool {
+  var twins = Twins(plain.capacity, plain.last_generation, 1), again = List<u8>()
+  forged = plain.forge()
+  if not plain.keeps_rules() {
+    expect twins.pool.restore(forged) fails :damaged
+    return false
+  }
+
+  twins.pool.restore(forged)
+  twins.pool.save(edit again)
+  expect again == forged
+  twins.plain = plain
+  while twins.pool.retired < plain.capacity {
+    twins.compare()
+    twins.create(2)
+    twins.retain(40)
+  }
+
+  true
+}
+
+// Each slot is live or not in any generation from 0 to 3, and the list has up to two of any starts.
+test "every forgery of four slots is refused if it breaks a rule, and otherwise works" {
+  set_time_limit(120s)
+  var lists: List<List<Int>> = [[]], accepted = 0
+  for first in 0..=4 {
+    lists.push([first])
+    for second in 0..=4 { lists.push([first, second]) }
+  }
+
+  for digits in 0..8.pow(4) {
+    generations = List.filled_by(4, slot => u32((digits >> (3 * slot)) & 3))
+    states = List.filled_by(4, slot => match (digits >> (3 * slot)) & 7 {
+      0 => State.retired
+      1..=3 => State.hole
+      else => State.live
+    })
+
+    for runs in lists {
+      plain = PlainPool { capacity: 5, last_generation: 2, states, generations, runs }
+      accepted += Int(try_forgery(plain))
+    }
+  }
+
+  // A slot has four true states, and 24 of those pools have two runs to list, in either order.
+  expect accepted == 4.pow(4) + 24
 }
