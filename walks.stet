@@ -302,10 +302,8 @@ pub inline fn Pool.next(self, edit cursor: Cursor) -> Handle? {
     }
   }
 
-  if cursor.restores != @restores {
-    (cursor.upcoming, cursor.count) = (cursor.end, 0)
-    return none
-  }
+  // This leaves the walk nothing to look at. Returning from here slowed the caller's loop.
+  if cursor.restores != @restores { (cursor.upcoming, cursor.count) = (cursor.end, 0) }
 
   loop {
     decreases (Int(not @is_ready(cursor)), max(cursor.count - cursor.at, 0))
@@ -349,7 +347,7 @@ spec fn Pool.is_next_batch(self, batch: Batch, count: Count, from: Int, end: Int
 // Lists the next live slots of a walk, and returns how many it listed. Its helpers are inline so
 // that it's too large to be inlined itself, which would cost the caller's loop its registers.
 fn Pool.gather(self, from: Slot, end: Slot, edit batch: Batch) -> Count {
-  require end <= @slots.touched
+  require from >= end or end <= @slots.touched
   claim @is_next_batch(batch, result, from, end)
 
   // However large the pool is, it makes only so many jumps, and lists only so many masks.
