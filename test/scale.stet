@@ -106,7 +106,38 @@ fn step_after_massacre(is_rising: Bool) {
   })
 }
 
+// A few slots of a large pool are saved and restored, after all of them had been touched.
+fn roll_back_few_slots() {
+  var small = Pool.with_capacity(3, 16, last_generation: 2), save = List<u8>()
+  handles = List.filled_by(3, _ => small.create())
+  verify(small.destroy(handles[1]), "a live object can be destroyed")
+  small.save(edit save)
+
+  var pool = full_pool().0, again = List<u8>()
+  repeat(slots, "rolling back", () => {
+    pool.restore(save)
+    pool.save(edit again)
+    verify(again == save and pool.create().slot == 1, "the pool is as it was saved")
+  })
+}
+
+// Every slot has been touched, and there are as many runs as there can be, or else one long one.
+fn restore_every_slot(gap: Int) {
+  (filled, handles) = full_pool()
+  var saved = filled, save = List<u8>()
+  destroy_all(edit saved, handles.filter(handle => Int(handle.slot) % gap != 0))
+  saved.save(edit save)
+
+  var pool = Pool.with_capacity(slots, 16, last_generation: 2)
+  repeat(1, "restoring", () => pool.restore(save))
+  repeat(slots - saved.size, "refilling", () => {
+    verify(pool.create() == saved.create(), "both pools fill the same hole")
+  })
+}
+
 fn main() {
+  roll_back_few_slots()
+  for gap in [2, slots] { restore_every_slot(gap) }
   for is_rising in [true, false] { step_after_massacre(is_rising) }
   hop_from_destroyed_object()
   cross_mixed_run()
