@@ -23,7 +23,7 @@ pub spec fn is_chain(order: [Slot], first: Slot, previous: [Slot], next: [Slot])
     }
 }
 
-spec fn slot_at(order: [Slot], i: Int) -> Slot {
+pub spec fn slot_at(order: [Slot], i: Int) -> Slot {
   if 0 <= i < order.size { order[i] } else { no_slot }
 }
 

@@ -83,3 +83,24 @@ pub proof fn remove_wall(
   require is_marked(now, start, end), is_same_outside(now, before, start, end), start <= slot < end
   claim are_measured(walls.with_item_at(slot, false), now)
 }
+
+// What `are_measured` says, of just the slots before `end`.
+pub spec fn are_measured_before(walls: [Bool], lengths: [Slot], end: Int) -> Bool {
+  opaque
+
+  lengths.size == walls.size
+    and (every slot in 0..end {
+      if starts_gap(walls, slot) { is_gap(walls, slot, slot + lengths[slot]) }
+    })
+    and every slot in 0..end {
+      if ends_gap(walls, slot) { is_gap(walls, slot + 1 - lengths[slot], slot + 1) }
+    }
+}
+
+// One more gap has been marked, unless it's empty, and the wall after it has been passed.
+pub proof fn measure_next(walls: [Bool], before: [Slot], start: Int, end: Int, now: [Slot]) {
+  require are_measured_before(walls, before, start)
+  require start == end or is_gap(walls, start, end), end == walls.size or is_on(walls, end)
+  require is_marked(now, start, end), is_same_outside(now, before, start, end)
+  claim are_measured_before(walls, now, end + 1)
+}

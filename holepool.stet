@@ -10,7 +10,7 @@ part walks, saves, terms, proofs/holepool, proofs/closures
 
 import ./batches { Batch, Count, batch_size, empty_batch, lists, lookahead }
 import ./runs { Runs, retired_mark, skip_run }
-import ./save_format
+import ./save_format { Save }
 import ./slots as layout { Slot, Slots, group_size, is_next_live, is_on }
 import ./summary { Summary, first_bit_from }
 

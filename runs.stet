@@ -38,7 +38,7 @@ pub type Runs {
   pub is_worn: Bool = false,
 
   // The start of each run in the list, in order.
-  order: ProofOnly<List<Slot>> = proof_only([]),
+  pub readonly order: ProofOnly<List<Slot>> = proof_only([]),
 }
 
 // Whether all that the notes say is true, given which slots are live and which aren't retired.
@@ -375,6 +375,7 @@ fn Runs.link_run(edit self, edit slots: Slots, start: Slot) {
     not slots.live[start],
     not @order.has(start)
   claim @can_relink(slots) and has_only_relinked(slots, old slots)
+  claim @order == [start] + old @order
   claim every slot in 0..slots.touched {
     @order.has(slot) == ((old @order).has(slot) or slot == start)
   }
@@ -404,10 +405,54 @@ fn Runs.unlink_run(edit self, edit slots: Slots, start: Slot) {
   @order = proof_only(without_slot(@order, start))
 }
 
+// The slots that some bytes of a save stand for.
+pub spec fn starts_in(bytes: [u8]) -> List<Slot> {
+  opaque
+
+  claim result.size == bytes.size / start_size
+  claim every i in 0..result.size { result[i] == bytes.load_le32(i * start_size) }
+
+  range_list(0, bytes.size / start_size).map(i => Slot(bytes.load_le32(i * start_size)))
+}
+
+// Whether there's a hole from this slot on, before any live slot.
+pub spec fn reaches_hole(live: [Bool], usable: [Bool], slot: Int) -> Bool {
+  decreases max(live.size - slot, 0)
+
+  0 <= slot < live.size
+    and not live[slot]
+    and (is_on(usable, slot) or reaches_hole(live, usable, slot + 1))
+}
+
+// Whether a slot starts a run that has a hole. This doesn't read the notes, which a save lacks.
+pub spec fn belongs_in_list(live: [Bool], usable: [Bool], slot: Int) -> Bool {
+  starts_gap(live, slot) and reaches_hole(live, usable, slot)
+}
+
+// Whether a list has just those slots, each once.
+pub spec fn is_list_for(order: [Slot], live: [Bool], usable: [Bool]) -> Bool {
+  (every j in 0..order.size {
+    order[j] < live.size and every i in 0..j { order[i] != order[j] }
+  }) and every slot in 0..live.size { order.has(slot) == belongs_in_list(live, usable, slot) }
+}
+
 // Appends the start of each run in the list, in order, and returns how many there are.
 pub fn Runs.pack_starts(self, slots: Slots, edit out: List<u8>) -> Slot {
+  proved require @describes(slots)
+  claim terminates
+  claim result == @order.size and out.size == old out.size + result * start_size
+  claim (old out).is_prefix_of(out) and starts_in(out[old out.size..]) == @order
+
+  proof list_is_right(self, slots)
   var start = @first_run, count = 0
   while start != no_run {
+    spec left = @order.size - count
+
+    decreases left
+    invariant 0 <= count <= @order.size and start == chains.slot_at(@order, count)
+    invariant out.size == old out.size + count * start_size and (old out).is_prefix_of(out)
+    invariant every i in 0..count { out.load_le32(old out.size + i * start_size) == @order[i] }
+
     out.put_le32(u32(start))
     start = slots.note(start, :next_run)
     count += 1
@@ -418,29 +463,63 @@ pub fn Runs.pack_starts(self, slots: Slots, edit out: List<u8>) -> Slot {
 
 // Writes the notes of restored slots, and lists the runs in the order that `pack_starts` wrote.
 pub fn Runs.restore(edit slots: Slots, starts: [u8], is_worn: Bool) -> Runs {
+  spec usable = usable_of(old slots.generations)
+  spec order = starts_in(starts)
+  proved require is_list_for(order, slots.live, usable)
+  proved require every slot in 0..slots.touched {
+    usable[slot] or (is_worn and not slots.live[slot])
+  }
+
+  claim never panics
+  claim result.describes(slots) and result.order == order and result.is_worn == is_worn
+
   measure_gaps(edit slots, :run_length)
   if is_worn { measure_gaps(edit slots, :retired_length) }
 
   var runs = Runs { is_worn }
   for i in reverse 0..starts.size / start_size {
+    invariant runs.order == order[i..] and runs.can_relink(slots)
+    invariant are_measured(slots.live, slots.notes.run_lengths)
+    invariant are_measured(usable, slots.notes.retired_lengths)
+
+    prove order.has(order[i])
     runs.link_run(edit slots, starts.load_le32(i * start_size))
   }
 
+  proof notes_agree(slots.live, usable, slots.notes.run_lengths)
   runs
 }
 
 // Notes the length of every run, or of every stretch, at both of its ends.
 inline fn measure_gaps(edit slots: Slots, note: Note) {
+  spec walls = walls_for(old slots, note)
+  proved require note is :run_length | :retired_length
+  claim never panics
+  claim are_measured(walls, slots.notes.of_kind(note))
+  claim note is :run_length or slots.notes.run_lengths == old slots.notes.run_lengths
+
   var start = 0
   for end in 0..slots.touched + 1 {
+    invariant 0 <= start <= end and (end <= slots.touched or start == end)
+    invariant start == 0 or start > slots.touched or walls[start - 1]
+    invariant every slot in start..end { not is_on(walls, slot) }
+    invariant gaps.are_measured_before(walls, slots.notes.of_kind(note), start)
+    invariant note is :run_length or slots.notes.run_lengths == old slots.notes.run_lengths
+
     if end < slots.touched and is_in_gap(slots, end, note) { continue }
+    spec earlier = slots.notes.of_kind(note)
     if start < end {
       slots.set_note(start, note, end - start)
       slots.set_note(end - 1, note, end - start)
     }
 
+    proof gaps.measure_next(walls, earlier, start, end, slots.notes.of_kind(note))
     start = end + 1
   }
+}
+
+spec fn walls_for(slots: Slots, note: Note) -> [Bool] {
+  if note is :run_length { slots.live } else { usable_of(slots.generations) }
 }
 
 inline fn is_in_gap(slots: Slots, slot: Int, note: Note) -> Bool {

@@ -6,8 +6,13 @@
 // masks, and their links from the order of the starts.
 
 import crc
-import ./runs { Runs, retired_mark, start_size }
-import ./slots as layout { Slot, Slots, generation_size, group_count, group_size, mask_size }
+import ./runs {
+  Runs, belongs_in_list, is_list_for, list_is_right, reaches_hole, retired_mark, start_size,
+  starts_in, usable_of,
+}
+import ./slots as layout {
+  Slot, Slots, generation_size, group_count, group_size, has_none_from, mask_size,
+}
 
 const magic: u32 = 0x454c_4f48  // "HOLE"
 const version: u32 = 1
@@ -26,23 +31,87 @@ const checksum_size = 4
 
 // Replaces what the buffer holds by a save.
 pub fn write(slots: Slots, runs: Runs, live_count: Slot, last_generation: u32, edit out: List<u8>) {
+  proved require runs.describes(slots), live_count == slots.live.count(is_live => is_live)
+  claim terminates
+  claim split(out) is some(save)
+    and save.is_of(slots, runs, last_generation)
+    and save.live_count == live_count
+    and has_none_from(save.masks, save.touched)
+  claim has_checksum(out)
+  claim out.size <= 64 + live_count * slots.object_size + 8 * slots.touched
+
+  proof list_is_right(runs, slots)
+  proof layout.packed_size_is_product(slots.live, slots.object_size, slots.touched)
+
   // The header is filled in last, once the runs have been counted.
   out.clear()
   out.grow_to(header_size, 0)
-  out.extend(slots.touched_generations())
-  out.extend(slots.touched_masks())
+  generations = slots.touched_generations()
+  masks = slots.touched_masks()
+  out.extend(generations)
+  out.extend(masks)
+
+  spec starts_at = out.size
   run_count = runs.pack_starts(slots, edit out)
+  spec starts = out[starts_at..]
+  spec objects_at = out.size
   out.reserve(live_count * slots.object_size + checksum_size)
   slots.pack_objects(edit out)
+  spec objects = out[objects_at..]
+
+  prove out[header_size..header_size + generations.size] == generations
+  prove out[header_size + generations.size..starts_at] == masks
+  prove out[starts_at..objects_at] == starts
+  prove slots.are_packed_in(objects, 0, slots.touched)
+  seal(slots.object_size, last_generation, slots.touched, live_count, run_count, edit out)
+}
+
+// Fills in the header, and appends the checksum.
+fn seal(
+  object_size: Size,
+  last_generation: u32,
+  touched: Slot,
+  live_count: Slot,
+  run_count: Slot,
+  edit out: List<u8>,
+) {
+  spec masks_at = header_size + touched * generation_size
+  spec starts_at = masks_at + group_count(touched) * mask_size
+  spec objects_at = starts_at + run_count * start_size
+  proved require out.size == objects_at + live_count * object_size
+  claim out.size == old out.size + checksum_size and has_checksum(out)
+  claim split(out) is some(save)
+    and save.object_size == object_size
+    and save.last_generation == last_generation
+    and save.touched == touched
+    and save.live_count == live_count
+    and save.generations == (old out)[header_size..masks_at]
+    and save.masks == (old out)[masks_at..starts_at]
+    and save.starts == (old out)[starts_at..objects_at]
+    and save.objects == (old out)[objects_at..]
 
   out.store_le32(magic_at, magic)
   out.store_le32(version_at, version)
-  out.store_le64(object_size_at, u64(slots.object_size))
+  out.store_le64(object_size_at, u64(object_size))
   out.store_le32(last_generation_at, last_generation)
-  out.store_le32(touched_at, u32(slots.touched))
+  out.store_le32(touched_at, u32(touched))
   out.store_le32(live_count_at, u32(live_count))
   out.store_le32(run_count_at, u32(run_count))
+  spec sealed = out
   out.put_le32(crc.crc32(0, out))
+  prove out[..out.size - checksum_size] == sealed
+  prove out.load_le32(magic_at) == magic
+  prove out.load_le32(version_at) == version
+  prove out.load_le64(object_size_at) == object_size
+  prove out.load_le32(touched_at) == touched
+  prove out.load_le32(live_count_at) == live_count
+  prove out.load_le32(run_count_at) == run_count
+  prove out.load_le32(last_generation_at) == last_generation
+  prove is_framed(out)
+  prove out[header_size..masks_at] == (old out)[header_size..masks_at]
+  prove out[masks_at..starts_at] == (old out)[masks_at..starts_at]
+  prove out[starts_at..objects_at] == (old out)[starts_at..objects_at]
+  prove out[objects_at..out.size - checksum_size] == (old out)[objects_at..]
 }
 
 // The parts of some bytes that are laid out as a save, which may still be forged.
@@ -59,17 +128,85 @@ pub data Save {
   where generations.size == touched * generation_size,
     masks.size == group_count(touched) * mask_size
 
+// What a save says, in the words of the pool's own claims.
+pub spec fn Save.live(self) -> List<Bool> { layout.flags_in(@masks, @touched) }
+
+spec fn Save.usable(self) -> List<Bool> { usable_of(layout.generations_in(@generations)) }
+
+// Whether it says just what these parts of a pool do, which leaves out only their capacity.
+pub spec fn Save.is_of(self, slots: Slots, runs: Runs, last_generation: u32) -> Bool {
+  @object_size == slots.object_size
+    and @last_generation == last_generation
+    and @live() == slots.live
+    and layout.generations_in(@generations) == slots.generations
+    and starts_in(@starts) == runs.order
+    and slots.are_packed_in(@objects, 0, slots.touched)
+}
+
+pub spec fn has_checksum(bytes: [u8]) -> Bool {
+  end = bytes.size - checksum_size
+  end >= 0 and bytes.load_le32(end) == crc.crc32_of(0, bytes[..end])
+}
+
+spec fn Save.has_valid_slots(self) -> Bool {
+  @last_generation > 0
+    and @live_count == @live().count(is_live => is_live)
+    and has_none_from(@masks, @touched)
+    and every slot in 0..@touched { @has_valid_generation(slot) }
+}
+
+spec fn Save.has_valid_generation(self, slot: Int) -> Bool {
+  require 0 <= slot < @touched
+
+  generation = layout.generations_in(@generations)[slot]
+  if @live()[slot] {
+    retired_mark < generation <= @last_generation
+  } else {
+    generation < @last_generation
+  }
+}
+
+spec fn Save.has_valid_starts(self) -> Bool { is_list_for(starts_in(@starts), @live(), @usable()) }
+
 // Returns none unless the bytes are an intact save, of a pool that keeps every rule. Anyone can
 // work out a checksum, so a right one doesn't excuse any other test.
 pub fn read(bytes: [u8]) -> Save? {
+  claim never panics
+  claim terminates
+  claim result is none or result == split(bytes)
+  claim (result is not none)
+    == (split(bytes) is some(parts)
+      and has_checksum(bytes)
+      and parts.has_valid_slots()
+      and parts.has_valid_starts())
+
   save = try split(bytes)
   end = bytes.size - checksum_size
   if bytes.load_le32(end) != crc.crc32(0, bytes[..end]) { return none }
   if save.check_slots() and save.check_starts() { save } else { none }
 }
 
-// Returns none unless the header is of this version, and accounts for every byte.
+// Whether the header is of this version, and accounts for every byte.
+spec fn is_framed(bytes: [u8]) -> Bool {
+  if bytes.size < header_size { return false }
+  touched = bytes.load_le32(touched_at)
+  bytes.load_le32(magic_at) == magic
+    and bytes.load_le32(version_at) == version
+    and bytes.load_le64(object_size_at) <= 1 << 56
+    and bytes.size
+      == header_size
+        + touched * generation_size
+        + group_count(touched) * mask_size
+        + bytes.load_le32(run_count_at) * start_size
+        + bytes.load_le32(live_count_at) * bytes.load_le64(object_size_at)
+        + checksum_size
+}
+
 fn split(bytes: [u8]) -> Save? {
+  claim never panics
+  claim (result is not none) == is_framed(bytes)
+  claim if result is some(save) { save.objects.size == save.live_count * save.object_size }
+
   if bytes.size < header_size { return none }
   if bytes.load_le32(magic_at) != magic or bytes.load_le32(version_at) != version { return none }
 
@@ -104,14 +241,20 @@ inline fn Save.generation(self, slot: Int) -> u32 {
 
 inline fn Save.is_live(self, slot: Int) -> Bool {
   require 0 <= slot < group_count(@touched) * group_size
+  claim result == layout.is_set_in(@masks, slot)
 
   (@masks.load_le64(slot / group_size * mask_size) >> (slot % group_size)) & 1 == 1
 }
 
 // Whether each slot's generation suits its state, and the live slots are touched and counted.
 fn Save.check_slots(self) -> Bool {
+  claim result == @has_valid_slots()
+
   var live_count = 0
   for slot in 0..@touched {
+    invariant live_count == @live()[..slot].count(is_live => is_live)
+    invariant every earlier in 0..slot { @has_valid_generation(earlier) }
+
     // A live slot's is from 1 to the last. An empty one's is from 0 to the one before.
     live = Int(@is_live(slot))
     if not (0 <= @generation(slot) - live < @last_generation) { return false }
@@ -127,19 +270,45 @@ fn Save.check_slots(self) -> Bool {
 
 // Whether the starts are those of the runs that have a hole, each once.
 fn Save.check_starts(self) -> Bool {
-  var is_owed = List.filled(@touched, false), reaches_hole = false
-  for slot in reverse 0..@touched {
-    // Whether a slot is live is a coin toss, so this doesn't branch on it.
-    is_usable = @generation(slot) != retired_mark
-    reaches_hole = (not @is_live(slot)) & (is_usable | reaches_hole)
-    is_owed[slot] = reaches_hole & (slot == 0 or @is_live(slot - 1))
-  }
+  spec order = starts_in(@starts)
+  claim result == @has_valid_starts()
 
+  var is_owed = @find_runs_with_holes()
   for i in 0..@starts.size / start_size {
+    invariant every j in 0..i {
+      belongs_in_list(@live(), @usable(), order[j]) and every k in 0..j { order[k] != order[j] }
+    }
+
+    invariant every slot in 0..@touched {
+      is_owed[slot] == (belongs_in_list(@live(), @usable(), slot) and not order[..i].has(slot))
+    }
+
     start = @starts.load_le32(i * start_size)
+    prove start == order[i] and order.has(start)
     if start >= @touched or not is_owed[start] { return false }
     is_owed[start] = false
   }
 
   not is_owed.has(true)
+}
+
+// A flag for each slot, which is on if it starts a run that has a hole.
+fn Save.find_runs_with_holes(self) -> List<Bool> {
+  claim result.size == @touched
+  claim every slot in 0..@touched { result[slot] == belongs_in_list(@live(), @usable(), slot) }
+
+  var flags = List.filled(@touched, false), is_hole_ahead = false
+  for slot in reverse 0..@touched {
+    invariant is_hole_ahead == reaches_hole(@live(), @usable(), slot)
+    invariant every later in slot..@touched {
+      flags[later] == belongs_in_list(@live(), @usable(), later)
+    }
+
+    // Whether a slot is live is a coin toss, so this doesn't branch on it.
+    is_usable = @generation(slot) != retired_mark
+    is_hole_ahead = (not @is_live(slot)) & (is_usable | is_hole_ahead)
+    flags[slot] = is_hole_ahead & (slot == 0 or @is_live(slot - 1))
+  }
+
+  flags
 }

@@ -5,6 +5,11 @@ part of holepool
 // Replaces what the buffer holds by a save of this pool. It allocates only if the buffer is too
 // small, so one buffer can serve every frame.
 pub fn Pool.save(self, edit buffer: List<u8>) {
+  claim terminates
+  claim save_format.read(buffer) is some(save) and @matches(save)
+  claim buffer.size <= 64 + @size * @object_size() + 8 * @slots.touched
+
+  proof runs.list_is_right(@runs, @slots)
   save_format.write(@slots, @runs, @size, @last_generation, edit buffer)
 }
 
@@ -26,6 +31,27 @@ RestoreError is Shown {
 //
 // Drop any handles that were given out after the save, since a replay will give them out again.
 pub fn Pool.restore(edit self, bytes: [u8]) fails RestoreError {
+  claim never panics except [out_of_restores]
+  claim terminates
+  claim @capacity() == (old self).capacity() and @object_size() == (old self).object_size()
+  claim if fails { identical(self, old self) }
+  claim if succeeds { save_format.read(bytes) is some(saved) and @matches(saved) }
+  claim if succeeds { @restores == old @restores + 1 }
+
+  // It's refused for the first reason that applies, and only if one does.
+  claim if save_format.read(bytes) is some(saved) {
+    if saved.object_size != (old self).object_size()
+        or saved.last_generation != old @last_generation {
+      fails :mismatched
+    } else if saved.touched > (old self).capacity() {
+      fails :too_small
+    } else {
+      succeeds
+    }
+  } else {
+    fails :damaged
+  }
+
   save = save_format.read(bytes) else fail :damaged
   if save.object_size != @object_size() or save.last_generation != @last_generation {
     fail :mismatched
@@ -36,6 +62,7 @@ pub fn Pool.restore(edit self, bytes: [u8]) fails RestoreError {
   @slots.restore(save.touched, save.generations, save.masks)
   (retired, is_worn) = count_wear(@slots, @last_generation)
   @runs = Runs.restore(edit @slots, save.starts, is_worn)
+  proof layout.packed_size_is_product(@slots.live, @slots.object_size, @slots.touched)
   @slots.unpack_objects(save.objects)
   @size = save.live_count
   @retired = retired
@@ -47,8 +74,15 @@ fn out_of_restores() -> never { panic("a pool can only be restored 2^63 - 1 time
 
 // How many slots are retired, and whether any has reached its last generation.
 fn count_wear(slots: Slots, last_generation: Generation) -> (Size, Bool) {
+  claim result.0 == slots.generations.count(generation => generation == retired_mark)
+  claim result.1 == (slots.generations.has(retired_mark) or slots.generations.has(last_generation))
+
   var retired = 0, on_last = 0
   for slot in 0..slots.touched {
+    invariant retired == slots.generations[..slot].count(generation => generation == retired_mark)
+    invariant on_last
+      == slots.generations[..slot].count(generation => generation == last_generation)
+
     generation = slots.generation(slot)
     retired += Int(generation == retired_mark)
     on_last += Int(generation == last_generation)

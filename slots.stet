@@ -95,6 +95,16 @@ spec fn Notes.with_body(self, region: [u8], at: Int, slot: Int) -> Notes {
   }
 }
 
+// Takes whatever the first so many bodies hold as their slots' notes.
+spec fn notes_in(region: [u8], body_size: Int, count: Int) -> Notes {
+  require notes_size <= body_size, 0 <= count, count * body_size <= region.size
+  claim result.has_size(count)
+  claim every slot in 0..count { result.are_in(region, slot * body_size, slot) }
+
+  if count == 0 { return Notes {} }
+  notes_in(region, body_size, count - 1).with_body(region, (count - 1) * body_size, count - 1)
+}
+
 spec fn put(values: [Slot], at: Int, value: Slot) -> List<Slot> {
   require 0 <= at <= values.size
 
@@ -407,19 +417,93 @@ pub fn Slots.masks(self, first: Int, last: Int) -> [u8] {
   @region[@mask_at(first)..@mask_at(last) + mask_size]
 }
 
+// The generations that some bytes of a region, or of a save, stand for.
+pub spec fn generations_in(bytes: [u8]) -> List<u32> {
+  opaque
+
+  claim result.size == bytes.size / generation_size
+  claim every slot in 0..result.size { result[slot] == bytes.load_le32(slot * generation_size) }
+
+  range_list(0, bytes.size / generation_size).map(slot => bytes.load_le32(slot * generation_size))
+}
+
+pub spec fn is_set_in(masks: [u8], slot: Int) -> Bool {
+  at = slot / group_size * mask_size
+  0 <= slot and at + mask_size <= masks.size and has_bit(masks.load_le64(at), slot % group_size)
+}
+
+// What some masks say of the first so many slots.
+pub spec fn flags_in(masks: [u8], touched: Slot) -> List<Bool> {
+  opaque
+
+  claim result.size == touched
+  claim every slot in 0..touched { result[slot] == is_set_in(masks, slot) }
+
+  range_list(0, touched).map(slot => is_set_in(masks, slot))
+}
+
+pub spec fn has_none_from(masks: [u8], touched: Slot) -> Bool {
+  every slot in touched..group_count(touched) * group_size { not is_set_in(masks, slot) }
+}
+
+// The bytes that the live objects before this slot take, if they're packed together.
+pub spec fn packed_size(live: [Bool], object_size: Size, slot: Int) -> Int {
+  require 0 <= slot <= live.size
+  claim result >= 0
+
+  if slot == 0 { return 0 }
+  packed_size(live, object_size, slot - 1) + if live[slot - 1] { object_size } else { 0 }
+}
+
+pub proof fn packed_size_is_product(live: [Bool], object_size: Size, slot: Int) {
+  require 0 <= slot <= live.size
+  claim packed_size(live, object_size, slot) == live[..slot].count(is_live => is_live) * object_size
+
+  if slot > 0 { packed_size_is_product(live, object_size, slot - 1) }
+}
+
+proof fn packed_size_grows(live: [Bool], object_size: Size, slot: Int, later: Int) {
+  require 0 <= slot <= later <= live.size
+  claim packed_size(live, object_size, slot) <= packed_size(live, object_size, later)
+
+  if slot < later { packed_size_grows(live, object_size, slot, later - 1) }
+}
+
+// Whether the live objects before `end` are in these bytes, one after another from `at` on.
+pub spec fn Slots.are_packed_in(self, bytes: [u8], at: Int, end: Int) -> Bool {
+  require end <= @touched
+
+  every slot in 0..end {
+    if @live[slot] {
+      appears_at(bytes, @bytes_of(slot), at + packed_size(@live, @object_size, slot))
+    }
+  }
+}
+
 // The touched slots' generations, as the region has them.
 pub fn Slots.touched_generations(self) -> [u8] {
+  claim result.size == @touched * generation_size and generations_in(result) == @generations
+
   @region[@generations_at..@generations_at + @touched * generation_size]
 }
 
 // The masks of the groups that have a touched slot.
 pub fn Slots.touched_masks(self) -> [u8] {
+  claim result.size == group_count(@touched) * mask_size
+  claim flags_in(result, @touched) == @live and has_none_from(result, @touched)
+
   @region[@masks_at..@masks_at + group_count(@touched) * mask_size]
 }
 
 // Appends the live objects' bytes, in the order of their slots.
 pub fn Slots.pack_objects(self, edit out: List<u8>) {
+  claim out.size == old out.size + packed_size(@live, @object_size, @touched)
+  claim (old out).is_prefix_of(out) and @are_packed_in(out, old out.size, @touched)
+
   for slot in 0..@touched {
+    invariant out.size == old out.size + packed_size(@live, @object_size, slot)
+    invariant (old out).is_prefix_of(out) and @are_packed_in(out, old out.size, slot)
+
     if @is_live(slot) { out.extend(@read_object(slot)) }
   }
 }
@@ -429,26 +513,71 @@ pub fn Slots.restore(edit self, touched: Slot, generations: [u8], masks: [u8]) {
   require touched <= @capacity
   require generations.size == touched * generation_size
   require masks.size == group_count(touched) * mask_size
+  proved require has_none_from(masks, touched)
+  claim never panics
+  claim @touched == touched and @live == flags_in(masks, touched)
+  claim @generations == generations_in(generations)
 
   @live_groups.clear(group_count(@touched))
-  for group in 0..group_count(touched) {
-    if masks.load_le64(group * mask_size) != 0 { @live_groups.set(group, true) }
-  }
-
+  summarize(masks, touched, edit @live_groups)
   @region[@generations_at..@generations_at + generations.size].copy_from(generations)
   @region[@masks_at..@masks_at + masks.size].copy_from(masks)
   @touched = touched
+  @live = proof_only(flags_in(masks, touched))
+  @generations = proof_only(generations_in(generations))
+  @notes = proof_only(notes_in(@region, @body_size, touched))
+}
+
+// Adds the groups that have a live slot to an empty summary.
+fn summarize(masks: [u8], touched: Slot, edit live_groups: Summary) {
+  spec live = flags_in(masks, touched)
+  require masks.size == group_count(touched) * mask_size
+  proved require has_none_from(masks, touched), group_count(touched) <= live_groups.room()
+  proved require every group in 0..live_groups.room() { not live_groups.has(group) }
+  claim never panics
+  claim live_groups.room() == (old live_groups).room()
+  claim every group in 0..live_groups.room() { live_groups.has(group) == has_any_on(live, group) }
+
+  for group in 0..group_count(touched) {
+    invariant live_groups.room() == (old live_groups).room()
+    invariant every other in 0..live_groups.room() {
+      live_groups.has(other) == (other < group and has_any_on(live, other))
+    }
+
+    mask = masks.load_le64(group * mask_size)
+    prove if mask != 0 { is_on(live, group * group_size + first_bit_from(mask, 0)) }
+    prove (mask != 0) == has_any_on(live, group)
+    if mask != 0 { live_groups.set(group, true) }
+  }
 }
 
 // Gives the live objects the bytes that `pack_objects` wrote.
 pub fn Slots.unpack_objects(edit self, objects: [u8]) {
+  proved require objects.size == packed_size(@live, @object_size, @touched)
+  claim never panics
+  claim @are_packed_in(objects, 0, @touched)
+
   var at = 0
   for slot in 0..@touched {
+    invariant at == packed_size(@live, @object_size, slot) and @are_packed_in(objects, 0, slot)
+
     if @is_live(slot) {
-      @object(slot).copy_from(objects[at..at + @object_size])
+      proof packed_size_grows(@live, @object_size, slot + 1, @touched)
+      @set_object(slot, objects[at..at + @object_size])
       at += @object_size
     }
   }
+}
+
+inline fn Slots.set_object(edit self, slot: Int, bytes: [u8]) {
+  proved require is_on(@live, slot), bytes.size == @object_size
+  claim @bytes_of(slot) == bytes
+  claim every other in 0..@touched {
+    other == slot or @bytes_of(other) == (old self).bytes_of(other)
+  }
+
+  at = @body_at(slot)
+  @region[at..at + @object_size].copy_from(bytes)
 }
 
 inline fn Slots.body_at(self, slot: Int) -> Int {

@@ -82,10 +82,37 @@ pub fn Summary.set(edit self, number: Size, is_member: Bool) {
 
 // Removes every member. They have to be below `end`, so that only those words need to be written.
 pub fn Summary.clear(edit self, end: Size) {
+  proved require end <= @room(), every n in end..@room() { not @has(n) }
+  claim never panics
+  claim @room() == (old self).room()
+  claim every n in 0..@room() { not @has(n) }
+
   var words = end
   for level in 0..@levels.size {
+    invariant every k in 0..level { is_zero_from(@levels[k], 0) }
+    invariant 0 <= words
+    invariant if level < @levels.size { is_clear_from(@levels[level], words) }
+
+    proof clear_words_are_zero(@levels[level], words)
     words = (words + 63) / 64
     @levels[level][..words].fill(0)
+  }
+}
+
+spec fn is_clear_from(words: [u64], from: Int) -> Bool {
+  0 <= from <= words.size * 64 and every n in from..words.size * 64 { not is_set(words, n) }
+}
+
+spec fn is_zero_from(words: [u64], from: Int) -> Bool {
+  0 <= from <= words.size and every at in from..words.size { words[at] == 0 }
+}
+
+proof fn clear_words_are_zero(words: [u64], from: Int) {
+  require is_clear_from(words, from)
+  claim is_zero_from(words, (from + 63) / 64)
+
+  prove every at in 0..words.size {
+    words[at] == 0 or is_set(words, at * 64 + first_bit_from(words[at], 0))
   }
 }
 

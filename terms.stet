@@ -25,9 +25,10 @@ pub spec fn Pool.is_stale(self, handle: Handle) -> Bool {
 }
 
 // Whether time has only gone forward. A live handle is live or stale, a stale one is still stale,
-// and a retired slot is still retired.
+// a retired slot is still retired, and there has been no restore.
 pub spec fn Pool.is_later_than(self, before: Pool) -> Bool {
-  before.slots.touched <= @slots.touched
+  before.restores == @restores
+    and before.slots.touched <= @slots.touched
     and (every handle: Handle {
       if before.has(handle) { @has(handle) or @is_stale(handle) }
     })
@@ -67,5 +68,17 @@ pub spec fn Cursor.has_passed(self, slot: Int) -> Bool { slot < @upcoming }
 
 pub spec fn Cursor.slots_left(self) -> Int { @end - @upcoming }
 
-// Whether `next` accepts this cursor.
-pub spec fn Pool.suits(self, cursor: Cursor) -> Bool { cursor.end <= @slots.touched }
+// Whether `next` carries on with this cursor's walk.
+pub spec fn Pool.suits(self, cursor: Cursor) -> Bool {
+  cursor.restores == @restores and cursor.end <= @slots.touched
+}
+
+// Whether a cursor is one that this pool could have begun, at any time until now.
+pub spec fn Pool.may_have_begun(self, cursor: Cursor) -> Bool {
+  @suits(cursor) or cursor.restores < @restores
+}
+
+// Whether a save has this pool's slots, objects and order of holes.
+internal spec fn Pool.matches(self, save: Save) -> Bool {
+  save.is_of(@slots, @runs, @last_generation)
+}

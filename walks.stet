@@ -255,7 +255,7 @@ pub type Cursor {
 
 // Starts a walk that may create and destroy any objects: "while pool.next(edit cursor) is …".
 pub inline fn Pool.cursor(self) -> Cursor {
-  claim result.end == @slots.touched
+  claim result.end == @slots.touched and @suits(result)
   claim every handle: Handle {
     if @has(handle) { result.will_reach(handle.slot) }
   }
@@ -290,14 +290,15 @@ pub inline fn Pool.next(self, edit cursor: Cursor) -> Handle? {
     cursor.upcoming == cursor.end
   }
 
-  claim cursor.end == old cursor.end
+  claim cursor.end == old cursor.end and cursor.restores == old cursor.restores
 
   // It lists at most one batch, whatever was destroyed.
   claim Pool.gather.calls.size <= 1
 
-  // It passes over no object that the walk had still to reach.
+  // A restore ends the walk. Otherwise it passes over no object that it had still to reach.
+  claim if old cursor.restores != @restores { result is none }
   claim every owed: Handle {
-    if @has(owed) and (old cursor).will_reach(owed.slot) {
+    if @suits(old cursor) and @has(owed) and (old cursor).will_reach(owed.slot) {
       result == owed or cursor.will_reach(owed.slot)
     }
   }
@@ -308,8 +309,11 @@ pub inline fn Pool.next(self, edit cursor: Cursor) -> Handle? {
   loop {
     decreases (Int(not @is_ready(cursor)), max(cursor.count - cursor.at, 0))
     invariant Pool.gather.calls.size <= Int(@is_ready(cursor))
+    invariant @suits(cursor) or (cursor.upcoming == cursor.end and cursor.count == 0)
     invariant every slot in 0..@slots.touched {
-      if @slots.live[slot] and (old cursor).will_reach(slot) { cursor.will_reach(slot) }
+      if @suits(cursor) and @slots.live[slot] and (old cursor).will_reach(slot) {
+        cursor.will_reach(slot)
+      }
     }
 
     if cursor.at < cursor.count {

@@ -132,3 +132,35 @@ pub proof fn filled(runs: Runs, before: Slots, slot: Slot, slots: Slots) {
   require slots.generations == before.generations.with_item_at(slot, slots.generations[slot])
   claim runs.describes(slots)
 }
+
+proof fn reaches_hole_in_gap(live: [Bool], usable: [Bool], slot: Int, end: Int) {
+  require is_next_live(live, slot, end)
+  decreases end - slot
+  claim reaches_hole(live, usable, slot) == has_usable(usable, slot, end)
+
+  if slot < end { reaches_hole_in_gap(live, usable, slot + 1, end) }
+}
+
+// The same runs belong in the list, whether that's judged by their notes or without them.
+proof fn notes_agree(live: [Bool], usable: [Bool], lengths: [Slot]) {
+  require are_measured(live, lengths)
+  claim every slot in 0..live.size {
+    if starts_gap(live, slot) {
+      reaches_hole(live, usable, slot) == has_usable(usable, slot, slot + lengths[slot])
+    }
+  } by {
+    gaps.read_length(live, lengths, slot)
+    reaches_hole_in_gap(live, usable, slot, slot + lengths[slot])
+  }
+}
+
+// Two runs never start in neighboring slots, which limits the size of a save.
+pub proof fn list_is_right(runs: Runs, slots: Slots) {
+  require runs.describes(slots)
+  claim is_list_for(runs.order, slots.live, usable_of(slots.generations))
+  claim runs.order.size <= (slots.touched + 1) / 2
+
+  notes_agree(slots.live, usable_of(slots.generations), slots.notes.run_lengths)
+  prove every start in runs.order { starts_gap(slots.live, start) }
+  pigeonhole_in_range(runs.order, start => start / 2, 0, (slots.touched + 1) / 2)
+}
