@@ -1,9 +1,10 @@
 // Rules about many calls, each as a function that makes them. This file is only here for its
 // proofs, and the package's users can't import it.
 
-import ./holepool { Cursor, Handle, Pool }
+import ./holepool { Cursor, Handle, Pool, RestoreError }
+import ./save_format
 
-// Each way in which a caller can change a pool.
+// Each way in which a caller can change a pool, apart from restoring it.
 pub type Change =
   | create
   | destroy(Handle)
@@ -127,4 +128,106 @@ pub fn retain_until(edit pool: Pool, stop: Handle, doomed: [Handle], contents: [
     if handle == stop { fail Stopped {} }
     not doomed.has(handle)
   })
+}
+
+// Any pool that can hold another accepts its save, and is then like it.
+pub fn restores_exactly(saved: Pool, edit pool: Pool, edit buffer: List<u8>) fails RestoreError {
+  claim succeeds == (old pool).can_hold(saved)
+  claim if succeeds { pool.is_like(saved) }
+
+  saved.save(edit buffer)
+  pool.restore(buffer)
+}
+
+// What a caller can see of two pools that are alike.
+pub proof fn look_alike(a: Pool, b: Pool) {
+  require a.is_like(b)
+  claim a.size == b.size and a.retired == b.retired
+  claim every slot: Int { a.state_of(slot) == b.state_of(slot) }
+  claim every handle: Handle {
+    a.finds_the_same(handle, b) and a.is_stale(handle) == b.is_stale(handle)
+  }
+}
+
+// What was stale or retired at the save stays so, whatever is done after the restore.
+pub fn revives_nothing(saved: Pool, edit pool: Pool, later: [Change]) fails RestoreError {
+  claim every handle: Handle {
+    if succeeds and saved.is_stale(handle) { not pool.has(handle) }
+  }
+
+  claim every slot: Int {
+    if succeeds and saved.state_of(slot) is :retired { pool.state_of(slot) is :retired }
+  }
+
+  var buffer = List<u8>()
+  restores_exactly(saved, edit pool, edit buffer)
+  apply_all(edit pool, later)
+}
+
+// Whatever bytes a pool accepts, saving it at once gives them back.
+pub fn saves_the_same(edit pool: Pool, bytes: [u8], edit buffer: List<u8>) fails RestoreError {
+  claim if succeeds { buffer == bytes }
+
+  pool.restore(bytes)
+  pool.save(edit buffer)
+  proof holepool.has_one_save(pool, bytes, buffer)
+}
+
+// A save that's cut short or lengthened is refused as damaged.
+pub fn restore_resized(saved: Pool, edit buffer: List<u8>, edit pool: Pool, bytes: [u8])
+    fails RestoreError {
+  claim if bytes != buffer and (bytes.is_prefix_of(buffer) or buffer.is_prefix_of(bytes)) {
+    fails :damaged
+  }
+
+  saved.save(edit buffer)
+  proof save_format.has_one_length(buffer, bytes)
+  proof save_format.has_one_length(bytes, buffer)
+  pool.restore(bytes)
+}
+
+// So is one that's changed in any one byte.
+pub fn restore_changed(saved: Pool, edit buffer: List<u8>, edit pool: Pool, at: Size, byte: u8)
+    fails RestoreError {
+  claim if at < buffer.size and buffer[at] != byte { fails :damaged }
+
+  saved.save(edit buffer)
+  if at >= buffer.size { return }
+  var changed = copy buffer
+  changed[at] = byte
+  proof save_format.shows_change(buffer, at, byte)
+  pool.restore(changed)
+}
+
+// A restore, which may be refused, and the changes that follow it.
+pub data Round { bytes: List<u8>, changes: List<Change> }
+
+fn restore_all(edit pool: Pool, rounds: [Round]) {
+  claim never panics except [holepool.out_of_restores]
+  claim pool.is_later_than(old pool) or pool.was_restored_since(old pool)
+
+  for round in rounds {
+    invariant pool.is_later_than(old pool) or pool.was_restored_since(old pool)
+
+    pool.restore(round.bytes) catch _ {}
+    apply_all(edit pool, round.changes)
+  }
+}
+
+// A restore ends a walk for good, whatever is changed and restored before and after it.
+pub fn ends_for_good(
+  edit pool: Pool,
+  edit cursor: Cursor,
+  earlier: [Round],
+  bytes: [u8],
+  later: [Round],
+) -> Bool fails RestoreError {
+  proved require pool.suits(cursor)
+  claim never panics except [holepool.out_of_restores]
+  claim if succeeds { result }
+
+  restore_all(edit pool, earlier)
+  pool.restore(bytes)
+  restore_all(edit pool, later)
+  pool.next(edit cursor) is none and pool.next(edit cursor) is none
 }

@@ -5,7 +5,10 @@
 // The notes in the empty slots aren't saved. Their lengths follow from the generations and the
 // masks, and their links from the order of the starts.
 
+part proofs/save_format
+
 import crc
+import lemmas
 import ./runs {
   Runs, belongs_in_list, is_list_for, list_is_right, reaches_hole, retired_mark, start_size,
   starts_in, usable_of,

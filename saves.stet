@@ -69,8 +69,9 @@ pub fn Pool.restore(edit self, bytes: [u8]) fails RestoreError {
   @restores = @restores.checked_add(1) else out_of_restores()
 }
 
-// At one restore each nanosecond, this is 292 years away.
-fn out_of_restores() -> never { panic("a pool can only be restored 2^63 - 1 times") }
+// At one restore each nanosecond, this is 292 years away. It's public so that a caller's
+// `claim never panics except […]` can name it.
+pub fn out_of_restores() -> never { panic("a pool can only be restored 2^63 - 1 times") }
 
 // How many slots are retired, and whether any has reached its last generation.
 fn count_wear(slots: Slots, last_generation: Generation) -> (Size, Bool) {

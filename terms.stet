@@ -73,12 +73,30 @@ pub spec fn Pool.suits(self, cursor: Cursor) -> Bool {
   cursor.restores == @restores and cursor.end <= @slots.touched
 }
 
-// Whether a cursor is one that this pool could have begun, at any time until now.
-pub spec fn Pool.may_have_begun(self, cursor: Cursor) -> Bool {
-  @suits(cursor) or cursor.restores < @restores
-}
+pub spec fn Pool.was_restored_since(self, before: Pool) -> Bool { @restores > before.restores }
 
 // Whether a save has this pool's slots, objects and order of holes.
 internal spec fn Pool.matches(self, save: Save) -> Bool {
   save.is_of(@slots, @runs, @last_generation)
+}
+
+// Whether two pools have the same slots and the same order of holes, whatever their capacities.
+pub spec fn Pool.has_same_slots(self, other: Pool) -> Bool {
+  @last_generation == other.last_generation
+    and @object_size() == other.object_size()
+    and @slots.live == other.slots.live
+    and @slots.generations == other.slots.generations
+    and @runs.order == other.runs.order
+}
+
+// Whether their objects have the same bytes too.
+pub spec fn Pool.is_like(self, other: Pool) -> Bool {
+  @has_same_slots(other) and @slots.keeps_objects(other.slots)
+}
+
+// Whether this pool is of the other's kind, and has room for its touched slots.
+pub spec fn Pool.can_hold(self, other: Pool) -> Bool {
+  @last_generation == other.last_generation
+    and @object_size() == other.object_size()
+    and other.slots.touched <= @capacity()
 }

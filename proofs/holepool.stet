@@ -1,4 +1,4 @@
-// Lemmas for holepool.stet and walks.stet.
+// Lemmas for holepool.stet and its parts.
 
 part of holepool
 
@@ -88,4 +88,12 @@ spec fn are_live_and_rising(slots: [u32], live: [Bool], end: Int) -> Bool {
   every j in 0..slots.size {
     slots[j] < end and is_on(live, slots[j]) and every i in 0..j { slots[i] < slots[j] }
   }
+}
+
+internal proof fn has_one_save(pool: Pool, a: [u8], b: [u8]) {
+  require save_format.read(a) is some(save) and pool.matches(save)
+  require save_format.read(b) is some(save) and pool.matches(save)
+  claim a == b
+
+  save_format.is_canonical(a, b, pool.slots, pool.runs, pool.last_generation)
 }
