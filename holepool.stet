@@ -149,6 +149,9 @@ pub fn Pool.create(edit self) -> Handle fails Full {
 
   claim if succeeds { @has_same_states_but(result.slot, old self) }
 
+  // What it does depends only on what a save holds.
+  claim if succeeds { @is_after_create(result, old self) }
+
   proof count_states(self)
   if not @runs.has_holes() and @slots.touched == @slots.capacity { fail Full {} }
   handle = @occupy()
@@ -167,6 +170,9 @@ pub fn Pool.destroy(edit self, handle: Handle) -> Bool {
   claim if result {
     @has_destroyed(handle) and @has_same_states_but(handle.slot, old self)
   }
+
+  // What it does depends only on what a save holds.
+  claim if result { @is_after_destroy(handle.slot, old self) }
 
   if not @has(handle) { return false }
   @vacate(handle.slot)
@@ -193,7 +199,7 @@ inline fn Pool.handle_at(self, slot: Int) -> Handle {
 // Puts a new object in a hole, or else in the next untouched slot.
 inline fn Pool.occupy(edit self) -> Handle {
   proved require @runs.has_holes() or @slots.touched < @slots.capacity
-  claim @has_only_gained(result, old self)
+  claim @has_only_gained(result, old self) and @is_after_create(result, old self)
   claim (result.slot < old @slots.touched) == (old @runs).has_holes()
 
   slot = @runs.take_slot(edit @slots)
@@ -210,7 +216,7 @@ inline fn Pool.occupy(edit self) -> Handle {
 // Destroys the object in a live slot. Inlining this would cost the caller's walk its registers.
 fn Pool.vacate(edit self, slot: Int) {
   proved require is_on(@slots.live, slot)
-  claim @has_only_lost(slot, old self)
+  claim @has_only_lost(slot, old self) and @is_after_destroy(slot, old self)
 
   if not @runs.is_worn and 0 < slot and slot + 1 < @slots.touched {
     @runs.join_holes(edit @slots, slot)
@@ -223,7 +229,7 @@ fn Pool.vacate(edit self, slot: Int) {
 // This also handles the first and last slots, and pools that have begun to wear out.
 fn Pool.vacate_anywhere(edit self, slot: Int) {
   proved require is_on(@slots.live, slot)
-  claim @has_only_lost(slot, old self)
+  claim @has_only_lost(slot, old self) and @is_after_destroy(slot, old self)
 
   is_hole = @slots.generation(slot) < @last_generation
   @runs.join_runs(edit @slots, slot, is_hole)

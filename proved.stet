@@ -149,6 +149,34 @@ pub proof fn look_alike(a: Pool, b: Pool) {
   }
 }
 
+// Two pools that are alike give the same handle and stay alike, unless one is full. If their
+// capacities are the same, they're full together.
+pub fn create_in_both(edit a: Pool, edit b: Pool) -> (Handle?, Handle?) {
+  proved require a.is_like(b)
+  claim if a.capacity() == b.capacity() or (result.0 is not none and result.1 is not none) {
+    result.0 == result.1 and a.is_like(b)
+  }
+
+  in_a = some(a.create()) catch _ { none }
+  in_b = some(b.create()) catch _ { none }
+  (in_a, in_b)
+}
+
+pub fn destroy_in_both(edit a: Pool, edit b: Pool, handle: Handle) -> Bool {
+  proved require a.is_like(b)
+  claim result and a.is_like(b)
+
+  a.destroy(handle) == b.destroy(handle)
+}
+
+pub fn write_in_both(edit a: Pool, edit b: Pool, handle: Handle, at: Size, byte: u8) {
+  proved require a.is_like(b)
+  claim a.is_like(b)
+
+  if edit a.get(handle) is some(bytes) and at < bytes.size { bytes[at] = byte }
+  if edit b.get(handle) is some(bytes) and at < bytes.size { bytes[at] = byte }
+}
+
 // What was stale or retired at the save stays so, whatever is done after the restore.
 pub fn revives_nothing(saved: Pool, edit pool: Pool, later: [Change]) fails RestoreError {
   claim every handle: Handle {
@@ -171,6 +199,16 @@ pub fn saves_the_same(edit pool: Pool, bytes: [u8], edit buffer: List<u8>) fails
   pool.restore(bytes)
   pool.save(edit buffer)
   proof holepool.has_one_save(pool, bytes, buffer)
+}
+
+// Pools that are alike have the same save, whatever else their regions hold.
+pub fn save_both(a: Pool, b: Pool, edit of_a: List<u8>, edit of_b: List<u8>) {
+  proved require a.is_like(b)
+  claim of_a == of_b
+
+  a.save(edit of_a)
+  b.save(edit of_b)
+  proof holepool.has_one_save(a, of_a, of_b)
 }
 
 // A save that's cut short or lengthened is refused as damaged.

@@ -110,6 +110,42 @@ spec fn has_only_relinked(slots: Slots, before: Slots) -> Bool {
     and slots.notes.retired_lengths == before.notes.retired_lengths
 }
 
+// These four say which hole is filled, and what becomes of the list. They read only what a save
+// holds, which is why a restored pool carries on as the saved one would have.
+pub spec fn Runs.next_slot(self, slots: Slots) -> Int {
+  if @order.is_empty() { return slots.touched }
+  last_hole_from(slots.live, usable_of(slots.generations), @order[0])
+}
+
+spec fn last_hole_from(live: [Bool], usable: [Bool], slot: Int) -> Int {
+  opaque
+
+  decreases max(live.size - slot, 0)
+
+  if reaches_hole(live, usable, slot + 1) { last_hole_from(live, usable, slot + 1) } else { slot }
+}
+
+pub spec fn order_after_filling(order: [Slot], usable: [Bool], slot: Int) -> [Slot] {
+  opaque
+
+  if order.is_empty() or has_usable(usable, order[0], slot) {
+    order
+  } else {
+    without_slot(order, order[0])
+  }
+}
+
+pub spec fn order_after_emptying(order: [Slot], live: [Bool], slot: Int, is_hole: Bool) -> [Slot] {
+  opaque
+
+  require 0 <= slot < live.size <= layout.max_slots
+
+  start = Slot(run_start(live.with_item_at(slot, false), slot))
+  is_hole_after = order.has(slot + 1)
+  rest = if is_hole_after { without_slot(order, slot + 1) } else { order }
+  if (is_hole or is_hole_after) and not order.has(start) { [start] + rest } else { rest }
+}
+
 pub fn Runs.new() -> Runs {
   claim not result.is_worn and result.is_sound([], [], Notes {})
 
@@ -162,6 +198,7 @@ pub inline fn Runs.join_runs(edit self, edit slots: Slots, slot: Int, is_hole: B
   proved require @describes(slots), is_on(slots.live, slot), is_hole or @is_worn
   claim @describes(slots) and slots.keeps_objects(old slots)
   claim slots.live == (old slots.live).with_item_at(slot, false)
+  claim @order == order_after_emptying(old @order, old slots.live, slot, is_hole)
   claim slots.generations
     == if is_hole {
       old slots.generations
@@ -170,6 +207,7 @@ pub inline fn Runs.join_runs(edit self, edit slots: Slots, slot: Int, is_hole: B
     }
 
   proof look_around(self, slots, slot)
+  proof foresee_order(self, slots, slot, is_hole)
   before = if slot > 0 { run_length(slots, slot - 1) } else { 0 }
   after = if slot + 1 < slots.touched { run_length(slots, slot + 1) } else { 0 }
   start = slot - before
@@ -194,8 +232,10 @@ pub inline fn Runs.join_holes(edit self, edit slots: Slots, slot: Int) {
   proved require @describes(slots), slots.live[slot], not @is_worn
   claim @describes(slots) and slots.keeps_objects(old slots)
   claim slots.live == (old slots.live).with_item_at(slot, false)
+  claim @order == order_after_emptying(old @order, old slots.live, slot, true)
 
   proof look_around(self, slots, slot)
+  proof foresee_order(self, slots, slot, true)
   is_live_before = slots.is_live(slot - 1)
   is_live_after = slots.is_live(slot + 1)
   slots.set_empty(slot)
@@ -225,6 +265,7 @@ inline fn Runs.unlink_unless(
   proved require @can_relink(slots), start < slots.touched, is_kept or @order.has(start)
   proved require spare < slots.touched, not slots.live[spare], not @order.has(spare)
   claim @can_relink(slots) and has_only_relinked(slots, old slots)
+  claim @order == if is_kept { old @order } else { without_slot(old @order, start) }
   claim every slot in 0..slots.touched {
     @order.has(slot) == ((old @order).has(slot) and (is_kept or slot != start))
   }
@@ -251,6 +292,7 @@ inline fn Runs.link_if(edit self, is_new: Bool, edit slots: Slots, start: Slot) 
     not slots.live[start],
     not @order.has(start)
   claim @can_relink(slots) and has_only_relinked(slots, old slots)
+  claim @order == if is_new { [start] + old @order } else { old @order }
   claim every slot in 0..slots.touched {
     @order.has(slot) == ((old @order).has(slot) or (is_new and slot == start))
   }
@@ -307,6 +349,8 @@ fn retire(edit slots: Slots, slot: Int) {
 pub inline fn Runs.take_slot(edit self, edit slots: Slots) -> Slot {
   proved require @describes(slots), @has_holes() or slots.touched < slots.capacity
   claim @has_given_up(slots, result) and slots.keeps_objects(old slots)
+  claim @order == order_after_filling(old @order, usable_of(old slots.generations), result)
+  claim result == (old self).next_slot(old slots)
   claim if (old self).has_holes() {
     slots.live == old slots.live
       and slots.generations == old slots.generations
@@ -317,6 +361,7 @@ pub inline fn Runs.take_slot(edit self, edit slots: Slots) -> Slot {
       and slots.generations == old slots.generations + [u32(0)]
   }
 
+  proof chains.read_first(@order, @first_run, slots.notes)
   if @has_holes() { return @take_hole(edit slots) }
   @take_untouched(edit slots)
 }
@@ -327,6 +372,8 @@ inline fn Runs.take_hole(edit self, edit slots: Slots) -> Slot {
   proved require @describes(slots), @has_holes()
   claim @has_given_up(slots, result) and slots.generations[result] != retired_mark
   claim slots.keeps_objects(old slots)
+  claim @order == order_after_filling(old @order, usable_of(old slots.generations), result)
+  claim result == (old self).next_slot(old slots)
 
   proof find_last_hole(self, slots)
   start = @first_run
@@ -334,6 +381,7 @@ inline fn Runs.take_hole(edit self, edit slots: Slots) -> Slot {
   after = retired_length(slots, last)
   slot = last - after
   before = slot - start
+  proof foresee_slot(self, slots, slot, last + 1)
 
   if after > 0 { mark_run(edit slots, slot + 1, after) }
   if before > 0 { mark_run(edit slots, start, before) }
@@ -392,6 +440,7 @@ fn Runs.link_run(edit self, edit slots: Slots, start: Slot) {
 fn Runs.unlink_run(edit self, edit slots: Slots, start: Slot) {
   proved require @can_relink(slots), @order.has(start)
   claim @can_relink(slots) and has_only_relinked(slots, old slots)
+  claim @order == without_slot(old @order, start)
   claim every slot in 0..slots.touched {
     @order.has(slot) == ((old @order).has(slot) and slot != start)
   }

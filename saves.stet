@@ -5,6 +5,7 @@ part of holepool
 // Replaces what the buffer holds by a save of this pool. It allocates only if the buffer is too
 // small, so one buffer can serve every frame.
 pub fn Pool.save(self, edit buffer: List<u8>) {
+  claim never panics
   claim terminates
   claim save_format.read(buffer) is some(save) and @matches(save)
   claim buffer.size <= 64 + @size * @object_size() + 8 * @slots.touched

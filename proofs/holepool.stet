@@ -97,3 +97,21 @@ internal proof fn has_one_save(pool: Pool, a: [u8], b: [u8]) {
 
   save_format.is_canonical(a, b, pool.slots, pool.runs, pool.last_generation)
 }
+
+// Whether the slots and the order of holes are just what a create leaves.
+spec fn Pool.is_after_create(self, handle: Handle, before: Pool) -> Bool {
+  opaque
+
+  usable = runs.usable_of(before.slots.generations)
+  @has_only_gained(handle, before)
+    and handle.slot == before.runs.next_slot(before.slots)
+    and @runs.order == runs.order_after_filling(before.runs.order, usable, handle.slot)
+}
+
+spec fn Pool.is_after_destroy(self, slot: Int, before: Pool) -> Bool {
+  opaque
+
+  if not @has_only_lost(slot, before) { return false }
+  is_hole = before.slots.generations[slot] < @last_generation
+  @runs.order == runs.order_after_emptying(before.runs.order, before.slots.live, slot, is_hole)
+}

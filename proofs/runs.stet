@@ -164,3 +164,47 @@ pub proof fn list_is_right(runs: Runs, slots: Slots) {
   prove every start in runs.order { starts_gap(slots.live, start) }
   pigeonhole_in_range(runs.order, start => start / 2, 0, (slots.touched + 1) / 2)
 }
+
+// What `order_after_emptying` comes to, in the terms that the code works with.
+proof fn foresee_order(runs: Runs, slots: Slots, slot: Int, is_hole: Bool) {
+  spec start = slot - length_at(slots.live, slots.notes.run_lengths, slot - 1)
+  spec is_hole_after =
+    length_at(slots.live, slots.notes.run_lengths, slot + 1) > 0 and runs.order.has(slot + 1)
+  spec rest = if is_hole_after { without_slot(runs.order, slot + 1) } else { runs.order }
+
+  require runs.describes(slots), is_on(slots.live, slot)
+
+  claim start >= 0
+  claim order_after_emptying(runs.order, slots.live, slot, is_hole)
+    == if (is_hole or is_hole_after) and not runs.order.has(start) {
+      [Slot(start)] + rest
+    } else {
+      rest
+    }
+
+  look_around(runs, slots, slot)
+  list_is_right(runs, slots)
+  prove run_start(slots.live.with_item_at(slot, false), slot) == start
+  prove runs.order.has(slot + 1) == is_hole_after
+}
+
+proof fn foresee_slot(runs: Runs, slots: Slots, hole: Int, end: Int) {
+  spec usable = usable_of(slots.generations)
+
+  require runs.describes(slots), runs.has_holes(), is_gap(slots.live, runs.first_run, end)
+  require runs.first_run <= hole < end, usable[hole], not has_usable(usable, hole + 1, end)
+
+  claim runs.order.size > 0 and runs.order[0] == runs.first_run and runs.next_slot(slots) == hole
+
+  reaches_last_hole(slots.live, usable, runs.first_run, hole, end)
+}
+
+proof fn reaches_last_hole(live: [Bool], usable: [Bool], slot: Int, hole: Int, end: Int) {
+  require is_next_live(live, slot, end), slot <= hole < end
+  require is_on(usable, hole), not has_usable(usable, hole + 1, end)
+  decreases hole - slot
+  claim last_hole_from(live, usable, slot) == hole
+
+  reaches_hole_in_gap(live, usable, slot + 1, end)
+  if slot < hole { reaches_last_hole(live, usable, slot + 1, hole, end) }
+}

@@ -246,3 +246,21 @@ test "a cursor gets out of an emptied group by the saved objects, and not the re
 
   expect pool.next(edit cursor) is none
 }
+
+// A walk may skip an object that's created on the way, but a replay has to skip the same ones.
+test "a walk that creates and destroys visits the same objects in a restored pool" {
+  (count, object_size) = each((20, 4), (2000, 4), (2000, 600))
+  var saved = Pool.with_capacity(count, object_size), restored = copy saved
+  for _ in 0..count { _ = saved.create() }
+  saved.retain((handle, edit _) => handle.slot % 7 < 4)
+  restored.restore(save_of(saved))
+
+  var in_saved = saved.cursor(), in_restored = restored.cursor()
+  while saved.next(edit in_saved) is some(handle) {
+    expect restored.next(edit in_restored) == handle
+    expect restored.create() == saved.create()
+    expect restored.destroy(handle) and saved.destroy(handle)
+  }
+
+  expect restored.next(edit in_restored) is none and save_of(restored) == save_of(saved)
+}
