@@ -37,14 +37,71 @@ fn main() {
 | `each(visit)` | Reads every object, in the order of their slots. |
 | `retain(keep)` | Lets you change every object, and destroys those for which `keep` returns false. |
 | `cursor()`, `next(edit cursor)` | Walks while you create and destroy any objects. One that's created on the way may or may not be visited. |
+| `save(edit buffer)` | Replaces what your `List<u8>` holds by a save of the pool. |
+| `restore(bytes)` | Replaces all that the pool holds by a save, or fails with a `RestoreError` and changes nothing. |
 | `size`, `retired`, `capacity()`, `object_size()` | Count the live objects, the retired slots, all the slots, and an object's bytes. |
 | `handle.bits()`, `Handle.from_bits(n)` | Convert a handle to a u64 and back, so that an object can hold one. The low 32 bits are `handle.slot`, and the high 32 are `handle.generation`. 0 is never an object's handle. |
 
 demo/main.stet is a longer example, with a cursor and with objects that refer to each other.
 
-- **Memory.** A slot takes its object's size, or 16 bytes if that's more, plus 4 bytes and a bit. Beside the region, both constructors allocate a summary of about 8 bytes for each 4,096 slots. The pool never grows, and can have up to 2^32 - 1 slots.
+- **Memory.** A slot takes its object's size, or 16 bytes if that's more, plus 4 bytes and a bit. Beside the region, both constructors allocate a summary of about 8 bytes for each 4,096 slots. A pool can have up to 2^32 - 1 slots. It never grows, but you can restore its save into a larger one.
 - **Retirement.** A slot can be used 2^32 - 1 times, and then stays empty, since its generation would wrap. A loop that does nothing but reuse one slot gets there in about a minute. Both constructors take a lower `last_generation`, for handles that have to fit in fewer bits. You pack those yourself, since `bits()` always needs more than 32. A pool then wears out sooner: it's `Full` for good after `capacity * last_generation` objects.
-- **One pool.** Nothing ties a handle or a cursor to its pool. New pools all give out the same handles, so one that's used with the wrong pool is likely to find an unrelated object, and can destroy it. `next` panics if that pool has touched fewer slots than the cursor's own had when the walk began. A copy counts as another pool, so if you go back to one, drop the handles and cursors that you got after it was made.
+- **One pool.** Nothing ties a handle or a cursor to its pool. New pools all give out the same handles, so one that's used with the wrong pool is likely to find an unrelated object, and can destroy it. `next` can panic if that pool has touched fewer slots than the cursor's own had when the walk began. A copy counts as another pool, so if you go back to one, drop the handles and cursors that you got after it was made.
+
+## Saving and restoring
+A save can go to disk or to another player, or be kept for a rollback.
+
+```stet
+import games/holepool { Pool }
+
+fn main() {
+  var world = Pool.with_capacity(1000, 16), checkpoint = List<u8>()
+  ship = world.create()
+  world.save(edit checkpoint)
+
+  // Run ahead on a guess at the other player's input: they fire, and hit.
+  _ = world.create()
+  _ = world.destroy(ship)
+
+  // Their real input arrives, and the shot misses. Go back, and replay the frame.
+  world.restore(checkpoint)
+  shot = world.create()
+  Console.print("{world.size} {world.has(ship)} {world.has(shot)}")  // 2 true true
+}
+```
+
+- **A restored pool carries on as the saved one would have.** Its objects have their handles and bytes again, and with the same capacity, the same calls give the same answers. With another, creates and destroys give the same handles until either pool is full. The pool keeps its own region and capacity.
+- **Drop the handles that you got after the save.** Restoring is the one thing that undoes a destroy or a retirement. Those handles are refused at first, but a replay gives them out again, perhaps for other objects. Likewise, if the save came from another pool, drop all of this pool's old handles.
+- **Walks end.** Every cursor that the pool began before the restore returns none from then on.
+- **A save is small.** It takes at most 64 bytes, plus the live objects' bytes, plus 8 for each touched slot, which is one that has had an object. It holds nothing of a destroyed object, or of what the region held at first. `save` only allocates if your buffer is too small. `restore` allocates a byte for each of the save's touched slots while it checks them.
+
+A restore is refused for the first of these reasons that applies.
+
+| `RestoreError` | Why |
+|-|-|
+| `:damaged` | The bytes aren't a save of a known version. That covers one that's cut short, lengthened or changed in any one byte, and a forgery of a pool that breaks a rule. |
+| `:mismatched` | Its object size or last generation differs from this pool's. |
+| `:too_small` | It has more touched slots than this pool's capacity. |
+
+Any bytes are safe to restore. But the checksum isn't a signature, so a forger can send any pool that keeps the rules, with any bytes in its objects.
+
+### The format
+This is version 1. Every number is unsigned and little-endian, and there's no padding.
+
+| Bytes | What they hold |
+|-|-|
+| 4 | `HOLE`, in ASCII. |
+| 4 | The version, 1. |
+| 8 | The object size, S, which is at most 2^56. |
+| 4 | The last generation, which is at least 1. |
+| 4 | The number of touched slots, T. They're the slots from 0 to T - 1. |
+| 4 | The number of live objects, L. |
+| 4 | The number of runs that have a hole, R. A run is all the touched slots between one live slot and the next, or an end. |
+| 4 × T | Each slot's generation. A live slot's is from 1 to the last. A hole has that of its latest object, which is below the last, and a retired slot has 0. |
+| 8 × ⌈T / 64⌉ | A bit for each slot, lowest first, which is set if it's live. Bits from T on are 0. |
+| 4 × R | The first slot of each run that has a hole, once each, in the order that they'll be used. `create` takes the last hole of the first run. |
+| S × L | The live objects' bytes, in the order of their slots. |
+| 4 | The CRC-32 of all the bytes before it, as in gzip and PNG. |
 
 ## Speed
 Creating, destroying and stepping take constant time, even across a mix of holes and retired slots, and whatever was destroyed between two steps of a cursor. One that's left deep inside a run gets out by a summary of the masks, which has at most five levels.
@@ -67,8 +124,20 @@ bench/frames.stet times a game's frame loop, in which waves of 32-byte objects f
 
 Walks are tuned for many objects. A cursor holds its batch, so it takes 2.7 KB, and about 20 ns to start. Listing costs the most for each object when about 1 slot in 100 to 250 is live.
 
+Saving and restoring take time for the save's bytes and the touched slots, and not for the capacity. bench/saves.stet gave these medians, in microseconds, with objects of 32 bytes that were destroyed in a random order. A half-empty pool is the slowest, since it has the most runs, and each may miss the cache.
+
+| Slots | Touched | Live | The save's bytes | `save` | `restore` |
+|-:|-:|-:|-:|-:|-:|
+| 1,000 | 1,000 | 1,000 | 36,164 | 5 | 14 |
+| 10,000,000 | 1,000 | 1,000 | 36,164 | 4 | 13 |
+| 10,000 | 10,000 | 10,000 | 361,292 | 45 | 130 |
+| 10,000 | 10,000 | 5,000 | 211,252 | 120 | 270 |
+| 1,000,000 | 1,000,000 | 1,000,000 | 36,125,036 | 10,000 | 16,000 |
+| 1,000,000 | 1,000,000 | 500,000 | 21,124,480 | 57,000 | 39,000 |
+| 1,000,000 | 1,000,000 | 10,000 | 4,484,600 | 2,500 | 7,400 |
+
 ## What's proved, and what's only tested
-These are proved for pools of any size, whatever the region held at first. "Accepted" means that `has` returns true. terms.stet defines the other words that the claims use, and proved.stet has the rules that span many calls.
+These are proved for pools of any size, whatever the region held at first. "Accepted" means that `has` returns true. terms.stet defines the other words that the claims use, and proved.stet has the rules that span many calls. "Never" and "for ever" hold until a restore, which also ends a walk.
 
 **Handles and bytes**
 - `create` returns a handle that's accepted, that the pool has never returned before, and whose bytes are 0.
@@ -86,6 +155,17 @@ These are proved for pools of any size, whatever the region held at first. "Acce
 - `each` and `retain` visit only live objects, each once, in the order of their slots. They fail just when the closure does, and visit none after that. If they succeed they've left none out. They end if the closure does.
 - `retain` destroys just the objects that the closure refused, even if it then fails. The others, including one that it failed on, keep the bytes that the closure left, or their old ones if it didn't reach them.
 
+**Saves**
+
+Two pools are *alike* if they have the same object size, last generation, slots' states and generations, objects' bytes and order of holes. They then accept the same handles, and have the same `size` and `retired`.
+- A pool's save is accepted by just the pools of the same object size and last generation that have room for its touched slots, and leaves them like it. What was stale or retired at the save stays so.
+- Pools that are alike give the same answers to `create` and `destroy`, and stay alike through those and a write of a byte through `get`. If their capacities differ, that holds until either is full.
+- Pools that are alike have identical saves, whatever else their regions hold. A save keeps to the size above.
+- Whatever bytes are accepted, all the other rules here hold of the pool from then on, and saving at once gives those bytes back.
+- A restore is refused for the first reason that applies, and then changes nothing. A save that's cut short, lengthened or changed in one byte is refused as damaged.
+- After a restore, a cursor that the pool began before it returns none and doesn't panic, whatever else is changed or restored.
+- `save` and `restore` always end, and don't panic on any bytes. The one panic is `out_of_restores`, if a pool is restored 2^63 times.
+
 **Time**
 - `create`, `destroy` and `next` always end, and never panic, unless `next` is given a cursor from a pool that has touched more slots. The compiler checks that they don't allocate. `must not panic` doesn't see this in your program unless you call them from a function that says `claim never panics`.
 - Whatever was destroyed, a cursor's step lists at most one batch. For that it makes at most 33 jumps, lists at most 1,025 masks, and asks the summary at most once. The summary has at most five levels.
@@ -93,10 +173,14 @@ These are proved for pools of any size, whatever the region held at first. "Acce
 **Where the proofs stop**
 - The claims on `each` and `retain` are about their calls of `show` and `ask`, two helpers that call the closure. proofs/closures.stet proves that those call it once with the object, keep what it writes, and pass on its answer or failure.
 - All of that is proved for the closures in this project, which include ones that fail, write and refuse any objects. Your own claims can rely on what `retain` does whatever its closure says, such as that it revives no handle. We couldn't prove from outside which objects a given closure keeps.
-- Nothing is claimed of whether a walk visits an object that's created during it, or of which hole a new object gets.
+- Nothing is claimed of whether a walk visits an object that's created during it.
+- Running out of memory isn't counted as a panic.
 
 **Only tested**
 - That holes are filled in the same order as by a plain pool. tests/plain.tests compares the two, handle for handle. tests/model.tests checks the spec's rules against a plain list of slots, on generated steps and by searching the states of small pools.
+- That a restored pool stays like the saved one through `retain`, and that its walks visit the same objects of those created on the way.
+- That a save's bytes are laid out as the table says. tests/saves.tests has a sample, and tests/forgery.tests writes saves from the table alone.
+- That the time to save and restore doesn't depend on the capacity, which test/scale.stet checks. The memory that they use is neither proved nor measured by a test, though headers that claim billions of slots are tried.
 - Constant time, beyond those limits on a step, and that `each` and `retain` take time for each survivor and not for each slot. test/scale.stet runs the worst shapes on two million slots, where a search would take hours. Other tests check that a walk doesn't look inside a long run, and that one step lists only so much. The times above are only measured.
 
 Slot numbers that are read from the region are still checked at run time. slow/wrap.stet, which is run by hand, uses up all 2^32 - 1 generations of a slot.
