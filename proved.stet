@@ -220,7 +220,6 @@ pub fn restore_resized(saved: Pool, edit buffer: List<u8>, edit pool: Pool, byte
 
   saved.save(edit buffer)
   proof save_format.has_one_length(buffer, bytes)
-  proof save_format.has_one_length(bytes, buffer)
   pool.restore(bytes)
 }
 
@@ -245,8 +244,6 @@ fn restore_all(edit pool: Pool, rounds: [Round]) {
   claim pool.is_later_than(old pool) or pool.was_restored_since(old pool)
 
   for round in rounds {
-    invariant pool.is_later_than(old pool) or pool.was_restored_since(old pool)
-
     pool.restore(round.bytes) catch _ {}
     apply_all(edit pool, round.changes)
   }

@@ -361,7 +361,6 @@ pub inline fn Runs.take_slot(edit self, edit slots: Slots) -> Slot {
       and slots.generations == old slots.generations + [u32(0)]
   }
 
-  proof chains.read_first(@order, @first_run, slots.notes)
   if @has_holes() { return @take_hole(edit slots) }
   @take_untouched(edit slots)
 }
@@ -528,7 +527,6 @@ pub fn Runs.restore(edit slots: Slots, starts: [u8], is_worn: Bool) -> Runs {
   var runs = Runs { is_worn }
   for i in reverse 0..starts.size / start_size {
     invariant runs.order == order[i..] and runs.can_relink(slots)
-    invariant are_measured(slots.live, slots.notes.run_lengths)
     invariant are_measured(usable, slots.notes.retired_lengths)
 
     prove order.has(order[i])
@@ -553,7 +551,6 @@ inline fn measure_gaps(edit slots: Slots, note: Note) {
     invariant start == 0 or start > slots.touched or walls[start - 1]
     invariant every slot in start..end { not is_on(walls, slot) }
     invariant gaps.are_measured_before(walls, slots.notes.of_kind(note), start)
-    invariant note is :run_length or slots.notes.run_lengths == old slots.notes.run_lengths
 
     if end < slots.touched and is_in_gap(slots, end, note) { continue }
     spec earlier = slots.notes.of_kind(note)

@@ -54,18 +54,11 @@ pub fn write(slots: Slots, runs: Runs, live_count: Slot, last_generation: u32, e
   out.extend(generations)
   out.extend(masks)
 
-  spec starts_at = out.size
   run_count = runs.pack_starts(slots, edit out)
-  spec starts = out[starts_at..]
-  spec objects_at = out.size
   out.reserve(live_count * slots.object_size + checksum_size)
   slots.pack_objects(edit out)
-  spec objects = out[objects_at..]
 
   prove out[header_size..header_size + generations.size] == generations
-  prove out[header_size + generations.size..starts_at] == masks
-  prove out[starts_at..objects_at] == starts
-  prove slots.are_packed_in(objects, 0, slots.touched)
   seal(slots.object_size, last_generation, slots.touched, live_count, run_count, edit out)
 }
 
@@ -100,16 +93,11 @@ fn seal(
   out.store_le32(touched_at, u32(touched))
   out.store_le32(live_count_at, u32(live_count))
   out.store_le32(run_count_at, u32(run_count))
-  spec sealed = out
   out.put_le32(crc.crc32(0, out))
-  prove out[..out.size - checksum_size] == sealed
-  prove out.load_le32(magic_at) == magic
-  prove out.load_le32(version_at) == version
   prove out.load_le64(object_size_at) == object_size
   prove out.load_le32(touched_at) == touched
   prove out.load_le32(live_count_at) == live_count
   prove out.load_le32(run_count_at) == run_count
-  prove out.load_le32(last_generation_at) == last_generation
   prove is_framed(out)
   prove out[header_size..masks_at] == (old out)[header_size..masks_at]
   prove out[masks_at..starts_at] == (old out)[masks_at..starts_at]
@@ -256,7 +244,6 @@ fn Save.check_slots(self) -> Bool {
   var live_count = 0
   for slot in 0..@touched {
     invariant live_count == @live()[..slot].count(is_live => is_live)
-    invariant every earlier in 0..slot { @has_valid_generation(earlier) }
 
     // A live slot's is from 1 to the last. An empty one's is from 0 to the one before.
     live = Int(@is_live(slot))
@@ -287,7 +274,6 @@ fn Save.check_starts(self) -> Bool {
     }
 
     start = @starts.load_le32(i * start_size)
-    prove start == order[i] and order.has(start)
     if start >= @touched or not is_owed[start] { return false }
     is_owed[start] = false
   }

@@ -81,7 +81,6 @@ fn count_wear(slots: Slots, last_generation: Generation) -> (Size, Bool) {
 
   var retired = 0, on_last = 0
   for slot in 0..slots.touched {
-    invariant retired == slots.generations[..slot].count(generation => generation == retired_mark)
     invariant on_last
       == slots.generations[..slot].count(generation => generation == last_generation)
 

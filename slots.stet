@@ -502,6 +502,8 @@ pub fn Slots.pack_objects(self, edit out: List<u8>) {
 
   for slot in 0..@touched {
     invariant out.size == old out.size + packed_size(@live, @object_size, slot)
+
+    // Appending an object leaves the earlier ones where they were.
     invariant (old out).is_prefix_of(out) and @are_packed_in(out, old out.size, slot)
 
     if @is_live(slot) { out.extend(@read_object(slot)) }
@@ -539,14 +541,12 @@ fn summarize(masks: [u8], touched: Slot, edit live_groups: Summary) {
   claim every group in 0..live_groups.room() { live_groups.has(group) == has_any_on(live, group) }
 
   for group in 0..group_count(touched) {
-    invariant live_groups.room() == (old live_groups).room()
     invariant every other in 0..live_groups.room() {
       live_groups.has(other) == (other < group and has_any_on(live, other))
     }
 
     mask = masks.load_le64(group * mask_size)
     prove if mask != 0 { is_on(live, group * group_size + first_bit_from(mask, 0)) }
-    prove (mask != 0) == has_any_on(live, group)
     if mask != 0 { live_groups.set(group, true) }
   }
 }

@@ -90,7 +90,6 @@ pub fn Summary.clear(edit self, end: Size) {
   var words = end
   for level in 0..@levels.size {
     invariant every k in 0..level { is_zero_from(@levels[k], 0) }
-    invariant 0 <= words
     invariant if level < @levels.size { is_clear_from(@levels[level], words) }
 
     proof clear_words_are_zero(@levels[level], words)
@@ -110,10 +109,6 @@ spec fn is_zero_from(words: [u64], from: Int) -> Bool {
 proof fn clear_words_are_zero(words: [u64], from: Int) {
   require is_clear_from(words, from)
   claim is_zero_from(words, (from + 63) / 64)
-
-  prove every at in 0..words.size {
-    words[at] == 0 or is_set(words, at * 64 + first_bit_from(words[at], 0))
-  }
 }
 
 // Returns the word that the bit is in.

@@ -133,14 +133,6 @@ pub proof fn filled(runs: Runs, before: Slots, slot: Slot, slots: Slots) {
   claim runs.describes(slots)
 }
 
-proof fn reaches_hole_in_gap(live: [Bool], usable: [Bool], slot: Int, end: Int) {
-  require is_next_live(live, slot, end)
-  decreases end - slot
-  claim reaches_hole(live, usable, slot) == has_usable(usable, slot, end)
-
-  if slot < end { reaches_hole_in_gap(live, usable, slot + 1, end) }
-}
-
 // The same runs belong in the list, whether that's judged by their notes or without them.
 proof fn notes_agree(live: [Bool], usable: [Bool], lengths: [Slot]) {
   require are_measured(live, lengths)
@@ -148,9 +140,6 @@ proof fn notes_agree(live: [Bool], usable: [Bool], lengths: [Slot]) {
     if starts_gap(live, slot) {
       reaches_hole(live, usable, slot) == has_usable(usable, slot, slot + lengths[slot])
     }
-  } by {
-    gaps.read_length(live, lengths, slot)
-    reaches_hole_in_gap(live, usable, slot, slot + lengths[slot])
   }
 }
 
@@ -183,9 +172,6 @@ proof fn foresee_order(runs: Runs, slots: Slots, slot: Int, is_hole: Bool) {
     }
 
   look_around(runs, slots, slot)
-  list_is_right(runs, slots)
-  prove run_start(slots.live.with_item_at(slot, false), slot) == start
-  prove runs.order.has(slot + 1) == is_hole_after
 }
 
 proof fn foresee_slot(runs: Runs, slots: Slots, hole: Int, end: Int) {
@@ -205,6 +191,5 @@ proof fn reaches_last_hole(live: [Bool], usable: [Bool], slot: Int, hole: Int, e
   decreases hole - slot
   claim last_hole_from(live, usable, slot) == hole
 
-  reaches_hole_in_gap(live, usable, slot + 1, end)
   if slot < hole { reaches_last_hole(live, usable, slot + 1, hole, end) }
 }

@@ -12,23 +12,13 @@ pub proof fn shows_change(bytes: [u8], at: Size, byte: u8) {
   claim byte == bytes[at] or not has_checksum(bytes.with_item_at(at, byte))
 
   end = bytes.size - checksum_size
-  changed = bytes.with_item_at(at, byte)
-  if at < end {
-    crc.crc32_shows_change(0, bytes[..end], at, byte)
-    prove changed[..end] == bytes[..end].with_item_at(at, byte)
-  } else {
-    prove changed[..end] == bytes[..end]
-  }
+  if at < end { crc.crc32_shows_change(0, bytes[..end], at, byte) }
 }
 
 proof fn same_numbers(a: [u8], b: [u8]) {
   require a.size == b.size, a.size % 4 == 0
   require every i in 0..a.size / 4 { a.load_le32(i * 4) == b.load_le32(i * 4) }
   claim a == b
-
-  prove every at in 0..a.size { a[at] == b[at] } by {
-    prove a.load_le32(at / 4 * 4) == b.load_le32(at / 4 * 4)
-  }
 }
 
 proof fn same_masks(a: [u8], b: [u8]) {
@@ -65,8 +55,6 @@ proof fn same_headers(a: [u8], b: [u8]) {
   require a.load_le32(live_count_at) == b.load_le32(live_count_at)
   require a.load_le32(run_count_at) == b.load_le32(run_count_at)
   claim a[..header_size] == b[..header_size]
-
-  prove every at in 0..32 { a[at] == b[at] } by { cases at }
 }
 
 // A pool has only one save.
@@ -87,7 +75,5 @@ pub proof fn is_canonical(a: [u8], b: [u8], slots: Slots, runs: Runs, last_gener
       == a[..header_size] + x.generations + x.masks + x.starts + x.objects
     prove b[..b.size - checksum_size]
       == b[..header_size] + y.generations + y.masks + y.starts + y.objects
-    prove a[..a.size - checksum_size] == b[..b.size - checksum_size]
-    same_numbers(a[a.size - checksum_size..], b[b.size - checksum_size..])
   }
 }
