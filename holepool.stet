@@ -113,7 +113,7 @@ pub fn Pool.capacity(self) -> Size { @slots.capacity }
 pub fn Pool.object_size(self) -> Size { @slots.object_size }
 
 // Creates an object whose bytes are all 0, and returns a handle that this pool has never returned
-// before. It fails only if every slot is live or retired.
+// before, unless a restore has undone that. It fails only if every slot is live or retired.
 pub fn Pool.create(edit self) -> Handle fails Full {
   claim never allocates
   claim never panics
