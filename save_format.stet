@@ -8,7 +8,6 @@
 part proofs/save_format
 
 import crc
-import lemmas
 import ./runs {
   Runs, belongs_in_list, is_list_for, list_is_right, reaches_hole, retired_mark, start_size,
   starts_in, usable_of,

@@ -21,6 +21,11 @@ proof fn same_numbers(a: [u8], b: [u8]) {
   claim a == b
 }
 
+proof fn same_bits(a: u64, b: u64) {
+  require every bit in 0..64 { has_bit(a, bit) == has_bit(b, bit) }
+  claim a == b
+}
+
 proof fn same_masks(a: [u8], b: [u8]) {
   require a.size == b.size, a.size % 8 == 0
   require every slot in 0..a.size * 8 { layout.is_set_in(a, slot) == layout.is_set_in(b, slot) }
@@ -34,7 +39,7 @@ proof fn same_masks(a: [u8], b: [u8]) {
       prove layout.is_set_in(a, group * 64 + bit) == layout.is_set_in(b, group * 64 + bit)
     }
 
-    lemmas.same_bits_are_equal(a.load_le64(group * 8), b.load_le64(group * 8))
+    same_bits(a.load_le64(group * 8), b.load_le64(group * 8))
   }
 }
 
