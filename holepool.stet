@@ -53,8 +53,8 @@ pub type Pool {
 
   last_generation: Generation,
 
-  // How often this pool has been restored. It isn't saved, and only serves to end older walks.
-  restores: Int = 0,
+  // How often this pool has ended all of its walks. It isn't saved.
+  epoch: Int = 0,
 }
   // A stale handle stays stale, and a retired slot stays retired, until a restore.
   claim every pub method except [get, restore] { @is_later_than(old self) }

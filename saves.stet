@@ -37,7 +37,7 @@ pub fn Pool.restore(edit self, bytes: [u8]) fails RestoreError {
   claim @capacity() == (old self).capacity() and @object_size() == (old self).object_size()
   claim if fails { identical(self, old self) }
   claim if succeeds { save_format.read(bytes) is some(saved) and @matches(saved) }
-  claim if succeeds { @restores == old @restores + 1 }
+  claim if succeeds { @epoch == old @epoch + 1 }
 
   // It's refused for the first reason that applies, and only if one does.
   claim if save_format.read(bytes) is some(saved) {
@@ -67,12 +67,8 @@ pub fn Pool.restore(edit self, bytes: [u8]) fails RestoreError {
   @slots.unpack_objects(save.objects)
   @size = save.live_count
   @retired = retired
-  @restores = @restores.checked_add(1) else out_of_restores()
+  @end_walks()
 }
-
-// At one restore each nanosecond, this is 292 years away. It's public so that a caller's
-// `claim never panics except […]` can name it.
-pub fn out_of_restores() -> never { panic("a pool can only be restored 2^63 - 1 times") }
 
 // How many slots are retired, and whether any has reached its last generation.
 fn count_wear(slots: Slots, last_generation: Generation) -> (Size, Bool) {

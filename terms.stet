@@ -27,7 +27,7 @@ pub spec fn Pool.is_stale(self, handle: Handle) -> Bool {
 // Whether time has only gone forward. A live handle is live or stale, a stale one is still stale,
 // a retired slot is still retired, and there has been no restore.
 pub spec fn Pool.is_later_than(self, before: Pool) -> Bool {
-  before.restores == @restores
+  before.epoch == @epoch
     and before.slots.touched <= @slots.touched
     and (every handle: Handle {
       if before.has(handle) { @has(handle) or @is_stale(handle) }
@@ -70,10 +70,10 @@ pub spec fn Cursor.slots_left(self) -> Int { @end - @upcoming }
 
 // Whether `next` carries on with this cursor's walk.
 pub spec fn Pool.suits(self, cursor: Cursor) -> Bool {
-  cursor.restores == @restores and cursor.end <= @slots.touched
+  cursor.epoch == @epoch and cursor.end <= @slots.touched
 }
 
-pub spec fn Pool.was_restored_since(self, before: Pool) -> Bool { @restores > before.restores }
+pub spec fn Pool.was_restored_since(self, before: Pool) -> Bool { @epoch > before.epoch }
 
 // Whether a save has this pool's slots, objects and order of holes.
 internal spec fn Pool.matches(self, save: Save) -> Bool {

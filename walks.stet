@@ -240,8 +240,8 @@ pub type Cursor {
   // Where untouched space began when the walk did, so that a walk doesn't chase its own creations.
   end: Slot,
 
-  // How often the pool had been restored when the walk began. One more restore ends the walk.
-  restores: Int,
+  // The pool's epoch when the walk began. In any other, the walk has ended.
+  epoch: Int,
 
   // The slots to look at next are those in batch[at..count]. They were live when they were listed.
   at: Count = 0,
@@ -261,7 +261,7 @@ pub inline fn Pool.cursor(self) -> Cursor {
   }
 
   // The first batch has one slot, so that a caller who only wants that one doesn't pay for more.
-  var cursor = Cursor { end: @slots.touched, restores: @restores, batch: empty_batch() }
+  var cursor = Cursor { end: @slots.touched, epoch: @epoch, batch: empty_batch() }
   first = skip_run(@slots, 0)
   if first < @slots.touched {
     cursor.batch[0] = u32(first)
@@ -278,7 +278,7 @@ pub inline fn Pool.cursor(self) -> Cursor {
 // This takes constant time, whatever was destroyed since the last step. It panics if the cursor
 // came from a pool that had touched more slots than this one has.
 pub inline fn Pool.next(self, edit cursor: Cursor) -> Handle? {
-  require cursor.restores != @restores or cursor.end <= @slots.touched
+  require cursor.epoch != @epoch or cursor.end <= @slots.touched
   claim never allocates
   claim never panics
   claim terminates
@@ -290,13 +290,13 @@ pub inline fn Pool.next(self, edit cursor: Cursor) -> Handle? {
     cursor.upcoming == cursor.end
   }
 
-  claim cursor.end == old cursor.end and cursor.restores == old cursor.restores
+  claim cursor.end == old cursor.end and cursor.epoch == old cursor.epoch
 
   // It lists at most one batch, whatever was destroyed.
   claim Pool.gather.calls.size <= 1
 
   // A restore ends the walk. Otherwise it passes over no object that it had still to reach.
-  claim if old cursor.restores != @restores { result is none }
+  claim if old cursor.epoch != @epoch { result is none }
   claim every owed: Handle {
     if @suits(old cursor) and @has(owed) and (old cursor).will_reach(owed.slot) {
       result == owed or cursor.will_reach(owed.slot)
@@ -304,7 +304,7 @@ pub inline fn Pool.next(self, edit cursor: Cursor) -> Handle? {
   }
 
   // This leaves the walk nothing to look at. Returning from here slowed the caller's loop.
-  if cursor.restores != @restores { (cursor.upcoming, cursor.count) = (cursor.end, 0) }
+  if cursor.epoch != @epoch { (cursor.upcoming, cursor.count) = (cursor.end, 0) }
 
   loop {
     decreases (Int(not @is_ready(cursor)), max(cursor.count - cursor.at, 0))
@@ -334,6 +334,13 @@ pub inline fn Pool.next(self, edit cursor: Cursor) -> Handle? {
     }
   }
 }
+
+// Ends every walk that has begun, for good.
+fn Pool.end_walks(edit self) { @epoch = @epoch.checked_add(1) else out_of_restores() }
+
+// At one restore each nanosecond, this is 292 years away. It's public so that a caller's
+// `claim never panics except […]` can name it.
+pub fn out_of_restores() -> never { panic("a pool can only be restored 2^63 - 1 times") }
 
 // Whether the slot that a cursor will look at next is live.
 spec fn Pool.is_ready(self, cursor: Cursor) -> Bool {

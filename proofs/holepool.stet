@@ -53,7 +53,7 @@ spec fn Pool.has_only_gained(self, handle: Handle, before: Pool) -> Bool {
 }
 
 proof fn gained(pool: Pool, handle: Handle, before: Pool) {
-  require pool.has_only_gained(handle, before), pool.restores == before.restores
+  require pool.has_only_gained(handle, before), pool.epoch == before.epoch
   claim every other: Handle { other == handle or pool.finds_the_same(other, before) }
   claim pool.is_later_than(before)
 }
