@@ -53,7 +53,7 @@ pub type Pool {
 
   last_generation: Generation,
 
-  // How often this pool has ended all of its walks. It isn't saved.
+  // How often this pool has been restored or cleared, which ends its walks. It isn't saved.
   epoch: Int = 0,
 }
   // A stale handle stays stale, and a retired slot stays retired, until a restore.
@@ -179,6 +179,18 @@ pub fn Pool.destroy(edit self, handle: Handle) -> Bool {
   true
 }
 
+// Destroys every object, and ends every walk, in time for the touched slots at most. As after
+// `destroy`, the old handles are refused, and a slot that has used up its generations is retired.
+pub fn Pool.clear(edit self) {
+  claim never allocates
+
+  if @runs.is_worn { @retired += retire_worn_out(edit @slots, @last_generation) }
+  @slots.set_all_empty()
+  @runs = Runs.join_all(edit @slots, @runs.is_worn)
+  @size = 0
+  @end_walks()
+}
+
 // Whether the handle's object is still alive.
 pub inline fn Pool.has(self, handle: Handle) -> Bool {
   handle.slot < @slots.touched
@@ -235,4 +247,17 @@ fn Pool.vacate_anywhere(edit self, slot: Int) {
   @runs.join_runs(edit @slots, slot, is_hole)
   if not is_hole { @retired += 1 }
   @size -= 1
+}
+
+// Marks the slots that are in their last generation as retired, and returns how many there were.
+fn retire_worn_out(edit slots: Slots, last_generation: Generation) -> Size {
+  var count = 0
+  for slot in 0..slots.touched {
+    if slots.generation(slot) == last_generation {
+      slots.set_generation(slot, retired_mark)
+      count += 1
+    }
+  }
+
+  count
 }

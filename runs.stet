@@ -537,6 +537,20 @@ pub fn Runs.restore(edit slots: Slots, starts: [u8], is_worn: Bool) -> Runs {
   runs
 }
 
+// Writes the notes of slots that are all empty, and so make one run.
+pub fn Runs.join_all(edit slots: Slots, is_worn: Bool) -> Runs {
+  proved require every is_live in slots.live { not is_live }
+  proved require is_worn or not slots.generations.has(retired_mark)
+  claim result.describes(slots) and result.is_worn == is_worn
+
+  if slots.touched > 0 { mark_run(edit slots, 0, slots.touched) }
+  if is_worn { measure_gaps(edit slots, :retired_length) }
+
+  var runs = Runs { is_worn }
+  if runs.has_hole(slots, 0, slots.touched) { runs.link_run(edit slots, 0) }
+  runs
+}
+
 // Notes the length of every run, or of every stretch, at both of its ends.
 inline fn measure_gaps(edit slots: Slots, note: Note) {
   spec walls = walls_for(old slots, note)

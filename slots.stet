@@ -383,6 +383,17 @@ pub inline fn Slots.set_empty(edit self, slot: Int) {
   @notes = proof_only(@notes.with_body(@region, slot * @body_size, slot))
 }
 
+// Empties every slot. Their generations stay, and their bodies are left holding whatever they did.
+pub fn Slots.set_all_empty(edit self) {
+  claim every is_live in @live { not is_live }
+
+  groups = group_count(@touched)
+  @live_groups.clear(groups)
+  @region[@masks_at..@masks_at + groups * mask_size].fill(0)
+  @live = proof_only(@live.map(_ => false))
+  @notes = proof_only(notes_in(@region, @body_size, @touched))
+}
+
 // The first live slot in any group after this slot's, or `touched` if there's none.
 pub fn Slots.first_live_after_group(self, slot: Slot) -> Int {
   require slot < @touched

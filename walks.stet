@@ -273,7 +273,7 @@ pub inline fn Pool.cursor(self) -> Cursor {
 
 // Steps to the next live object, or returns none at the end of the walk. Each object that lives
 // through the whole walk is returned exactly once, and one that's created during it at most once.
-// A walk that began before a restore has ended.
+// A walk that began before a restore or a clear has ended.
 //
 // This takes constant time, whatever was destroyed since the last step. It panics if the cursor
 // came from a pool that had touched more slots than this one has.
@@ -295,7 +295,7 @@ pub inline fn Pool.next(self, edit cursor: Cursor) -> Handle? {
   // It lists at most one batch, whatever was destroyed.
   claim Pool.gather.calls.size <= 1
 
-  // A restore ends the walk. Otherwise it passes over no object that it had still to reach.
+  // A new epoch ends the walk. Otherwise it passes over no object that it had still to reach.
   claim if old cursor.epoch != @epoch { result is none }
   claim every owed: Handle {
     if @suits(old cursor) and @has(owed) and (old cursor).will_reach(owed.slot) {
@@ -338,9 +338,11 @@ pub inline fn Pool.next(self, edit cursor: Cursor) -> Handle? {
 // Ends every walk that has begun, for good.
 fn Pool.end_walks(edit self) { @epoch = @epoch.checked_add(1) else out_of_restores() }
 
-// At one restore each nanosecond, this is 292 years away. It's public so that a caller's
+// At one restore or clear each nanosecond, this is 292 years away. It's public so that a caller's
 // `claim never panics except […]` can name it.
-pub fn out_of_restores() -> never { panic("a pool can only be restored 2^63 - 1 times") }
+pub fn out_of_restores() -> never {
+  panic("a pool can only be restored or cleared 2^63 - 1 times")
+}
 
 // Whether the slot that a cursor will look at next is live.
 spec fn Pool.is_ready(self, cursor: Cursor) -> Bool {

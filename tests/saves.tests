@@ -3,22 +3,10 @@
 import codec
 import holepool { Full, Handle, Pool, RestoreError }
 import ./forgery { Forgery }
+import ./helpers { contents, create_filled, save_of }
 
 fn handle_of(slot: u32, generation: u32) -> Handle {
   Handle.from_bits((u64(generation) << 32) | u64(slot))
-}
-
-fn save_of(pool: Pool) -> List<u8> {
-  var buffer = List<u8>()
-  pool.save(edit buffer)
-  buffer
-}
-
-fn create_filled(edit pool: Pool, byte: u8) -> Handle {
-  handle = pool.create()
-  edit bytes = pool.get(handle) else panic("a new handle was refused")
-  bytes.fill(byte)
-  handle
 }
 
 // Slots 0, 2, 4 and 6 are live, 7 is untouched, and the holes are filled in the order 5, 1, 3.
@@ -63,18 +51,6 @@ test "a save keeps to its size limit with as many runs as there can be" {
   for _ in 0..touched { _ = pool.create() }
   pool.retain((handle, edit _) => handle.slot % 2 == 1)
   expect save_of(pool).size <= 64 + pool.size * pool.object_size() + 8 * touched
-}
-
-// Each object's slot, generation and bytes, in the order of a walk.
-fn contents(pool: Pool) -> List<(u32, u32, List<u8>)> {
-  var found = List<(u32, u32, List<u8>)>(), cursor = pool.cursor()
-  pool.each((handle, bytes) => {
-    expect pool.next(edit cursor) == handle
-    found.push((handle.slot, handle.generation, bytes.list()))
-  })
-
-  expect pool.next(edit cursor) is none and pool.size == found.size
-  found
 }
 
 fn expect_creates(edit pool: Pool, expected: [(u32, u32)]) {
