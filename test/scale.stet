@@ -135,7 +135,36 @@ fn restore_every_slot(gap: Int) {
   })
 }
 
+// Each level uses ten slots of a large pool. The ticket allows this 10 s, and it takes about 10 ms.
+fn clear_few_slots() {
+  start = Clock.monotonic()
+  var pool = Pool.with_capacity(10_000_000, 4)
+  repeat(100_000, "clearing", () => {
+    for _ in 0..10 {
+      verify(pool.create().slot < 10, "each level reuses the same slots")
+    }
+
+    pool.clear()
+  })
+
+  verify(pool.size == 0, "the pool ends with no object")
+  verify(Clock.monotonic() - start < 10s, "the levels take under 10 s")
+}
+
+// Every slot is live at each clear, and the second one retires them all.
+fn clear_every_slot() {
+  (filled, handles) = full_pool()
+  var pool = filled
+  pool.clear()
+  repeat(slots, "refilling", () => verify(pool.create().generation == 2, "the slot was a hole"))
+  verify(handles.all(handle => not pool.has(handle)), "the old handles are refused")
+  pool.clear()
+  verify(pool.size == 0 and pool.retired == slots, "every slot is retired")
+}
+
 fn main() {
+  clear_few_slots()
+  clear_every_slot()
   roll_back_few_slots()
   for gap in [2, slots] { restore_every_slot(gap) }
   for is_rising in [true, false] { step_after_massacre(is_rising) }

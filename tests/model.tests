@@ -20,7 +20,7 @@ type Pair {
   walks: List<Walk> = [],
   checkpoints: List<Checkpoint> = [],
 
-  // The handles and cursors that were held at a restore.
+  // The handles that were held at a restore, and the cursors at a restore or a clear.
   earlier_handles: Set<Handle> = Set(),
   ended: List<Cursor> = [],
 }
@@ -114,6 +114,12 @@ fn Pair.finish_walks(edit self) {
   while not @walks.is_empty() { _ = @advance(0) }
 }
 
+fn Pair.clear(edit self) {
+  @pool.clear()
+  for handle in @live_handles() { @empty_model_slot(handle.slot) }
+  while @walks.pop() is some(walk) { @ended.push(walk.cursor) }
+}
+
 fn Pair.save(edit self) {
   var save = List<u8>()
   @pool.save(edit save)
@@ -166,6 +172,7 @@ type Step =
   | retain(u32)
   | start_walk
   | advance(u8)
+  | clear
   | save
   | restore(u8)
 
@@ -181,6 +188,7 @@ fn Pair.apply(edit self, step: Step) {
     :retain(mask) => @retain(mask)
     :start_walk => @start_walk()
     :advance(pick) => if not @walks.is_empty() { _ = @advance(Int(pick) % @walks.size) }
+    :clear => @clear()
     :save => @save()
     :restore(pick) => if not @checkpoints.is_empty() { @restore(Int(pick) % @checkpoints.size) }
   }
@@ -242,6 +250,22 @@ test "it agrees with the model as it's rolled back and forward" (seed: u8, uses:
   }
 
   pair.finish_walks()
+}
+
+test "it agrees with the model from level to level" (seed: u8, uses: Uses?) {
+  var pair = Pair(24, 20, uses else many_uses, 0xa5), rng = random.new(seed)
+  for _ in 0..8 {
+    for _ in 0..rng.below(30) {
+      pair.apply(if rng.below(10) < 7 { :create } else { :destroy_live(u8(rng.below(256))) })
+    }
+
+    pair.compare()
+    pair.start_walk()
+    pair.clear()
+    pair.save()
+    if rng.below(4) == 0 { pair.restore(rng.below(pair.checkpoints.size)) }
+    pair.compare()
+  }
 }
 
 test "retain agrees with the model for every pattern of holes and of objects to destroy" {

@@ -102,6 +102,11 @@ fn Twins.destroy(edit self, handle: Handle) {
   expect @pool.destroy(handle) == @plain.destroy(handle)
 }
 
+fn Twins.clear(edit self) {
+  @pool.clear()
+  for handle in @plain.handles() { expect @plain.destroy(handle) }
+}
+
 fn Twins.retain(edit self, percent_kept: Int) {
   var visited = List<Handle>(), doomed = List<Handle>(), rng = random.new(@rng.next())
   @pool.retain((handle, edit bytes) => {
@@ -237,6 +242,18 @@ test "a pool that's restored in every frame gives the answers of a plain one tha
     twins.retain(85)
     twins.migrate(50)
     twins.attack(2)
+    twins.compare()
+  }
+}
+
+test "a pool that's cleared gives the answers of a plain one whose objects are each destroyed" {
+  var twins = Twins(600, each(1, 2, 4, many_uses), each(0..4))
+  for _ in 0..12 {
+    twins.create(twins.rng.below(400))
+    twins.retain(60)
+    twins.churn()
+    twins.compare()
+    twins.clear()
     twins.compare()
   }
 }
