@@ -57,7 +57,9 @@ pub type Pool {
   epoch: Int = 0,
 }
   // A stale handle stays stale, and a retired slot stays retired, until a restore.
-  claim every pub method except [get, restore] { @is_later_than(old self) }
+  claim every pub method except [get, restore] { @has_revived_nothing(old self) }
+  // Only a restore or a clear ends the walks.
+  claim every pub method except [get, restore, clear] { @is_later_than(old self) }
   // The lengths of the runs and stretches are right, and just the runs that have holes are listed.
   claim @runs.describes(@slots)
   claim @size == @slots.live.count(is_live => is_live)
@@ -183,6 +185,22 @@ pub fn Pool.destroy(edit self, handle: Handle) -> Bool {
 // `destroy`, the old handles are refused, and a slot that has used up its generations is retired.
 pub fn Pool.clear(edit self) {
   claim never allocates
+  claim never panics except [out_of_restores]
+  claim terminates
+  claim @capacity() == (old self).capacity() and @object_size() == (old self).object_size()
+  claim @last_generation == old @last_generation and @epoch == old @epoch + 1
+  claim @size == 0 and every handle: Handle { not @has(handle) }
+  claim every handle: Handle {
+    if (old self).has(handle) { @has_destroyed(handle) }
+  }
+
+  // No other slot changes, and no generation is used up.
+  claim every slot in 0..@capacity() {
+    (old self).state_of(slot) is :live or @state_of(slot) == (old self).state_of(slot)
+  }
+
+  // What it leaves depends only on the slots' generations.
+  claim @is_after_clear(old self)
 
   if @runs.is_worn { @retired += retire_worn_out(edit @slots, @last_generation) }
   @slots.set_all_empty()
@@ -251,6 +269,15 @@ fn Pool.vacate_anywhere(edit self, slot: Int) {
 
 // Marks the slots that are in their last generation as retired, and returns how many there were.
 fn retire_worn_out(edit slots: Slots, last_generation: Generation) -> Size {
+  spec before = old slots.generations
+  claim every slot in 0..slots.touched {
+    slots.generations[slot]
+      == if before[slot] == last_generation { retired_mark } else { before[slot] }
+  }
+
+  claim slots.generations.count(generation => generation == retired_mark)
+    == before.count(generation => generation == retired_mark) + result
+
   var count = 0
   for slot in 0..slots.touched {
     if slots.generation(slot) == last_generation {

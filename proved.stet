@@ -4,7 +4,7 @@
 import ./holepool { Cursor, Handle, Pool, RestoreError }
 import ./save_format
 
-// Each way in which a caller can change a pool, apart from restoring it.
+// Each way in which a caller can change a pool, apart from restoring or clearing it.
 pub type Change =
   | create
   | destroy(Handle)
@@ -178,7 +178,7 @@ pub fn write_in_both(edit a: Pool, edit b: Pool, handle: Handle, at: Size, byte:
 }
 
 // What was stale or retired at the save stays so, whatever is done after the restore.
-pub fn revives_nothing(saved: Pool, edit pool: Pool, later: [Change]) fails RestoreError {
+pub fn revives_nothing(saved: Pool, edit pool: Pool, later: [List<Change>]) fails RestoreError {
   claim every handle: Handle {
     if succeeds and saved.is_stale(handle) { not pool.has(handle) }
   }
@@ -189,7 +189,7 @@ pub fn revives_nothing(saved: Pool, edit pool: Pool, later: [Change]) fails Rest
 
   var buffer = List<u8>()
   restores_exactly(saved, edit pool, edit buffer)
-  apply_all(edit pool, later)
+  play_levels(edit pool, later)
 }
 
 // Whatever bytes a pool accepts, saving it at once gives them back.
@@ -236,8 +236,42 @@ pub fn restore_changed(saved: Pool, edit buffer: List<u8>, edit pool: Pool, at: 
   pool.restore(changed)
 }
 
-// A restore, which may be refused, and the changes that follow it.
-pub data Round { bytes: List<u8>, changes: List<Change> }
+// Makes each level's changes, with a clear between one level and the next.
+fn play_levels(edit pool: Pool, levels: [List<Change>]) {
+  claim never panics except [holepool.out_of_restores]
+  claim pool.has_revived_nothing(old pool)
+  claim pool.is_later_than(old pool) or pool.was_restored_since(old pool)
+
+  for level, changes in levels {
+    if level > 0 { pool.clear() }
+    apply_all(edit pool, changes)
+  }
+}
+
+// A handle from one level finds nothing in a later one, and isn't given out again.
+pub fn stays_cleared(edit pool: Pool, handle: Handle, later: [List<Change>]) -> Bool {
+  proved require pool.has(handle) or pool.is_stale(handle)
+  claim result
+
+  pool.clear()
+  play_levels(edit pool, later)
+  if pool.has(handle) or pool.get(handle) is not none or pool.destroy(handle) { return false }
+  created = pool.create() catch _ { return true }
+  created != handle
+}
+
+// Pools that differ only in their objects' bytes have the same save once they're cleared.
+pub fn clear_both(edit a: Pool, edit b: Pool, edit of_a: List<u8>, edit of_b: List<u8>) {
+  proved require a.has_same_slots(b)
+  claim a.is_like(b) and of_a == of_b
+
+  a.clear()
+  b.clear()
+  save_both(a, b, edit of_a, edit of_b)
+}
+
+// A restore, which may be refused, and the changes and clears that follow it.
+pub data Round { bytes: List<u8>, levels: List<List<Change>> }
 
 fn restore_all(edit pool: Pool, rounds: [Round]) {
   claim never panics except [holepool.out_of_restores]
@@ -245,11 +279,11 @@ fn restore_all(edit pool: Pool, rounds: [Round]) {
 
   for round in rounds {
     pool.restore(round.bytes) catch _ {}
-    apply_all(edit pool, round.changes)
+    play_levels(edit pool, round.levels)
   }
 }
 
-// A restore ends a walk for good, whatever is changed and restored before and after it.
+// A restore ends a walk for good, whatever is changed, cleared and restored before and after it.
 pub fn ends_for_good(
   edit pool: Pool,
   edit cursor: Cursor,
@@ -263,6 +297,23 @@ pub fn ends_for_good(
 
   restore_all(edit pool, earlier)
   pool.restore(bytes)
+  restore_all(edit pool, later)
+  pool.next(edit cursor) is none and pool.next(edit cursor) is none
+}
+
+// So does a clear.
+pub fn clear_ends_for_good(
+  edit pool: Pool,
+  edit cursor: Cursor,
+  earlier: [Round],
+  later: [Round],
+) -> Bool {
+  proved require pool.suits(cursor)
+  claim never panics except [holepool.out_of_restores]
+  claim result
+
+  restore_all(edit pool, earlier)
+  pool.clear()
   restore_all(edit pool, later)
   pool.next(edit cursor) is none and pool.next(edit cursor) is none
 }

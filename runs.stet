@@ -110,7 +110,7 @@ spec fn has_only_relinked(slots: Slots, before: Slots) -> Bool {
     and slots.notes.retired_lengths == before.notes.retired_lengths
 }
 
-// These four say which hole is filled, and what becomes of the list. They read only what a save
+// These five say which hole is filled, and what becomes of the list. They read only what a save
 // holds, which is why a restored pool carries on as the saved one would have.
 pub spec fn Runs.next_slot(self, slots: Slots) -> Int {
   if @order.is_empty() { return slots.touched }
@@ -144,6 +144,12 @@ pub spec fn order_after_emptying(order: [Slot], live: [Bool], slot: Int, is_hole
   is_hole_after = order.has(slot + 1)
   rest = if is_hole_after { without_slot(order, slot + 1) } else { order }
   if (is_hole or is_hole_after) and not order.has(start) { [start] + rest } else { rest }
+}
+
+pub spec fn order_after_joining(usable: [Bool]) -> [Slot] {
+  opaque
+
+  if has_usable(usable, 0, usable.size) { [Slot(0)] } else { [] }
 }
 
 pub fn Runs.new() -> Runs {
@@ -542,12 +548,14 @@ pub fn Runs.join_all(edit slots: Slots, is_worn: Bool) -> Runs {
   proved require every is_live in slots.live { not is_live }
   proved require is_worn or not slots.generations.has(retired_mark)
   claim result.describes(slots) and result.is_worn == is_worn
+  claim result.order == order_after_joining(usable_of(slots.generations))
 
   if slots.touched > 0 { mark_run(edit slots, 0, slots.touched) }
   if is_worn { measure_gaps(edit slots, :retired_length) }
 
   var runs = Runs { is_worn }
   if runs.has_hole(slots, 0, slots.touched) { runs.link_run(edit slots, 0) }
+  proof one_run(runs.order, slots.live, usable_of(slots.generations), slots.notes.run_lengths)
   runs
 }
 

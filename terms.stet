@@ -24,11 +24,15 @@ pub spec fn Pool.is_stale(self, handle: Handle) -> Bool {
   }
 }
 
-// Whether time has only gone forward. A live handle is live or stale, a stale one is still stale,
-// a retired slot is still retired, and there has been no restore.
+// Whether time has only gone forward, with no restore or clear to end the walks.
 pub spec fn Pool.is_later_than(self, before: Pool) -> Bool {
-  before.epoch == @epoch
-    and before.slots.touched <= @slots.touched
+  before.epoch == @epoch and @has_revived_nothing(before)
+}
+
+// Whether a live handle is live or stale, a stale one is still stale, and a retired slot is still
+// retired.
+pub spec fn Pool.has_revived_nothing(self, before: Pool) -> Bool {
+  before.slots.touched <= @slots.touched
     and (every handle: Handle {
       if before.has(handle) { @has(handle) or @is_stale(handle) }
     })
@@ -73,6 +77,7 @@ pub spec fn Pool.suits(self, cursor: Cursor) -> Bool {
   cursor.epoch == @epoch and cursor.end <= @slots.touched
 }
 
+// Whether the earlier pool's walks have been ended. A clear counts as a restore here.
 pub spec fn Pool.was_restored_since(self, before: Pool) -> Bool { @epoch > before.epoch }
 
 // Whether a save has this pool's slots, objects and order of holes.

@@ -115,3 +115,9 @@ spec fn Pool.is_after_destroy(self, slot: Int, before: Pool) -> Bool {
   is_hole = before.slots.generations[slot] < @last_generation
   @runs.order == runs.order_after_emptying(before.runs.order, before.slots.live, slot, is_hole)
 }
+
+spec fn Pool.is_after_clear(self, before: Pool) -> Bool {
+  @has_only_shrunk(before)
+    and (every is_live in @slots.live { not is_live })
+    and @runs.order == runs.order_after_joining(runs.usable_of(@slots.generations))
+}

@@ -143,6 +143,14 @@ proof fn notes_agree(live: [Bool], usable: [Bool], lengths: [Slot]) {
   }
 }
 
+// Slots that are all empty make one run, which belongs in the list if any of them is a hole.
+proof fn one_run(order: [Slot], live: [Bool], usable: [Bool], lengths: [Slot]) {
+  require every is_live in live { not is_live }
+  require lengths.size == live.size, is_marked(lengths, 0, live.size)
+  require order == if has_usable(usable, 0, live.size) { [Slot(0)] } else { [] }
+  claim are_measured(live, lengths) and has_runs_with_holes(order, live, usable, lengths)
+}
+
 // Two runs never start in neighboring slots, which limits the size of a save.
 pub proof fn list_is_right(runs: Runs, slots: Slots) {
   require runs.describes(slots)
