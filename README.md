@@ -34,6 +34,7 @@ fn main() {
 | `get(handle)` | Returns the object's bytes, which you can change in place, or none if the handle is stale. |
 | `has(handle)` | Says whether the object is still alive. |
 | `destroy(handle)` | Destroys the object, or returns false if the handle is stale. |
+| `clear()` | Destroys every object and ends every walk, so that the next level starts afresh in the same memory. |
 | `each(visit)` | Reads every object, in the order of their slots. |
 | `retain(keep)` | Lets you change every object, and destroys those for which `keep` returns false. |
 | `cursor()`, `next(edit cursor)` | Walks while you create and destroy any objects. One that's created on the way may or may not be visited. |
@@ -46,6 +47,7 @@ demo/main.stet is a longer example, with a cursor and with objects that refer to
 
 - **Memory.** A slot takes its object's size, or 16 bytes if that's more, plus 4 bytes and a bit. Beside the region, both constructors allocate a summary of about 8 bytes for each 4,096 slots. A pool can have up to 2^32 - 1 slots. It never grows, but you can restore its save into a larger one.
 - **Retirement.** A slot can be used 2^32 - 1 times, and then stays empty, since its generation would wrap. A loop that does nothing but reuse one slot gets there in about a minute. Both constructors take a lower `last_generation`, for handles that have to fit in fewer bits. You pack those yourself, since `bits()` always needs more than 32. A pool then wears out sooner: it's `Full` for good after `capacity * last_generation` objects.
+- **Clearing.** `clear` can't be refused, and doesn't allocate. It's like destroying each object: the old handles stay refused, and a slot that has used up its generations is retired. So the pool then takes `capacity() - retired` objects, which is all of its capacity unless a slot has worn out. The slots stay touched and keep their generations, so a later save still needs a pool with room for them. The old bytes can't be reached, but aren't wiped from memory until a slot is reused.
 - **One pool.** Nothing ties a handle or a cursor to its pool. New pools all give out the same handles, so one that's used with the wrong pool is likely to find an unrelated object, and can destroy it. `next` can panic if that pool has touched fewer slots than the cursor's own had when the walk began. A copy counts as another pool, so if you go back to one, drop the handles and cursors that you got after it was made.
 
 ## Saving and restoring
@@ -71,9 +73,9 @@ fn main() {
 ```
 
 - **A restored pool carries on as the saved one would have.** Its objects have their handles and bytes again, and with the same capacity, the same calls give the same answers. With another, creates and destroys give the same handles until either pool is full. The pool keeps its own region and capacity.
-- **Drop the handles that you got after the save.** Restoring is the one thing that undoes a destroy or a retirement. Those handles are refused at first, but a replay gives them out again, perhaps for other objects. Likewise, if the save came from another pool, drop all of this pool's old handles.
+- **Drop the handles that you got after the save.** Restoring is the one thing that undoes a destroy, a clear or a retirement. Those handles are refused at first, but a replay gives them out again, perhaps for other objects. Likewise, if the save came from another pool, drop all of this pool's old handles.
 - **Walks end.** Every cursor that the pool began before the restore returns none from then on.
-- **A save is small.** It takes at most 64 bytes, plus the live objects' bytes, plus 8 for each touched slot, which is one that has had an object. It holds nothing of a destroyed object, or of what the region held at first. `save` only allocates if your buffer is too small. `restore` allocates a byte for each of the save's touched slots while it checks them.
+- **A save is small.** It takes at most 64 bytes, plus the live objects' bytes, plus 8 for each touched slot, which is one that has had an object. It holds none of a destroyed or cleared object's bytes, or of what the region held at first. `save` only allocates if your buffer is too small. `restore` allocates a byte for each of the save's touched slots while it checks them.
 
 A restore is refused for the first of these reasons that applies.
 
@@ -136,12 +138,21 @@ Saving and restoring take time for the save's bytes and the touched slots, and n
 | 1,000,000 | 1,000,000 | 500,000 | 21,124,480 | 57,000 | 39,000 |
 | 1,000,000 | 1,000,000 | 10,000 | 4,484,600 | 2,500 | 7,400 |
 
+Clearing writes a bit for each touched slot. Once any slot has reached its last generation, it reads their generations too. bench/clear.stet gave these medians, in microseconds, with an object of 32 bytes in every touched slot.
+
+| Slots | Touched | `clear` | `clear`, retiring every slot | A `retain` that keeps nothing |
+|-:|-:|-:|-:|-:|
+| 1,000 | 1,000 | under 1 | 3 | 26 |
+| 10,000,000 | 1,000 | under 1 | 3 | 26 |
+| 10,000 | 10,000 | under 1 | 28 | 240 |
+| 1,000,000 | 1,000,000 | 19 | 2,800 | 28,000 |
+
 ## What's proved, and what's only tested
-These are proved for pools of any size, whatever the region held at first. "Accepted" means that `has` returns true. terms.stet defines the other words that the claims use, and proved.stet has the rules that span many calls. "Never" and "for ever" hold until a restore, which also ends a walk.
+These are proved for pools of any size, whatever the region held at first. "Accepted" means that `has` returns true. terms.stet defines the other words that the claims use, and proved.stet has the rules that span many calls. "Never" and "for ever" hold through any clears, until a restore. A restore or a clear ends a walk.
 
 **Handles and bytes**
 - `create` returns a handle that's accepted, that the pool has never returned before, and whose bytes are 0.
-- `destroy` returns true exactly when its handle was accepted. Once an object is destroyed, by `destroy` or by `retain`, its handle is refused for ever.
+- `destroy` returns true exactly when its handle was accepted. Once an object is destroyed, by `destroy`, `retain` or `clear`, its handle is refused for ever.
 - Creating an object, destroying one, or writing a byte of one through `get` leaves every other handle finding what it did, with the same bytes. A `create` that fails, or a `destroy` that returns false, changes nothing.
 
 **Slots**
@@ -155,6 +166,13 @@ These are proved for pools of any size, whatever the region held at first. "Acce
 - `each` and `retain` visit only live objects, each once, in the order of their slots. They fail just when the closure does, and visit none after that. If they succeed they've left none out. They end if the closure does.
 - `retain` destroys just the objects that the closure refused, even if it then fails. The others, including one that it failed on, keep the bytes that the closure left, or their old ones if it didn't reach them.
 
+**Clearing**
+- After `clear`, `size` is 0 and no handle is accepted, so a walk finds nothing. The capacity, object size and last generation are as they were.
+- Each live slot becomes a hole, or is retired if its object had the last generation. No other slot changes. All the other rules here still hold, so new objects are zeroed, and fill every slot that isn't retired.
+- Two pools that differ only in their objects' bytes have identical saves once they're cleared.
+- A cursor that the pool began before a clear returns none and doesn't panic, whatever else is changed, cleared or restored.
+- `clear` always ends, and the compiler checks that it doesn't allocate. Its one panic is `out_of_restores`.
+
 **Saves**
 
 Two pools are *alike* if they have the same object size, last generation, slots' states and generations, objects' bytes and order of holes. They then accept the same handles, and have the same `size` and `retired`.
@@ -163,8 +181,8 @@ Two pools are *alike* if they have the same object size, last generation, slots'
 - Pools that are alike have identical saves, whatever else their regions hold. A save keeps to the size above.
 - Whatever bytes are accepted, all the other rules here hold of the pool from then on, and saving at once gives those bytes back.
 - A restore is refused for the first reason that applies, and then changes nothing. A save that's cut short, lengthened or changed in one byte is refused as damaged.
-- After a restore, a cursor that the pool began before it returns none and doesn't panic, whatever else is changed or restored.
-- `save` and `restore` always end, and don't panic on any bytes. The one panic is `out_of_restores`, if a pool is restored 2^63 times.
+- After a restore, a cursor that the pool began before it returns none and doesn't panic, whatever else is changed, cleared or restored.
+- `save` and `restore` always end, and don't panic on any bytes. The one panic is `out_of_restores`, if a pool is restored or cleared 2^63 times in all.
 
 **Time**
 - `create`, `destroy` and `next` always end, and never panic, unless `next` is given a cursor from a pool that has touched more slots. The compiler checks that they don't allocate. `must not panic` doesn't see this in your program unless you call them from a function that says `claim never panics`.
@@ -180,7 +198,7 @@ Two pools are *alike* if they have the same object size, last generation, slots'
 - That holes are filled in the same order as by a plain pool. tests/plain.tests compares the two, handle for handle. tests/model.tests checks the spec's rules against a plain list of slots, on generated steps and by searching the states of small pools.
 - That a restored pool stays like the saved one through `retain`, and that its walks visit the same objects of those created on the way.
 - That a save's bytes are laid out as the table says. tests/saves.tests has a sample, and tests/forgery.tests writes saves from the table alone.
-- That the time to save and restore doesn't depend on the capacity, which test/scale.stet checks. The memory that they use is neither proved nor measured by a test, though headers that claim billions of slots are tried.
+- That the time to save, restore and clear doesn't depend on the capacity, which test/scale.stet checks. The memory that saving and restoring use is neither proved nor measured by a test, though headers that claim billions of slots are tried.
 - Constant time, beyond those limits on a step, and that `each` and `retain` take time for each survivor and not for each slot. test/scale.stet runs the worst shapes on two million slots, where a search would take hours. Other tests check that a walk doesn't look inside a long run, and that one step lists only so much. The times above are only measured.
 
 Slot numbers that are read from the region are still checked at run time. slow/wrap.stet, which is run by hand, uses up all 2^32 - 1 generations of a slot.
