@@ -148,7 +148,9 @@ Clearing writes a bit for each touched slot. Once any slot has reached its last 
 | 1,000,000 | 1,000,000 | 19 | 2,800 | 28,000 |
 
 ## What's proved, and what's only tested
-These are proved for pools of any size, whatever the region held at first. "Accepted" means that `has` returns true. terms.stet defines the other words that the claims use, and proved.stet has the rules that span many calls. "Never" and "for ever" hold through any clears, until a restore. A restore or a clear ends a walk.
+These rules are proved for pools of any size, whatever the region held at first. A handle is *accepted* if `has` returns true. A *hole* is a slot that has had an object, and is free for another. terms.stet defines the words that the claims use, and proved.stet has the rules that span many calls.
+
+"Never" and "for ever" hold through any number of clears, but not across a restore. That can bring back a destroyed object or a retired slot, and make `create` repeat a handle.
 
 **Handles and bytes**
 - `create` returns a handle that's accepted, that the pool has never returned before, and whose bytes are 0.
@@ -156,13 +158,14 @@ These are proved for pools of any size, whatever the region held at first. "Acce
 - Creating an object, destroying one, or writing a byte of one through `get` leaves every other handle finding what it did, with the same bytes. A `create` that fails, or a `destroy` that returns false, changes nothing.
 
 **Slots**
-- `with_capacity` makes just the slots that you ask for. `Pool(region, object_size)` makes all that fit by `region_size`, and at least one for each object's size (or 16 bytes) plus 8.
+- `with_capacity` makes just the slots that you ask for. `Pool(region, object_size)` makes all that fit by `region_size`, and at least one for every `max(object_size, 16) + 8` bytes.
 - `create` only uses untouched space if there's no hole, and fails exactly when every slot is live or retired. `size` and `retired` count those slots.
 - A slot is retired exactly when the object with its last generation is destroyed, and is never used again.
-- Both ends of every run, and of every stretch of retired slots, store its length. The list of runs has just those with a hole, and the summary has just the groups of 64 slots that have a live one.
+- Both ends of every run of empty slots store its length. The pool's other records of where its holes, retired slots and live objects lie are right too.
 
 **Walks**
 - A cursor's step returns only an accepted handle, moves forward, and stays within the slots that were touched when the walk began. Whatever is created and destroyed between steps, the walk ends and stays ended. It visits each survivor exactly once, and any other object at most once.
+- A clear or a restore ends every walk that the pool had begun. Those cursors return none from then on and don't panic, whatever else is changed, cleared or restored.
 - `each` and `retain` visit only live objects, each once, in the order of their slots. They fail just when the closure does, and visit none after that. If they succeed they've left none out. They end if the closure does.
 - `retain` destroys just the objects that the closure refused, even if it then fails. The others, including one that it failed on, keep the bytes that the closure left, or their old ones if it didn't reach them.
 
@@ -170,27 +173,26 @@ These are proved for pools of any size, whatever the region held at first. "Acce
 - After `clear`, `size` is 0 and no handle is accepted, so a walk finds nothing. The capacity, object size and last generation are as they were.
 - Each live slot becomes a hole, or is retired if its object had the last generation. No other slot changes. All the other rules here still hold, so new objects are zeroed, and fill every slot that isn't retired.
 - Two pools that differ only in their objects' bytes have identical saves once they're cleared.
-- A cursor that the pool began before a clear returns none and doesn't panic, whatever else is changed, cleared or restored.
-- `clear` always ends, and the compiler checks that it doesn't allocate. Its one panic is `out_of_restores`.
 
 **Saves**
 
 Two pools are *alike* if they have the same object size, last generation, slots' states and generations, objects' bytes and order of holes. They then accept the same handles, and have the same `size` and `retired`.
-- A pool's save is accepted by just the pools of the same object size and last generation that have room for its touched slots, and leaves them like it. What was stale or retired at the save stays so.
-- Pools that are alike give the same answers to `create` and `destroy`, and stay alike through those and a write of a byte through `get`. If their capacities differ, that holds until either is full.
+- A pool's save can be restored into just those pools that have the same object size and last generation, and room for its touched slots. The restored pool and the saved one are then alike. What was stale or retired at the save stays so.
+- Pools that are alike give the same answers to `create` and `destroy`, and stay alike through those, `clear` and a write of a byte through `get`. If their capacities differ, that holds until either is full.
 - Pools that are alike have identical saves, whatever else their regions hold. A save keeps to the size above.
-- Whatever bytes are accepted, all the other rules here hold of the pool from then on, and saving at once gives those bytes back.
+- If a restore succeeds, even from forged bytes, all the other rules here hold from then on. Saving at once gives those bytes back.
 - A restore is refused for the first reason that applies, and then changes nothing. A save that's cut short, lengthened or changed in one byte is refused as damaged.
-- After a restore, a cursor that the pool began before it returns none and doesn't panic, whatever else is changed, cleared or restored.
-- `save` and `restore` always end, and don't panic on any bytes. The one panic is `out_of_restores`, if a pool is restored or cleared 2^63 times in all.
 
-**Time**
-- `create`, `destroy` and `next` always end, and never panic, unless `next` is given a cursor from a pool that has touched more slots. The compiler checks that they don't allocate. `must not panic` doesn't see this in your program unless you call them from a function that says `claim never panics`.
+**Time and panics**
+- `create`, `destroy`, `next`, `clear`, `save` and `restore` always end. The compiler checks that the first four don't allocate.
+- `create`, `destroy` and `save` never panic. Nor does `next`, unless its cursor is from another pool that has touched more slots. To rely on this under `must not panic`, call them from a function that says `claim never panics`.
+- `clear` and `restore` can only panic by calling `out_of_restores`, whatever bytes you restore.
 - Whatever was destroyed, a cursor's step lists at most one batch. For that it makes at most 33 jumps, lists at most 1,025 masks, and asks the summary at most once. The summary has at most five levels.
 
 **Where the proofs stop**
+- `out_of_restores` is only called once a pool has been cleared or restored 2^63 times in all. That count is neither proved nor tested. It's one line, `end_walks` in walks.stet.
 - The claims on `each` and `retain` are about their calls of `show` and `ask`, two helpers that call the closure. proofs/closures.stet proves that those call it once with the object, keep what it writes, and pass on its answer or failure.
-- All of that is proved for the closures in this project, which include ones that fail, write and refuse any objects. Your own claims can rely on what `retain` does whatever its closure says, such as that it revives no handle. We couldn't prove from outside which objects a given closure keeps.
+- The rules for `each` and `retain` are proved for the closures in this project, which include ones that fail, write and refuse any objects. Your own claims can use the rules that don't depend on the closure, such as that `retain` revives no handle, but not which objects your closure keeps.
 - Nothing is claimed of whether a walk visits an object that's created during it.
 - Running out of memory isn't counted as a panic.
 
