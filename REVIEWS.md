@@ -19,3 +19,42 @@ Each of these is deliberate and documented, but could hurt a user.
 
 ### What's called proved
 README.md said it was proved that `clear` and `restore` only panic after 2^63 calls. Their claims allow `out_of_restores` at any time, and no test names it. In a copy that panics after 10^9 calls, the claims on `clear`, `restore`, `ends_for_good` and `clear_ends_for_good` were all still proved. The committed code is right, so only README.md needed correcting.
+
+## 2027-01-07, at f23d034, where that review didn't look
+**One small bug was found, in README.md's advice on `must not panic`.** The pool gave no wrong answer and lost no data.
+
+### Bug: README.md's way to use the pool under `must not panic` is refused
+**Input.** In a program that has added the package with `stet add`, put this in src/frame.stet. Have `main` make a pool, create an object and print what `kill` returns for it. Then run `stet release`.
+
+```stet
+must not panic
+
+import games/holepool { Handle, Pool }
+
+pub fn kill(edit pool: Pool, handle: Handle) -> Bool {
+  claim never panics
+
+  pool.destroy(handle)
+}
+```
+
+**The right answer** is a release. README.md says that `create`, `destroy`, `save` and `next` never panic, and "To rely on this under `must not panic`, call them from a function that says `claim never panics`."
+
+**What happened.** The release failed with "`destroy` may panic, and `must not panic` covers everything that this code calls. It reaches an unproved guard at deps/games.holepool/holepool.stet:251, and 22 other places that may panic." `create`, `save` and `next` are each refused in the same way. For `destroy`, I also tried `--thorough`, running `stet prove deps` first, and moving `kill` to a module without the line, and none of those helped.
+
+With `must only panic explicitly` in place of that line, all four are released with their `claim never panics`. Check a fix by releasing a whole program, since `stet prove` passes on that file alone.
+
+### What was tried
+All of it was through programs that aren't committed, and that added the package with `stet add`.
+- **Other builds.** One seeded program checked 234 pools against a model, through creates, destroys, all three walks, clears, saves and restores. They had 0 to 270,000 slots. It ran as a release, as plain, development, `--min` and `--no-avx512` builds, as Wasm and as JavaScript. All seven gave the same handles and the same checksums for their saves. It also builds for ARM and RISC-V, but wasn't run there.
+- **Large numbers,** in those seven builds. Generations that cross 2^31 work, and those that reach 2^32 - 1 retire their slots, by `clear` or `retain`. Headers with object sizes up to 2^64 - 1 are refused. Natively, an object of over 4 GB was saved, cleared and restored intact.
+- **Memory,** which no test measures. With 1,000,000 slots, to within 20 KB, `Pool(region, …)` doesn't copy the region, `save` takes no more memory if its buffer is just large enough, and `restore` takes a byte for each touched slot.
+- **Tasks.** Twelve shared one pool: eight created and destroyed, three slept in the middle of their walks, and one cleared. No handle found another task's object, and no walk repeated a slot or entered a later level.
+- **One pool inside another.** A region that holds a save makes an empty pool. The compiler refuses restoring a pool from one of its own objects, and a copy of those bytes restores correctly. Clearing a copy of a pool leaves the original alone.
+- **Time.** Destroying the first object by a new cursor, and plain and nested walks over 10 survivors, were no slower in 3,000,000 slots than in 1,000. That held natively, in Wasm and in JavaScript.
+- **Shipping.** `stet release` passes on the package, and `stet prove deps` proves its claims in the caller's project.
+
+### For the owner to decide
+Both are documented, but could hurt a user.
+1. **Another player's save can leave a pool with no usable slot.** A forged save of 4,164 bytes, which says that all 1,000 slots are retired, is accepted. `create` then gives `Full`, even after `clear`. Restoring a good save mends it. This bears on the open question in NOTES.md, since it happens with the default last generation too.
+2. **Rolling back by a copy makes a newer cursor panic.** Run `before = copy pool`, create an object in an untouched slot, begin a cursor, and run `pool = before`. The cursor's next step stops the program. After `restore`, it would just have ended.
