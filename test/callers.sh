@@ -72,3 +72,81 @@ fn main() {
 }
 END
 expect_output "Creating, saving and stepping under must not panic" "52 true true"
+
+# A release rests on the claims of all the pool's code that the program reaches, from any module.
+# So one method can spoil the proofs of the rest, and this program calls them all.
+cat > src/frame.stet <<'END'
+must not panic
+
+import games/holepool { Cursor, Handle, Pool }
+
+pub fn spawn(edit pool: Pool) -> Handle { pool.create() }
+
+pub fn paint(edit pool: Pool, bits: u64, color: u8) {
+  if edit pool.get(Handle.from_bits(bits)) is some(bytes) { bytes.fill(color) }
+}
+
+pub fn is_alive(pool: Pool, handle: Handle) -> Bool { pool.has(handle) }
+
+pub fn shape(pool: Pool) -> (Size, Size) { (pool.capacity(), pool.object_size()) }
+
+pub fn checkpoint(pool: Pool, edit save: List<u8>) { pool.save(edit save) }
+
+pub fn step(pool: Pool, edit cursor: Cursor) -> Handle? {
+  proved require pool.suits(cursor)
+
+  pool.next(edit cursor)
+}
+
+pub fn respawn_all(edit pool: Pool) {
+  var cursor = pool.cursor()
+  while pool.next(edit cursor) is some(handle) {
+    invariant pool.suits(cursor)
+
+    if pool.destroy(handle) { _ = pool.create() }
+  }
+}
+
+pub fn last_of(pool: Pool) -> u64 {
+  var last: u64 = 0
+  pool.each((handle, _) => { last = handle.bits() })
+  last
+}
+
+pub fn drop_unpainted(edit pool: Pool) { pool.retain((_, edit bytes) => not bytes.has(0)) }
+END
+cat > src/main.stet <<'END'
+must only panic explicitly
+
+import games/holepool { Pool }
+import ./frame
+
+fn roll_back(edit pool: Pool, save: [u8]) {
+  claim never panics except [holepool.out_of_restores]
+
+  pool.clear()
+  pool.restore(save)
+}
+
+fn main() {
+  var pool = Pool.with_capacity(4, 4), save = List<u8>()
+  ship = frame.spawn(edit pool)
+  _ = frame.spawn(edit pool)
+  frame.paint(edit pool, ship.bits(), 7)
+  frame.drop_unpainted(edit pool)
+  frame.checkpoint(pool, edit save)
+  frame.respawn_all(edit pool)
+  Console.print("{pool.size} {frame.is_alive(pool, ship)}")
+
+  roll_back(edit pool, save)
+  var cursor = pool.cursor()
+  Console.print("{frame.step(pool, edit cursor) == ship} {frame.last_of(pool) == ship.bits()}")
+  Console.print("{frame.shape(Pool.new(List.filled(100, u8(0)), 4))}")
+}
+END
+for method in $(sed -En 's/^pub (inline )?fn (Pool|Handle|Cursor)\.([a-z_]+).*/\3/p' "$package"/*.stet); do
+  grep -q "\.$method(" src/*.stet || { echo "This program has to call $method too."; exit 1; }
+done
+expect_output "Every method" "1 false
+true true
+(4, 4)"
