@@ -17,6 +17,7 @@
 11. Saving and restoring take time in proportion to the save's size and the touched slots, and never to the capacity. For a restore, those are both the save's and the replaced pool's.
 12. A clear removes every object, and frees every slot that hasn't worn out. It can't be refused, allocates nothing, and takes time in proportion to the touched slots at most.
 13. Nothing of a cleared object shows up in a later walk, in a new object's bytes or in a later save, unless I restore a save that has it.
+14. A program that does what README.md advises about panics can be released.
 
 ## Other rules
 - Which hole a new object gets isn't promised, except that a restored pool chooses as the saved one would have. Untouched slots are used in rising order.

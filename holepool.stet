@@ -228,7 +228,7 @@ inline fn Pool.handle_at(self, slot: Int) -> Handle {
 
 // Puts a new object in a hole, or else in the next untouched slot.
 inline fn Pool.occupy(edit self) -> Handle {
-  proved require @runs.has_holes() or @slots.touched < @slots.capacity
+  proved require @runs.can_take_slot(@slots)
   claim @has_only_gained(result, old self) and @is_after_create(result, old self)
   claim (result.slot < old @slots.touched) == (old @runs).has_holes()
 

@@ -56,6 +56,11 @@ pub spec fn Runs.describes(self, slots: Slots) -> Bool {
   @is_sound(slots.live, usable_of(slots.generations), slots.notes)
 }
 
+// Whether there's a hole or an untouched slot.
+pub spec fn Runs.can_take_slot(self, slots: Slots) -> Bool {
+  @first_run != no_run or slots.touched < slots.capacity
+}
+
 // Whether it will describe the slots, once this one has an object.
 pub spec fn Runs.has_given_up(self, slots: Slots, slot: Slot) -> Bool {
   opaque
@@ -177,7 +182,11 @@ pub inline fn skip_run(slots: Slots, slot: Int) -> Int {
   if slot < slots.touched { slot + run_length(slots, slot) } else { slot }
 }
 
-fn is_retired(slots: Slots, slot: Int) -> Bool { slots.generation(slot) == retired_mark }
+fn is_retired(slots: Slots, slot: Int) -> Bool {
+  proved require 0 <= slot < slots.touched
+
+  slots.generation(slot) == retired_mark
+}
 
 // The length of the stretch that starts or ends at this slot, or 0 if the slot isn't retired.
 fn retired_length(slots: Slots, slot: Int) -> Slot {
@@ -353,7 +362,7 @@ fn retire(edit slots: Slots, slot: Int) {
 
 // Takes a hole if there is one, and otherwise the next untouched slot.
 pub inline fn Runs.take_slot(edit self, edit slots: Slots) -> Slot {
-  proved require @describes(slots), @has_holes() or slots.touched < slots.capacity
+  proved require @describes(slots), @can_take_slot(slots)
   claim @has_given_up(slots, result) and slots.keeps_objects(old slots)
   claim @order == order_after_filling(old @order, usable_of(old slots.generations), result)
   claim result == (old self).next_slot(old slots)
@@ -374,7 +383,7 @@ pub inline fn Runs.take_slot(edit self, edit slots: Slots) -> Slot {
 // Takes the last hole out of the list's first run, and returns it. Any retired slots after it
 // become a run of their own.
 inline fn Runs.take_hole(edit self, edit slots: Slots) -> Slot {
-  proved require @describes(slots), @has_holes()
+  proved require @describes(slots), @first_run != no_run
   claim @has_given_up(slots, result) and slots.generations[result] != retired_mark
   claim slots.keeps_objects(old slots)
   claim @order == order_after_filling(old @order, usable_of(old slots.generations), result)

@@ -71,7 +71,7 @@ fn seal(
   edit out: List<u8>,
 ) {
   spec masks_at = header_size + touched * generation_size
-  spec starts_at = masks_at + group_count(touched) * mask_size
+  spec starts_at = masks_at + layout.groups_in(touched) * mask_size
   spec objects_at = starts_at + run_count * start_size
   proved require out.size == objects_at + live_count * object_size
   claim out.size == old out.size + checksum_size and has_checksum(out)

@@ -178,6 +178,10 @@ pub spec fn is_mask_of(mask: u64, live: [Bool], base: Int) -> Bool {
 // The number of groups that the first so many slots are in.
 pub fn group_count(slots: Size) -> Size { (slots + group_size - 1) / group_size }
 
+// The same, for a `proved require`. If one of those calls an ordinary function of ours, a caller's
+// release can't take it to return, and refuses the pool under `must not panic`.
+pub spec fn groups_in(slots: Size) -> Int { (slots + group_size - 1) / group_size }
+
 pub fn group_of(slot: Slot) -> Slot { slot / group_size }
 
 fn body_size_for(object_size: Size) -> Size { max(object_size, notes_size) }
@@ -454,7 +458,7 @@ pub spec fn flags_in(masks: [u8], touched: Slot) -> List<Bool> {
 }
 
 pub spec fn has_none_from(masks: [u8], touched: Slot) -> Bool {
-  every slot in touched..group_count(touched) * group_size { not is_set_in(masks, slot) }
+  every slot in touched..groups_in(touched) * group_size { not is_set_in(masks, slot) }
 }
 
 // The bytes that the live objects before this slot take, if they're packed together.
@@ -545,7 +549,7 @@ pub fn Slots.restore(edit self, touched: Slot, generations: [u8], masks: [u8]) {
 fn summarize(masks: [u8], touched: Slot, edit live_groups: Summary) {
   spec live = flags_in(masks, touched)
   require masks.size == group_count(touched) * mask_size
-  proved require has_none_from(masks, touched), group_count(touched) <= live_groups.room()
+  proved require has_none_from(masks, touched), groups_in(touched) <= live_groups.room()
   proved require every group in 0..live_groups.room() { not live_groups.has(group) }
   claim never panics
   claim live_groups.room() == (old live_groups).room()
