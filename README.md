@@ -105,6 +105,59 @@ This is version 1. Every number is unsigned and little-endian, and there's no pa
 | S × L | The live objects' bytes, in the order of their slots. |
 | 4 | The CRC-32 of all the bytes before it, as in gzip and PNG. |
 
+## Ruling out panics
+Begin a module with `must not panic`, and your release proves that nothing in it can panic, including the pool's code that it calls. There you can use `create`, `destroy`, `get`, `has`, `save` and all three kinds of walk. Make, clear and restore the pool in another module, which that one doesn't import.
+
+```stet
+// src/frame.stet
+must not panic
+
+import games/holepool { Handle, Pool }
+
+pub fn spawn(edit pool: Pool) -> Handle? {
+  pool.create() catch _ { none }
+}
+
+pub fn checkpoint(pool: Pool, edit save: List<u8>) { pool.save(edit save) }
+
+pub fn kill_all_but(edit pool: Pool, spared: Handle) {
+  var cursor = pool.cursor()
+  while pool.next(edit cursor) is some(handle) {
+    invariant pool.suits(cursor)
+
+    if handle != spared { _ = pool.destroy(handle) }
+  }
+}
+```
+
+```stet
+// src/main.stet
+import games/holepool { Pool }
+import ./frame
+
+fn roll_back(edit pool: Pool, save: [u8]) {
+  claim never panics except [holepool.out_of_restores]
+
+  pool.restore(save)
+}
+
+fn main() {
+  var pool = Pool.with_capacity(4, 4), save = List<u8>()
+  ship = frame.spawn(edit pool) else return
+  shot = frame.spawn(edit pool) else return
+  frame.checkpoint(pool, edit save)
+  frame.kill_all_but(edit pool, ship)
+  Console.print("{pool.has(ship)} {pool.has(shot)}")  // true false
+  roll_back(edit pool, save)
+  Console.print("{pool.has(ship)} {pool.has(shot)}")  // true true
+}
+```
+
+- **The release promises** that no call into frame.stet panics, whatever the pool holds. It also promises that `roll_back` can only panic by `out_of_restores`, whatever bytes it's given. The same claim works for `clear`.
+- **It doesn't promise** anything of the rest of main.stet, or that memory won't run out, which can stop `save` or `restore`. Nor does it show that your loops end.
+- **`must not panic` refuses `clear` and `restore`,** since a pool that has had 2^63 - 1 of them in all panics at the next, by `out_of_restores`. At one each nanosecond, that takes 292 years. It refuses `with_capacity` and `Pool(region, …)` too, which panic on sizes that are too large.
+- **You have to show that a cursor suits its pool,** since stepping one from another pool can panic. That's what the `invariant` above says. A function that's passed a cursor says `proved require pool.suits(cursor)`, and its callers prove that. A cursor stops suiting its pool at a clear or a restore, so begin a new one then.
+
 ## Speed
 Creating, destroying and stepping take constant time, even across a mix of holes and retired slots, and whatever was destroyed between two steps of a cursor. One that's left deep inside a run gets out by a summary of the masks, which has at most five levels.
 
@@ -185,7 +238,7 @@ Two pools are *alike* if they have the same object size, last generation, slots'
 
 **Time and panics**
 - `create`, `destroy`, `next`, `clear`, `save` and `restore` always end. The compiler checks that the first four don't allocate.
-- `create`, `destroy` and `save` never panic. Nor does `next`, unless its cursor is from another pool that has touched more slots. To rely on this under `must not panic`, call them from a function that says `claim never panics`.
+- `create`, `destroy` and `save` never panic. Nor does `next`, unless its cursor is from another pool that has touched more slots. "Ruling out panics" shows how to have your own release prove this.
 - `clear` and `restore` can only panic by calling `out_of_restores`, whatever bytes you restore.
 - Whatever was destroyed, a cursor's step lists at most one batch. For that it makes at most 33 jumps, lists at most 1,025 masks, and asks the summary at most once. The summary has at most five levels.
 
@@ -200,6 +253,7 @@ Two pools are *alike* if they have the same object size, last generation, slots'
 - That holes are filled in the same order as by a plain pool. tests/plain.tests compares the two, handle for handle. tests/model.tests checks the spec's rules against a plain list of slots, on generated steps and by searching the states of small pools.
 - That a restored pool stays like the saved one through `retain`, and that its walks visit the same objects of those created on the way.
 - That a save's bytes are laid out as the table says. tests/saves.tests has a sample, and tests/forgery.tests writes saves from the table alone.
+- That a program that follows "Ruling out panics" is released. test/callers.sh adds the package to a new program, and releases each example on this page as it's written, and a caller of every method.
 - That the time to save, restore and clear doesn't depend on the capacity, which test/scale.stet checks. The memory that saving and restoring use is neither proved nor measured by a test, though headers that claim billions of slots are tried.
 - Constant time, beyond those limits on a step, and that `each` and `retain` take time for each survivor and not for each slot. test/scale.stet runs the worst shapes on two million slots, where a search would take hours. Other tests check that a walk doesn't look inside a long run, and that one step lists only so much. The times above are only measured.
 
