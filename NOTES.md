@@ -18,6 +18,7 @@
 12. A clear removes every object, and frees every slot that hasn't worn out. It can't be refused, allocates nothing, and takes time in proportion to the touched slots at most.
 13. Nothing of a cleared object shows up in a later walk, in a new object's bytes or in a later save, unless I restore a save that has it.
 14. A program that does what README.md advises about panics can be released.
+15. Clearing and restoring never panic until a pool has had 2^63 - 1 of them in all, whatever bytes I restore. A refused restore doesn't count.
 
 ## Other rules
 - Which hole a new object gets isn't promised, except that a restored pool chooses as the saved one would have. Untouched slots are used in rising order.

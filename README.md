@@ -239,11 +239,10 @@ Two pools are *alike* if they have the same object size, last generation, slots'
 **Time and panics**
 - `create`, `destroy`, `next`, `clear`, `save` and `restore` always end. The compiler checks that the first four don't allocate.
 - `create`, `destroy` and `save` never panic. Nor does `next`, unless its cursor is from another pool that has touched more slots. "Ruling out panics" shows how to have your own release prove this.
-- `clear` and `restore` can only panic by calling `out_of_restores`, whatever bytes you restore.
+- `clear` and `restore` never panic until a pool has had 2^63 - 1 of them in all, whatever bytes you restore. A new pool has had none, each clear or accepted restore counts as one, and nothing else counts. With any lower limit, `stet prove` fails.
 - Whatever was destroyed, a cursor's step lists at most one batch. For that it makes at most 33 jumps, lists at most 1,025 masks, and asks the summary at most once. The summary has at most five levels.
 
 **Where the proofs stop**
-- `out_of_restores` is only called once a pool has been cleared or restored 2^63 times in all. That count is neither proved nor tested. It's one line, `end_walks` in walks.stet.
 - The claims on `each` and `retain` are about their calls of `show` and `ask`, two helpers that call the closure. proofs/closures.stet proves that those call it once with the object, keep what it writes, and pass on its answer or failure.
 - The rules for `each` and `retain` are proved for the closures in this project, which include ones that fail, write and refuse any objects. Your own claims can use the rules that don't depend on the closure, such as that `retain` revives no handle, but not which objects your closure keeps.
 - Nothing is claimed of whether a walk visits an object that's created during it.

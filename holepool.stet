@@ -87,7 +87,7 @@ pub fn Pool.new(
 ) -> Pool {
   require layout.capacity_of(region.size, object_size) <= layout.max_slots
   claim result.size == 0 and result.retired == 0 and result.object_size() == object_size
-  claim result.last_generation == last_generation
+  claim result.last_generation == last_generation and result.times_reset() == 0
 
   // No slot is wasted, and the region grows by at most 4 bytes.
   claim region.size < region_size(result.capacity() + 1, object_size)
@@ -106,6 +106,7 @@ pub fn Pool.with_capacity(
   require capacity <= layout.max_slots
   claim result.capacity() == capacity and result.object_size() == object_size
   claim result.size == 0 and result.retired == 0 and result.last_generation == last_generation
+  claim result.times_reset() == 0
 
   Pool(List.filled(region_size(capacity, object_size), u8(0)), object_size, last_generation)
 }
@@ -186,6 +187,7 @@ pub fn Pool.destroy(edit self, handle: Handle) -> Bool {
 pub fn Pool.clear(edit self) {
   claim never allocates
   claim never panics except [out_of_restores]
+  claim before out_of_restores() { (old self).times_reset() == (1 << 63) - 1 }
   claim terminates
   claim @capacity() == (old self).capacity() and @object_size() == (old self).object_size()
   claim @last_generation == old @last_generation and @epoch == old @epoch + 1

@@ -317,3 +317,24 @@ pub fn clear_ends_for_good(
   restore_all(edit pool, later)
   pool.next(edit cursor) is none and pool.next(edit cursor) is none
 }
+
+// Some changes, and then a restore of these bytes, or a clear if there are none.
+pub data Reset { changes: List<Change>, bytes: List<u8>? }
+
+// A new pool can be cleared or restored as many times as an Int can count, which is 2^63 - 1.
+pub fn resets_without_panic(edit pool: Pool, count: Int, resets: [Reset]) {
+  proved require pool.times_reset() == 0, not resets.is_empty()
+  claim never panics
+
+  for done in 0..count {
+    invariant pool.times_reset() <= done
+
+    reset = resets[done % resets.size]
+    apply_all(edit pool, reset.changes)
+    if reset.bytes is some(bytes) {
+      pool.restore(bytes) catch _ {}
+    } else {
+      pool.clear()
+    }
+  }
+}

@@ -33,6 +33,7 @@ RestoreError is Shown {
 // Drop any handles that were given out after the save, since a replay will give them out again.
 pub fn Pool.restore(edit self, bytes: [u8]) fails RestoreError {
   claim never panics except [out_of_restores]
+  claim before out_of_restores() { (old self).times_reset() == (1 << 63) - 1 }
   claim terminates
   claim @capacity() == (old self).capacity() and @object_size() == (old self).object_size()
   claim if fails { identical(self, old self) }

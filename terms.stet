@@ -77,6 +77,9 @@ pub spec fn Pool.suits(self, cursor: Cursor) -> Bool {
   cursor.epoch == @epoch and cursor.end <= @slots.touched
 }
 
+// How many clears and restores the pool has had in all. A refused restore doesn't count.
+pub spec fn Pool.times_reset(self) -> Int { @epoch }
+
 // Whether the earlier pool's walks have been ended. A clear counts as a restore here.
 pub spec fn Pool.was_restored_since(self, before: Pool) -> Bool { @epoch > before.epoch }
 
