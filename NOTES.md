@@ -1,7 +1,7 @@
 # Notes
 
 ## Open questions about the spec
-- **Should a clear bring back retired slots?** The ticket says that the whole pool is free afterward, but reusing a worn-out slot would repeat a handle, against rules 1 and 5 and SPEC.md. We keep those rules. So a clear leaves retired slots retired, and retires the slot of an object in its last generation, as `destroy` does. A cleared pool takes `capacity() - retired` objects, which is all of them unless a slot has worn out.
+None.
 
 ## Rules that must always hold
 1. Once I've destroyed or cleared an object, its handle is refused for ever, whatever takes its slot. Only a restore undoes that.
@@ -15,7 +15,7 @@
 9. No bytes that I restore can make the pool break these rules, panic, hang or use memory out of proportion to their length. A save that's cut short, lengthened or changed in one byte is refused as damaged.
 10. A save holds none of a destroyed or cleared object's bytes, and nothing that the region held at first. It doesn't depend on the machine or the capacity, and takes at most 64 bytes, plus the live objects' bytes, plus 8 for each touched slot.
 11. Saving and restoring take time in proportion to the save's size and the touched slots, and never to the capacity. For a restore, those are both the save's and the replaced pool's.
-12. A clear removes every object, and frees every slot that hasn't worn out. It can't be refused, allocates nothing, and takes time in proportion to the touched slots at most.
+12. A clear removes every object, and frees every slot that hasn't worn out. It leaves retired slots retired, and retires the slot of an object in its last generation. It can't be refused, allocates nothing, and takes time in proportion to the touched slots at most.
 13. Nothing of a cleared object shows up in a later walk, in a new object's bytes or in a later save, unless I restore a save that has it.
 14. A program that does what README.md advises about panics can be released.
 15. Clearing and restoring never panic until a pool has had 2^63 - 1 of them in all, whatever bytes I restore. A refused restore doesn't count.
@@ -29,3 +29,4 @@
 - A region has at least one slot for each object's size (or 16 bytes) plus 8, so one that a caller sized by that older rule is still enough. To keep that true of a single slot, the pool may grow the region by up to 4 bytes.
 - Asking for more than 2^32 - 1 slots is the caller's mistake, and panics.
 - Bytes with a right checksum are still damaged if they describe a pool that breaks a rule, even where they're also mismatched or too large.
+- A save that keeps the rules is accepted, even if all of its slots are retired. That can leave a pool full until another save is restored.

@@ -1,6 +1,7 @@
 // Clears pools, as a user would.
 
 import holepool { Full, Handle, Pool }
+import ./forgery { Forgery }
 import ./helpers { contents, create_filled, save_of }
 
 fn create_many(edit pool: Pool, count: Size, byte: u8) -> List<Handle> {
@@ -118,6 +119,40 @@ test "a clear retires the slots that have worn out, and brings none back" {
     expect pool.retired == retired
     expect_room_for(edit pool, 4 - retired)
   }
+}
+
+test "a clear retires just the slot whose object had the last generation" {
+  var pool = Pool.with_capacity(2, 4, last_generation: 2)
+  var handles = create_many(edit pool, 2, 1)
+  pool.clear()
+  handles.push(pool.create())
+  pool.clear()
+  expect pool.retired == 1
+  expect_room_for(edit pool, 1)
+  expect handles.all(handle => not pool.has(handle))
+}
+
+test "a save of only retired slots is accepted, and it takes a restore and not a clear to undo it" {
+  worn_out = Forgery {
+    object_size: 4,
+    last_generation: u32.max_value(),
+    touched: 1000,
+    live_count: 0,
+    generations: List.filled(1000, u32(0)),
+    masks: List.filled(16, u64(0)),
+    starts: [],
+    objects: [],
+  }.bytes()
+
+  expect worn_out.size == 4164
+
+  var pool = Pool.with_capacity(1000, 4)
+  pool.restore(worn_out)
+  expect pool.create() fails Full {}
+  pool.clear()
+  expect pool.create() fails Full {}
+  pool.restore(save_of(Pool.with_capacity(1000, 4)))
+  expect_room_for(edit pool, 1000)
 }
 
 // Only a cursor whose group has been emptied asks the summary where the next object is.
