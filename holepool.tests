@@ -58,6 +58,18 @@ test "a pool is full after as many objects as it was sized for" {
   expect "{Full {}}" == "the pool has no slots left"
 }
 
+test "asking for more slots than a handle can name panics" {
+  sim.allow_panics(1)
+  capacity = each(1, 1 << 32)
+  made = tasks.isolated(
+    () => some(Pool.with_capacity(capacity, 4).capacity())
+  ) catch tasks.StopReport(_) {
+    none
+  }
+
+  if capacity == 1 { expect made == 1 } else { expect made is none }
+}
+
 test "holes are filled before untouched space" {
   var pool = Pool.with_capacity(10, 4)
   handles = [pool.create(), pool.create(), pool.create(), pool.create()]
@@ -91,6 +103,17 @@ test "a walk jumps over runs at the start, in the middle and at the end" {
 
 test "a new pool has nothing to visit" {
   expect live_slots(Pool(List.filled(each(0, 100), u8(0)), 4)) == []
+}
+
+test "a walk can be made inside another" {
+  (filled, handles) = full_pool(5)
+  var pool = filled, pairs = List<(u32, u32)>()
+  for slot in [1, 2] { expect pool.destroy(handles[slot]) }
+  pool.each((outer, _) => {
+    pool.each((inner, _) => if outer.slot < inner.slot { pairs.push((outer.slot, inner.slot)) })
+  })
+
+  expect pairs == [(0, 3), (0, 4), (3, 4)]
 }
 
 data Stopped { slot: u32 }

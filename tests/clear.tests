@@ -1,6 +1,6 @@
 // Clears pools, as a user would.
 
-import holepool { Full, Handle, Pool }
+import holepool { Full, Handle, Pool, RestoreError }
 import ./forgery { Forgery }
 import ./helpers { contents, create_filled, save_of }
 
@@ -92,6 +92,52 @@ test "a cleared pool's save holds nothing of its objects, and empties another po
   _ = create_many(edit other, 5, 3)
   other.restore(saves[0])
   expect_room_for(edit other, 8)
+}
+
+// A pool of 1,000 that has touched 100 slots, and the one object that it has after a clear.
+fn pool_in_second_level() -> (Pool, Handle) {
+  var pool = Pool.with_capacity(1000, 4)
+  _ = create_many(edit pool, 100, 1)
+  pool.clear()
+  handle = pool.create()
+  (pool, handle)
+}
+
+test "a cleared pool's save still needs room for every slot that was touched" {
+  (saved, handle) = pool_in_second_level()
+  save = save_of(saved)
+  expect save.size == 460
+
+  var small = Pool.with_capacity(99, 4), enough = Pool.with_capacity(100, 4)
+  expect small.restore(save) fails :too_small
+  expect "{RestoreError.too_small}" == "the save has touched more slots than the pool has"
+  enough.restore(save)
+  expect contents(enough) == [(handle.slot, handle.generation, List.filled(4, u8(0)))]
+}
+
+test "a cleared pool's save still needs a pool with the same object size" {
+  var pool = Pool.with_capacity(100, 8)
+  expect pool.restore(save_of(pool_in_second_level().0)) fails :mismatched
+  expect "{RestoreError.mismatched}"
+    == "the save's object size or last generation differs from the pool's"
+}
+
+test "clearing a copy leaves the original's objects and walks alone" {
+  var pool = Pool.with_capacity(4, 4)
+  handles = create_many(edit pool, 3, 1)
+  var cursor = pool.cursor()
+  expect pool.next(edit cursor) == handles[0]
+
+  var other = copy pool
+  other.clear()
+  expect other.size == 0
+  expect pool.size == 3 and handles.all(handle => pool.has(handle))
+  for slot in 1..=2 {
+    handle = try pool.next(edit cursor)
+    expect handle.slot == slot and handle.generation == 1
+  }
+
+  expect pool.next(edit cursor) is none
 }
 
 test "a new pool can be cleared again and again, even one of no slots" {

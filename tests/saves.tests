@@ -88,6 +88,35 @@ test "restoring into a larger pool replaces what it held, and grows the saved on
   expect_creates(edit pool, [(5, 2), (1, 2), (3, 2), (7, 1), (8, 1)])
 }
 
+test "a stale handle that an object holds is still refused after a restore" {
+  var saved = Pool.with_capacity(3, 8)
+  drone = saved.create()
+  missile = saved.create()
+  (try saved.get(missile)).store_le64(0, drone.bits())
+  expect saved.destroy(drone)
+  third = saved.create()
+  save = save_of(saved)
+  expect third == handle_of(0, 2) and save.size == 68
+
+  var pool = Pool.with_capacity(10, 8)
+  pool.restore(save)
+  target = (try pool.get(missile)).load_le64(0)
+  expect target == 4_294_967_296 and not pool.destroy(Handle.from_bits(target))
+  expect pool.has(third) and pool.size == 2
+}
+
+test "a region that holds a save makes an empty pool" {
+  var saved = Pool.with_capacity(2, 4)
+  handles = List.filled_by(2, _ => create_filled(edit saved, 9))
+  save = save_of(saved)
+  expect save.size == 60
+
+  var pool = Pool(save, 4)
+  expect pool.capacity() == 2 and pool.size == 0 and handles.all(handle => not pool.has(handle))
+  first = pool.create()
+  expect first == handle_of(0, 1) and try pool.get(first) == [0, 0, 0, 0]
+}
+
 test "a smaller pool needs room for the touched slots, and not just the live ones" {
   save = save_of(pool_with_holes())
   var seven = Pool.with_capacity(7, 4), six = Pool.with_capacity(6, 4)
