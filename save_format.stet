@@ -43,7 +43,7 @@ pub fn write(slots: Slots, runs: Runs, live_count: Slot, last_generation: u32, e
   claim out.size <= 64 + live_count * slots.object_size + 8 * slots.touched
 
   proof list_is_right(runs, slots)
-  proof layout.packed_size_is_product(slots.live, slots.object_size, slots.touched)
+  proof packed_size_is_product(slots.live, slots.object_size, slots.touched)
 
   // The header is filled in last, once the runs have been counted.
   out.clear()
@@ -55,10 +55,45 @@ pub fn write(slots: Slots, runs: Runs, live_count: Slot, last_generation: u32, e
 
   run_count = runs.pack_starts(slots, edit out)
   out.reserve(live_count * slots.object_size + checksum_size)
-  slots.pack_objects(edit out)
+  pack_objects(slots, edit out)
 
   prove out[header_size..header_size + generations.size] == generations
   seal(slots.object_size, last_generation, slots.touched, live_count, run_count, edit out)
+}
+
+// Appends the live objects' bytes, in the order of their slots.
+fn pack_objects(slots: Slots, edit out: List<u8>) {
+  claim out.size == old out.size + packed_size(slots.live, slots.object_size, slots.touched)
+  claim (old out).is_prefix_of(out) and are_packed_in(slots, out, old out.size, slots.touched)
+
+  for slot in 0..slots.touched {
+    invariant out.size == old out.size + packed_size(slots.live, slots.object_size, slot)
+
+    // Appending an object leaves the earlier ones where they were.
+    invariant (old out).is_prefix_of(out) and are_packed_in(slots, out, old out.size, slot)
+
+    if slots.is_live(slot) { out.extend(slots.read_object(slot)) }
+  }
+}
+
+// Gives the live objects the bytes that `pack_objects` wrote.
+pub fn unpack_objects(objects: [u8], edit slots: Slots) {
+  proved require objects.size == slots.live.count(is_live => is_live) * slots.object_size
+  claim never panics
+  claim are_packed_in(slots, objects, 0, slots.touched)
+
+  proof packed_size_is_product(slots.live, slots.object_size, slots.touched)
+  var at = 0
+  for slot in 0..slots.touched {
+    invariant at == packed_size(slots.live, slots.object_size, slot)
+    invariant are_packed_in(slots, objects, 0, slot)
+
+    if slots.is_live(slot) {
+      proof packed_size_grows(slots.live, slots.object_size, slot + 1, slots.touched)
+      slots.set_object(slot, objects[at..at + slots.object_size])
+      at += slots.object_size
+    }
+  }
 }
 
 // Fills in the header, and appends the checksum.
@@ -130,7 +165,27 @@ pub spec fn Save.is_of(self, slots: Slots, runs: Runs, last_generation: u32) -> 
     and @live() == slots.live
     and layout.generations_in(@generations) == slots.generations
     and starts_in(@starts) == runs.order
-    and slots.are_packed_in(@objects, 0, slots.touched)
+    and are_packed_in(slots, @objects, 0, slots.touched)
+}
+
+// The bytes that the live objects before this slot take, if they're packed together.
+spec fn packed_size(live: [Bool], object_size: Size, slot: Int) -> Int {
+  require 0 <= slot <= live.size
+  claim result >= 0
+
+  if slot == 0 { return 0 }
+  packed_size(live, object_size, slot - 1) + if live[slot - 1] { object_size } else { 0 }
+}
+
+// Whether the live objects before `end` are in these bytes, one after another from `at` on.
+spec fn are_packed_in(slots: Slots, bytes: [u8], at: Int, end: Int) -> Bool {
+  require end <= slots.touched
+
+  every slot in 0..end {
+    if slots.live[slot] {
+      appears_at(bytes, slots.bytes_of(slot), at + packed_size(slots.live, slots.object_size, slot))
+    }
+  }
 }
 
 pub spec fn has_checksum(bytes: [u8]) -> Bool {

@@ -61,11 +61,10 @@ pub fn Pool.restore(edit self, bytes: [u8]) fails RestoreError {
 
   if save.touched > @capacity() { fail :too_small }
 
-  @slots.restore(save.touched, save.generations, save.masks)
+  @slots.replace_all(save.touched, save.generations, save.masks)
   (retired, is_worn) = count_wear(@slots, @last_generation)
   @runs = Runs.restore(edit @slots, save.starts, is_worn)
-  proof layout.packed_size_is_product(@slots.live, @slots.object_size, @slots.touched)
-  @slots.unpack_objects(save.objects)
+  save_format.unpack_objects(save.objects, edit @slots)
   @size = save.live_count
   @retired = retired
   @end_walks()

@@ -245,6 +245,17 @@ pub inline fn Slots.edit_object<E>(
   change(edit @region[at..at + @object_size])
 }
 
+pub inline fn Slots.set_object(edit self, slot: Int, bytes: [u8]) {
+  proved require is_on(@live, slot), bytes.size == @object_size
+  claim @bytes_of(slot) == bytes
+  claim every other in 0..@touched {
+    other == slot or @bytes_of(other) == (old self).bytes_of(other)
+  }
+
+  at = @body_at(slot)
+  @region[at..at + @object_size].copy_from(bytes)
+}
+
 // Whether each object that's live in both states has the same bytes in both.
 pub spec fn Slots.keeps_objects(self, before: Slots) -> Bool {
   every slot in 0..min(@touched, before.touched) {
@@ -344,6 +355,13 @@ pub inline fn Slots.set_generation(edit self, slot: Int, generation: u32) {
   @generations = proof_only(@generations.with_item_at(slot, generation))
 }
 
+// The touched slots' generations, as the region has them.
+pub fn Slots.touched_generations(self) -> [u8] {
+  claim result.size == @touched * generation_size and generations_in(result) == @generations
+
+  @region[@generations_at..@generations_at + @touched * generation_size]
+}
+
 // The mask of the group that this slot is in.
 pub inline fn Slots.mask(self, slot: Int) -> u64 {
   require 0 <= slot < @touched
@@ -398,135 +416,9 @@ pub fn Slots.set_all_empty(edit self) {
   @notes = proof_only(notes_in(@region, @body_size, @touched))
 }
 
-// The first live slot in any group after this slot's, or `touched` if there's none.
-pub fn Slots.first_live_after_group(self, slot: Slot) -> Int {
-  require slot < @touched
-  claim is_next_live(@live, min(slot - slot % group_size + group_size, @touched), result)
-
-  prove every other in 0..@touched {
-    if @live[other] { @live_groups.has(other / group_size) }
-  }
-
-  group = @live_groups.first_from(group_of(slot) + 1) else return @touched
-  group * group_size + first_bit_from(@mask(group * group_size), 0)
-}
-
-// Whether the bodies are too many to stay in a core's own cache. If they aren't, prefetching them
-// only costs time.
-pub inline fn Slots.is_large(self) -> Bool { @masks_at > 1_000_000 }
-
-// Starts loading a slot's body. Any number will do, and may wrap, since this is only a hint.
-pub inline fn Slots.prefetch(self, slot: u32) {
-  if @is_large() { @region.prefetch(Int(slot) *% @body_size) }
-}
-
-// The masks of the groups that these slots are in.
-pub fn Slots.masks(self, first: Int, last: Int) -> [u8] {
-  proved require 0 <= first <= last < @touched
-  claim result.size == (last / group_size - first / group_size + 1) * mask_size
-  claim every slot in first..(last / group_size + 1) * group_size {
-    at = (slot / group_size - first / group_size) * mask_size
-    has_bit(result.load_le64(at), slot % group_size) == is_on(@live, slot)
-  }
-
-  @region[@mask_at(first)..@mask_at(last) + mask_size]
-}
-
-// The generations that some bytes of a region, or of a save, stand for.
-pub spec fn generations_in(bytes: [u8]) -> List<u32> {
-  opaque
-
-  claim result.size == bytes.size / generation_size
-  claim every slot in 0..result.size { result[slot] == bytes.load_le32(slot * generation_size) }
-
-  range_list(0, bytes.size / generation_size).map(slot => bytes.load_le32(slot * generation_size))
-}
-
-pub spec fn is_set_in(masks: [u8], slot: Int) -> Bool {
-  at = slot / group_size * mask_size
-  0 <= slot and at + mask_size <= masks.size and has_bit(masks.load_le64(at), slot % group_size)
-}
-
-// What some masks say of the first so many slots.
-pub spec fn flags_in(masks: [u8], touched: Slot) -> List<Bool> {
-  opaque
-
-  claim result.size == touched
-  claim every slot in 0..touched { result[slot] == is_set_in(masks, slot) }
-
-  range_list(0, touched).map(slot => is_set_in(masks, slot))
-}
-
-pub spec fn has_none_from(masks: [u8], touched: Slot) -> Bool {
-  every slot in touched..groups_in(touched) * group_size { not is_set_in(masks, slot) }
-}
-
-// The bytes that the live objects before this slot take, if they're packed together.
-pub spec fn packed_size(live: [Bool], object_size: Size, slot: Int) -> Int {
-  require 0 <= slot <= live.size
-  claim result >= 0
-
-  if slot == 0 { return 0 }
-  packed_size(live, object_size, slot - 1) + if live[slot - 1] { object_size } else { 0 }
-}
-
-pub proof fn packed_size_is_product(live: [Bool], object_size: Size, slot: Int) {
-  require 0 <= slot <= live.size
-  claim packed_size(live, object_size, slot) == live[..slot].count(is_live => is_live) * object_size
-
-  if slot > 0 { packed_size_is_product(live, object_size, slot - 1) }
-}
-
-proof fn packed_size_grows(live: [Bool], object_size: Size, slot: Int, later: Int) {
-  require 0 <= slot <= later <= live.size
-  claim packed_size(live, object_size, slot) <= packed_size(live, object_size, later)
-
-  if slot < later { packed_size_grows(live, object_size, slot, later - 1) }
-}
-
-// Whether the live objects before `end` are in these bytes, one after another from `at` on.
-pub spec fn Slots.are_packed_in(self, bytes: [u8], at: Int, end: Int) -> Bool {
-  require end <= @touched
-
-  every slot in 0..end {
-    if @live[slot] {
-      appears_at(bytes, @bytes_of(slot), at + packed_size(@live, @object_size, slot))
-    }
-  }
-}
-
-// The touched slots' generations, as the region has them.
-pub fn Slots.touched_generations(self) -> [u8] {
-  claim result.size == @touched * generation_size and generations_in(result) == @generations
-
-  @region[@generations_at..@generations_at + @touched * generation_size]
-}
-
-// The masks of the groups that have a touched slot.
-pub fn Slots.touched_masks(self) -> [u8] {
-  claim result.size == group_count(@touched) * mask_size
-  claim flags_in(result, @touched) == @live and has_none_from(result, @touched)
-
-  @region[@masks_at..@masks_at + group_count(@touched) * mask_size]
-}
-
-// Appends the live objects' bytes, in the order of their slots.
-pub fn Slots.pack_objects(self, edit out: List<u8>) {
-  claim out.size == old out.size + packed_size(@live, @object_size, @touched)
-  claim (old out).is_prefix_of(out) and @are_packed_in(out, old out.size, @touched)
-
-  for slot in 0..@touched {
-    invariant out.size == old out.size + packed_size(@live, @object_size, slot)
-
-    // Appending an object leaves the earlier ones where they were.
-    invariant (old out).is_prefix_of(out) and @are_packed_in(out, old out.size, slot)
-
-    if @is_live(slot) { out.extend(@read_object(slot)) }
-  }
-}
-
-// Replaces the touched slots by saved ones. Their bodies are left holding whatever they did.
-pub fn Slots.restore(edit self, touched: Slot, generations: [u8], masks: [u8]) {
+// Replaces the touched slots by others, whose generations and masks are laid out as the region has
+// them. Their bodies are left holding whatever they did.
+pub fn Slots.replace_all(edit self, touched: Slot, generations: [u8], masks: [u8]) {
   require touched <= @capacity
   require generations.size == touched * generation_size
   require masks.size == group_count(touched) * mask_size
@@ -566,33 +458,75 @@ fn summarize(masks: [u8], touched: Slot, edit live_groups: Summary) {
   }
 }
 
-// Gives the live objects the bytes that `pack_objects` wrote.
-pub fn Slots.unpack_objects(edit self, objects: [u8]) {
-  proved require objects.size == packed_size(@live, @object_size, @touched)
-  claim never panics
-  claim @are_packed_in(objects, 0, @touched)
+// The first live slot in any group after this slot's, or `touched` if there's none.
+pub fn Slots.first_live_after_group(self, slot: Slot) -> Int {
+  require slot < @touched
+  claim is_next_live(@live, min(slot - slot % group_size + group_size, @touched), result)
 
-  var at = 0
-  for slot in 0..@touched {
-    invariant at == packed_size(@live, @object_size, slot) and @are_packed_in(objects, 0, slot)
-
-    if @is_live(slot) {
-      proof packed_size_grows(@live, @object_size, slot + 1, @touched)
-      @set_object(slot, objects[at..at + @object_size])
-      at += @object_size
-    }
+  prove every other in 0..@touched {
+    if @live[other] { @live_groups.has(other / group_size) }
   }
+
+  group = @live_groups.first_from(group_of(slot) + 1) else return @touched
+  group * group_size + first_bit_from(@mask(group * group_size), 0)
 }
 
-inline fn Slots.set_object(edit self, slot: Int, bytes: [u8]) {
-  proved require is_on(@live, slot), bytes.size == @object_size
-  claim @bytes_of(slot) == bytes
-  claim every other in 0..@touched {
-    other == slot or @bytes_of(other) == (old self).bytes_of(other)
+// Whether the bodies are too many to stay in a core's own cache. If they aren't, prefetching them
+// only costs time.
+pub inline fn Slots.is_large(self) -> Bool { @masks_at > 1_000_000 }
+
+// Starts loading a slot's body. Any number will do, and may wrap, since this is only a hint.
+pub inline fn Slots.prefetch(self, slot: u32) {
+  if @is_large() { @region.prefetch(Int(slot) *% @body_size) }
+}
+
+// The masks of the groups that these slots are in.
+pub fn Slots.masks(self, first: Int, last: Int) -> [u8] {
+  proved require 0 <= first <= last < @touched
+  claim result.size == (last / group_size - first / group_size + 1) * mask_size
+  claim every slot in first..(last / group_size + 1) * group_size {
+    at = (slot / group_size - first / group_size) * mask_size
+    has_bit(result.load_le64(at), slot % group_size) == is_on(@live, slot)
   }
 
-  at = @body_at(slot)
-  @region[at..at + @object_size].copy_from(bytes)
+  @region[@mask_at(first)..@mask_at(last) + mask_size]
+}
+
+// The masks of the groups that have a touched slot.
+pub fn Slots.touched_masks(self) -> [u8] {
+  claim result.size == group_count(@touched) * mask_size
+  claim flags_in(result, @touched) == @live and has_none_from(result, @touched)
+
+  @region[@masks_at..@masks_at + group_count(@touched) * mask_size]
+}
+
+// The generations that some bytes stand for, if they're laid out as in the region.
+pub spec fn generations_in(bytes: [u8]) -> List<u32> {
+  opaque
+
+  claim result.size == bytes.size / generation_size
+  claim every slot in 0..result.size { result[slot] == bytes.load_le32(slot * generation_size) }
+
+  range_list(0, bytes.size / generation_size).map(slot => bytes.load_le32(slot * generation_size))
+}
+
+pub spec fn is_set_in(masks: [u8], slot: Int) -> Bool {
+  at = slot / group_size * mask_size
+  0 <= slot and at + mask_size <= masks.size and has_bit(masks.load_le64(at), slot % group_size)
+}
+
+// What some masks say of the first so many slots.
+pub spec fn flags_in(masks: [u8], touched: Slot) -> List<Bool> {
+  opaque
+
+  claim result.size == touched
+  claim every slot in 0..touched { result[slot] == is_set_in(masks, slot) }
+
+  range_list(0, touched).map(slot => is_set_in(masks, slot))
+}
+
+pub spec fn has_none_from(masks: [u8], touched: Slot) -> Bool {
+  every slot in touched..groups_in(touched) * group_size { not is_set_in(masks, slot) }
 }
 
 inline fn Slots.body_at(self, slot: Int) -> Int {

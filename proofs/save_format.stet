@@ -2,6 +2,20 @@
 
 part of save_format
 
+proof fn packed_size_is_product(live: [Bool], object_size: Size, slot: Int) {
+  require 0 <= slot <= live.size
+  claim packed_size(live, object_size, slot) == live[..slot].count(is_live => is_live) * object_size
+
+  if slot > 0 { packed_size_is_product(live, object_size, slot - 1) }
+}
+
+proof fn packed_size_grows(live: [Bool], object_size: Size, slot: Int, later: Int) {
+  require 0 <= slot <= later <= live.size
+  claim packed_size(live, object_size, slot) <= packed_size(live, object_size, later)
+
+  if slot < later { packed_size_grows(live, object_size, slot, later - 1) }
+}
+
 // The header says how long a save is.
 pub proof fn has_one_length(short: [u8], long: [u8]) {
   claim if short.is_prefix_of(long) and is_framed(short) and is_framed(long) { short == long }
@@ -44,9 +58,9 @@ proof fn same_masks(a: [u8], b: [u8]) {
 }
 
 proof fn same_objects(a: [u8], b: [u8], slots: Slots, end: Slot) {
-  spec size = layout.packed_size(slots.live, slots.object_size, end)
+  spec size = packed_size(slots.live, slots.object_size, end)
 
-  require end <= slots.touched, slots.are_packed_in(a, 0, end), slots.are_packed_in(b, 0, end)
+  require end <= slots.touched, are_packed_in(slots, a, 0, end), are_packed_in(slots, b, 0, end)
 
   claim size <= a.size and size <= b.size and a[..size] == b[..size]
 
@@ -72,7 +86,7 @@ pub proof fn is_canonical(a: [u8], b: [u8], slots: Slots, runs: Runs, last_gener
     same_numbers(x.generations, y.generations)
     same_masks(x.masks, y.masks)
     same_numbers(x.starts, y.starts)
-    layout.packed_size_is_product(slots.live, slots.object_size, slots.touched)
+    packed_size_is_product(slots.live, slots.object_size, slots.touched)
     same_objects(x.objects, y.objects, slots, slots.touched)
     prove x.objects == y.objects
     same_headers(a, b)
