@@ -21,17 +21,15 @@ import ./chains { is_chain, without_slot }
 import ./gaps { are_measured, is_gap, is_marked, is_same_outside, length_at, starts_gap }
 import ./slots as layout { Note, Notes, Slot, Slots, is_next_live, is_on }
 
-const no_run: Slot = chains.no_slot
+// Ends the list of runs.
+pub const no_run: Slot = chains.no_slot
 
 // Takes the place of a retired slot's generation.
 pub const retired_mark: u32 = 0
 
-// The bytes that a run's start takes in a save.
-pub const start_size = 4
-
 pub type Runs {
   // The start of the run that the next object will be taken from.
-  first_run: Slot = no_run,
+  pub readonly first_run: Slot = no_run,
 
   // Whether any object has been given its slot's last generation. Until then nothing can be
   // retired, so destroying an object doesn't have to load its generation.
@@ -54,6 +52,12 @@ pub spec fn Runs.is_sound(self, live: [Bool], usable: [Bool], notes: Notes) -> B
 
 pub spec fn Runs.describes(self, slots: Slots) -> Bool {
   @is_sound(slots.live, usable_of(slots.generations), slots.notes)
+}
+
+// Whether both ends of every run and every stretch store its length.
+pub spec fn has_lengths(slots: Slots) -> Bool {
+  are_measured(slots.live, slots.notes.run_lengths)
+    and are_measured(usable_of(slots.generations), slots.notes.retired_lengths)
 }
 
 // Whether there's a hole or an untouched slot.
@@ -103,8 +107,29 @@ spec fn has_usable(usable: [Bool], start: Int, end: Int) -> Bool {
   any slot in start..end { is_on(usable, slot) }
 }
 
+// Whether there's a hole from this slot on, before any live slot.
+pub spec fn reaches_hole(live: [Bool], usable: [Bool], slot: Int) -> Bool {
+  decreases max(live.size - slot, 0)
+
+  0 <= slot < live.size
+    and not live[slot]
+    and (is_on(usable, slot) or reaches_hole(live, usable, slot + 1))
+}
+
+// Whether a slot starts a run that has a hole. This doesn't read the notes.
+pub spec fn belongs_in_list(live: [Bool], usable: [Bool], slot: Int) -> Bool {
+  starts_gap(live, slot) and reaches_hole(live, usable, slot)
+}
+
+// Whether a list has just those slots, each once.
+pub spec fn is_list_for(order: [Slot], live: [Bool], usable: [Bool]) -> Bool {
+  (every j in 0..order.size {
+    order[j] < live.size and every i in 0..j { order[i] != order[j] }
+  }) and every slot in 0..live.size { order.has(slot) == belongs_in_list(live, usable, slot) }
+}
+
 // Whether the list can be changed without writing in a live object.
-spec fn Runs.can_relink(self, slots: Slots) -> Bool {
+pub spec fn Runs.can_relink(self, slots: Slots) -> Bool {
   @is_linked(slots.notes)
     and every slot in 0..slots.touched { not (@order.has(slot) and slots.live[slot]) }
 }
@@ -161,6 +186,34 @@ pub fn Runs.new() -> Runs {
   claim not result.is_worn and result.is_sound([], [], Notes {})
 
   Runs {}
+}
+
+// Writes the notes of slots that are all empty, and so make one run.
+pub fn Runs.join_all(edit slots: Slots, is_worn: Bool) -> Runs {
+  proved require every is_live in slots.live { not is_live }
+  proved require is_worn or not slots.generations.has(retired_mark)
+  claim result.describes(slots) and result.is_worn == is_worn
+  claim result.order == order_after_joining(usable_of(slots.generations))
+
+  if slots.touched > 0 { mark_run(edit slots, 0, slots.touched) }
+  if is_worn { measure_gaps(edit slots, :retired_length) }
+
+  var runs = Runs { is_worn }
+  if runs.has_hole(slots, 0, slots.touched) { runs.link_run(edit slots, 0) }
+  proof one_run(runs.order, slots.live, usable_of(slots.generations), slots.notes.run_lengths)
+  runs
+}
+
+// Notes the length of every run and stretch, whatever the bodies held. The list is left empty, for
+// the caller to link each run that has a hole.
+pub inline fn Runs.unlisted(edit slots: Slots, is_worn: Bool) -> Runs {
+  proved require is_worn or not slots.generations.has(retired_mark)
+  claim has_lengths(slots) and result.can_relink(slots)
+  claim result.order.is_empty() and result.is_worn == is_worn
+
+  measure_gaps(edit slots, :run_length)
+  if is_worn { measure_gaps(edit slots, :retired_length) }
+  Runs { is_worn }
 }
 
 pub inline fn Runs.has_holes(self) -> Bool { @first_run != no_run }
@@ -431,7 +484,8 @@ inline fn mark_run(edit slots: Slots, start: Int, length: Slot) {
   slots.set_note(start + length - 1, :run_length, length)
 }
 
-fn Runs.link_run(edit self, edit slots: Slots, start: Slot) {
+// Puts a run first in the list.
+pub fn Runs.link_run(edit self, edit slots: Slots, start: Slot) {
   proved require @can_relink(slots),
     start < slots.touched,
     not slots.live[start],
@@ -466,106 +520,6 @@ fn Runs.unlink_run(edit self, edit slots: Slots, start: Slot) {
   if next != no_run { slots.set_note(next, :previous_run, previous) }
   proof chains.unlink(@order, old @first_run, old slots.notes, start, @first_run, slots.notes)
   @order = proof_only(without_slot(@order, start))
-}
-
-// The slots that some bytes of a save stand for.
-pub spec fn starts_in(bytes: [u8]) -> List<Slot> {
-  opaque
-
-  claim result.size == bytes.size / start_size
-  claim every i in 0..result.size { result[i] == bytes.load_le32(i * start_size) }
-
-  range_list(0, bytes.size / start_size).map(i => Slot(bytes.load_le32(i * start_size)))
-}
-
-// Whether there's a hole from this slot on, before any live slot.
-pub spec fn reaches_hole(live: [Bool], usable: [Bool], slot: Int) -> Bool {
-  decreases max(live.size - slot, 0)
-
-  0 <= slot < live.size
-    and not live[slot]
-    and (is_on(usable, slot) or reaches_hole(live, usable, slot + 1))
-}
-
-// Whether a slot starts a run that has a hole. This doesn't read the notes, which a save lacks.
-pub spec fn belongs_in_list(live: [Bool], usable: [Bool], slot: Int) -> Bool {
-  starts_gap(live, slot) and reaches_hole(live, usable, slot)
-}
-
-// Whether a list has just those slots, each once.
-pub spec fn is_list_for(order: [Slot], live: [Bool], usable: [Bool]) -> Bool {
-  (every j in 0..order.size {
-    order[j] < live.size and every i in 0..j { order[i] != order[j] }
-  }) and every slot in 0..live.size { order.has(slot) == belongs_in_list(live, usable, slot) }
-}
-
-// Appends the start of each run in the list, in order, and returns how many there are.
-pub fn Runs.pack_starts(self, slots: Slots, edit out: List<u8>) -> Slot {
-  proved require @describes(slots)
-  claim terminates
-  claim result == @order.size and out.size == old out.size + result * start_size
-  claim (old out).is_prefix_of(out) and starts_in(out[old out.size..]) == @order
-
-  proof list_is_right(self, slots)
-  var start = @first_run, count = 0
-  while start != no_run {
-    spec left = @order.size - count
-
-    decreases left
-    invariant 0 <= count <= @order.size and start == chains.slot_at(@order, count)
-    invariant out.size == old out.size + count * start_size and (old out).is_prefix_of(out)
-    invariant every i in 0..count { out.load_le32(old out.size + i * start_size) == @order[i] }
-
-    out.put_le32(u32(start))
-    start = slots.note(start, :next_run)
-    count += 1
-  }
-
-  count
-}
-
-// Writes the notes of restored slots, and lists the runs in the order that `pack_starts` wrote.
-pub fn Runs.restore(edit slots: Slots, starts: [u8], is_worn: Bool) -> Runs {
-  spec usable = usable_of(old slots.generations)
-  spec order = starts_in(starts)
-  proved require is_list_for(order, slots.live, usable)
-  proved require every slot in 0..slots.touched {
-    usable[slot] or (is_worn and not slots.live[slot])
-  }
-
-  claim never panics
-  claim result.describes(slots) and result.order == order and result.is_worn == is_worn
-
-  measure_gaps(edit slots, :run_length)
-  if is_worn { measure_gaps(edit slots, :retired_length) }
-
-  var runs = Runs { is_worn }
-  for i in reverse 0..starts.size / start_size {
-    invariant runs.order == order[i..] and runs.can_relink(slots)
-    invariant are_measured(usable, slots.notes.retired_lengths)
-
-    prove order.has(order[i])
-    runs.link_run(edit slots, starts.load_le32(i * start_size))
-  }
-
-  proof notes_agree(slots.live, usable, slots.notes.run_lengths)
-  runs
-}
-
-// Writes the notes of slots that are all empty, and so make one run.
-pub fn Runs.join_all(edit slots: Slots, is_worn: Bool) -> Runs {
-  proved require every is_live in slots.live { not is_live }
-  proved require is_worn or not slots.generations.has(retired_mark)
-  claim result.describes(slots) and result.is_worn == is_worn
-  claim result.order == order_after_joining(usable_of(slots.generations))
-
-  if slots.touched > 0 { mark_run(edit slots, 0, slots.touched) }
-  if is_worn { measure_gaps(edit slots, :retired_length) }
-
-  var runs = Runs { is_worn }
-  if runs.has_hole(slots, 0, slots.touched) { runs.link_run(edit slots, 0) }
-  proof one_run(runs.order, slots.live, usable_of(slots.generations), slots.notes.run_lengths)
-  runs
 }
 
 // Notes the length of every run, or of every stretch, at both of its ends.

@@ -8,9 +8,10 @@
 part proofs/save_format
 
 import crc
+import ./chains { slot_at }
 import ./runs {
-  Runs, belongs_in_list, is_list_for, list_is_right, reaches_hole, retired_mark, start_size,
-  starts_in, usable_of,
+  Runs, all_listed, belongs_in_list, has_lengths, is_list_for, list_is_right, no_run, reaches_hole,
+  retired_mark, usable_of,
 }
 import ./slots as layout {
   Slot, Slots, generation_size, group_count, group_size, has_none_from, mask_size,
@@ -29,6 +30,7 @@ const live_count_at = 24
 const run_count_at = 28
 const header_size = 32
 
+const start_size = 4
 const checksum_size = 4
 
 // Replaces what the buffer holds by a save.
@@ -53,12 +55,64 @@ pub fn write(slots: Slots, runs: Runs, live_count: Slot, last_generation: u32, e
   out.extend(generations)
   out.extend(masks)
 
-  run_count = runs.pack_starts(slots, edit out)
+  run_count = pack_starts(runs, slots, edit out)
   out.reserve(live_count * slots.object_size + checksum_size)
   pack_objects(slots, edit out)
 
   prove out[header_size..header_size + generations.size] == generations
   seal(slots.object_size, last_generation, slots.touched, live_count, run_count, edit out)
+}
+
+// Appends the start of each run in the list, in order, and returns how many there are.
+fn pack_starts(runs: Runs, slots: Slots, edit out: List<u8>) -> Slot {
+  proved require runs.describes(slots)
+  claim terminates
+  claim result == runs.order.size and out.size == old out.size + result * start_size
+  claim (old out).is_prefix_of(out) and starts_in(out[old out.size..]) == runs.order
+
+  proof list_is_right(runs, slots)
+  var start = runs.first_run, count = 0
+  while start != no_run {
+    spec left = runs.order.size - count
+
+    decreases left
+    invariant 0 <= count <= runs.order.size and start == slot_at(runs.order, count)
+    invariant out.size == old out.size + count * start_size and (old out).is_prefix_of(out)
+    invariant every i in 0..count {
+      out.load_le32(old out.size + i * start_size) == runs.order[i]
+    }
+
+    out.put_le32(u32(start))
+    start = slots.note(start, :next_run)
+    count += 1
+  }
+
+  count
+}
+
+// Works out the slots' runs, and lists them in the order that `pack_starts` wrote.
+pub fn unpack_starts(starts: [u8], edit slots: Slots, is_worn: Bool) -> Runs {
+  spec usable = usable_of(old slots.generations)
+  spec order = starts_in(starts)
+  proved require is_list_for(order, slots.live, usable)
+  proved require every slot in 0..slots.touched {
+    usable[slot] or (is_worn and not slots.live[slot])
+  }
+
+  claim never panics
+  claim result.describes(slots) and result.order == order and result.is_worn == is_worn
+
+  var runs = Runs.unlisted(edit slots, is_worn)
+  for i in reverse 0..starts.size / start_size {
+    invariant runs.order == order[i..] and runs.can_relink(slots)
+    invariant has_lengths(slots)
+
+    prove order.has(order[i])
+    runs.link_run(edit slots, starts.load_le32(i * start_size))
+  }
+
+  proof all_listed(runs, slots)
+  runs
 }
 
 // Appends the live objects' bytes, in the order of their slots.
@@ -152,6 +206,16 @@ pub data Save {
 }
   where generations.size == touched * generation_size,
     masks.size == group_count(touched) * mask_size
+
+// The slots that some bytes of a save stand for.
+spec fn starts_in(bytes: [u8]) -> List<Slot> {
+  opaque
+
+  claim result.size == bytes.size / start_size
+  claim every i in 0..result.size { result[i] == bytes.load_le32(i * start_size) }
+
+  range_list(0, bytes.size / start_size).map(i => Slot(bytes.load_le32(i * start_size)))
+}
 
 // What a save says, in the words of the pool's own claims.
 pub spec fn Save.live(self) -> List<Bool> { layout.flags_in(@masks, @touched) }

@@ -63,7 +63,7 @@ pub fn Pool.restore(edit self, bytes: [u8]) fails RestoreError {
 
   @slots.replace_all(save.touched, save.generations, save.masks)
   (retired, is_worn) = count_wear(@slots, @last_generation)
-  @runs = Runs.restore(edit @slots, save.starts, is_worn)
+  @runs = save_format.unpack_starts(save.starts, edit @slots, is_worn)
   save_format.unpack_objects(save.objects, edit @slots)
   @size = save.live_count
   @retired = retired

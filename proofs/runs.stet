@@ -143,6 +143,18 @@ proof fn notes_agree(live: [Bool], usable: [Bool], lengths: [Slot]) {
   }
 }
 
+// Runs that began unlisted have each been linked, if they have a hole.
+pub proof fn all_listed(runs: Runs, slots: Slots) {
+  spec usable = usable_of(slots.generations)
+
+  require has_lengths(slots), runs.can_relink(slots), is_list_for(runs.order, slots.live, usable)
+  require every slot in 0..slots.touched { usable[slot] or (runs.is_worn and not slots.live[slot]) }
+
+  claim runs.describes(slots)
+
+  notes_agree(slots.live, usable, slots.notes.run_lengths)
+}
+
 // Slots that are all empty make one run, which belongs in the list if any of them is a hole.
 proof fn one_run(order: [Slot], live: [Bool], usable: [Bool], lengths: [Slot]) {
   require every is_live in live { not is_live }
