@@ -9,9 +9,9 @@ pub module
 part walks, saves, terms, proofs/holepool, proofs/closures
 
 import ./batches { Batch, Count, batch_size, empty_batch, lists, lookahead }
-import ./runs { Runs, retired_mark, skip_run }
+import ./runs { Runs, skip_run }
 import ./save_format { Save }
-import ./slots as layout { Slot, Slots, group_size, is_next_live, is_on }
+import ./slots as layout { Slot, Slots, group_size, is_next_live, is_on, retired_mark }
 import ./summary { Summary, first_bit_from }
 
 // Generations start at 1, so that a handle that's read from zeroed bytes never finds anything.
@@ -51,8 +51,6 @@ pub type Pool {
   // The number of slots that have used up their generations, and will stay empty.
   pub readonly retired: Size = 0,
 
-  last_generation: Generation,
-
   // How often this pool has been restored or cleared, which ends its walks. It isn't saved.
   epoch: Int = 0,
 }
@@ -65,10 +63,7 @@ pub type Pool {
   claim @size == @slots.live.count(is_live => is_live)
   claim @retired == @slots.generations.count(generation => generation == retired_mark)
   // No generation is past the last, and no hole has reached it.
-  claim every slot, generation in @slots.generations {
-    generation < @last_generation
-      or (generation == @last_generation and @slots.live[slot] and @runs.is_worn)
-  }
+  claim @slots.has_valid_wear()
 
 // The size of a region that has room for this many objects.
 pub fn region_size(capacity: Size, object_size: Size) -> Size {
@@ -87,14 +82,14 @@ pub fn Pool.new(
 ) -> Pool {
   require layout.capacity_of(region.size, object_size) <= layout.max_slots
   claim result.size == 0 and result.retired == 0 and result.object_size() == object_size
-  claim result.last_generation == last_generation and result.times_reset() == 0
+  claim result.slots.last_generation == last_generation and result.times_reset() == 0
 
   // No slot is wasted, and the region grows by at most 4 bytes.
   claim region.size < region_size(result.capacity() + 1, object_size)
   claim region_size(result.capacity(), object_size) <= region.size + 4
   claim result.capacity() >= region.size / (max(object_size, 16) + 8)
 
-  Pool { slots: Slots(region, object_size), last_generation }
+  Pool { slots: Slots(region, object_size, last_generation) }
 }
 
 // Allocates a region for this many objects, and makes a pool in it.
@@ -105,7 +100,7 @@ pub fn Pool.with_capacity(
 ) -> Pool {
   require capacity <= layout.max_slots
   claim result.capacity() == capacity and result.object_size() == object_size
-  claim result.size == 0 and result.retired == 0 and result.last_generation == last_generation
+  claim result.size == 0 and result.retired == 0 and result.slots.last_generation == last_generation
   claim result.times_reset() == 0
 
   Pool(List.filled(region_size(capacity, object_size), u8(0)), object_size, last_generation)
@@ -138,7 +133,10 @@ pub fn Pool.create(edit self) -> Handle fails Full {
     @has(result) and not (old self).has(result) and not (old self).is_stale(result)
   }
 
-  claim if succeeds { first_generation <= result.generation <= @last_generation }
+  claim if succeeds {
+    first_generation <= result.generation <= @slots.last_generation
+  }
+
   claim if succeeds {
     @get(result) is some(bytes)
       and bytes.size == @object_size()
@@ -190,7 +188,7 @@ pub fn Pool.clear(edit self) {
   claim before out_of_restores() { (old self).times_reset() == (1 << 63) - 1 }
   claim terminates
   claim @capacity() == (old self).capacity() and @object_size() == (old self).object_size()
-  claim @last_generation == old @last_generation and @epoch == old @epoch + 1
+  claim @slots.last_generation == old @slots.last_generation and @epoch == old @epoch + 1
   claim @size == 0 and every handle: Handle { not @has(handle) }
   claim every handle: Handle {
     if (old self).has(handle) { @has_destroyed(handle) }
@@ -204,9 +202,9 @@ pub fn Pool.clear(edit self) {
   // What it leaves depends only on the slots' generations.
   claim @is_after_clear(old self)
 
-  if @runs.is_worn { @retired += retire_worn_out(edit @slots, @last_generation) }
+  if @slots.is_worn { @retired += @slots.retire_worn_out() }
   @slots.set_all_empty()
-  @runs = Runs.join_all(edit @slots, @runs.is_worn)
+  @runs = Runs.join_all(edit @slots)
   @size = 0
   @end_walks()
 }
@@ -240,7 +238,6 @@ inline fn Pool.occupy(edit self) -> Handle {
 
   // Now that the slot is live, the runs describe the slots again.
   proof runs.filled(@runs, taken, slot, @slots)
-  if generation == @last_generation { @runs.is_worn = true }
   @size += 1
   Handle { slot: u32(slot), generation }
 }
@@ -250,7 +247,8 @@ fn Pool.vacate(edit self, slot: Int) {
   proved require is_on(@slots.live, slot)
   claim @has_only_lost(slot, old self) and @is_after_destroy(slot, old self)
 
-  if not @runs.is_worn and 0 < slot and slot + 1 < @slots.touched {
+  // Until the slots are worn, nothing can be retired, so this doesn't have to load a generation.
+  if not @slots.is_worn and 0 < slot and slot + 1 < @slots.touched {
     @runs.join_holes(edit @slots, slot)
     @size -= 1
   } else {
@@ -263,30 +261,8 @@ fn Pool.vacate_anywhere(edit self, slot: Int) {
   proved require is_on(@slots.live, slot)
   claim @has_only_lost(slot, old self) and @is_after_destroy(slot, old self)
 
-  is_hole = @slots.generation(slot) < @last_generation
+  is_hole = @slots.has_generations_left(slot)
   @runs.join_runs(edit @slots, slot, is_hole)
   if not is_hole { @retired += 1 }
   @size -= 1
-}
-
-// Marks the slots that are in their last generation as retired, and returns how many there were.
-fn retire_worn_out(edit slots: Slots, last_generation: Generation) -> Size {
-  spec before = old slots.generations
-  claim every slot in 0..slots.touched {
-    slots.generations[slot]
-      == if before[slot] == last_generation { retired_mark } else { before[slot] }
-  }
-
-  claim slots.generations.count(generation => generation == retired_mark)
-    == before.count(generation => generation == retired_mark) + result
-
-  var count = 0
-  for slot in 0..slots.touched {
-    if slots.generation(slot) == last_generation {
-      slots.set_generation(slot, retired_mark)
-      count += 1
-    }
-  }
-
-  count
 }

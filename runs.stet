@@ -19,21 +19,14 @@ part proofs/runs
 
 import ./chains { is_chain, without_slot }
 import ./gaps { are_measured, is_gap, is_marked, is_same_outside, length_at, starts_gap }
-import ./slots as layout { Note, Notes, Slot, Slots, is_next_live, is_on }
+import ./slots as layout { Note, Notes, Slot, Slots, is_next_live, is_on, retired_mark }
 
 // Ends the list of runs.
 pub const no_run: Slot = chains.no_slot
 
-// Takes the place of a retired slot's generation.
-pub const retired_mark: u32 = 0
-
 pub type Runs {
   // The start of the run that the next object will be taken from.
   pub readonly first_run: Slot = no_run,
-
-  // Whether any object has been given its slot's last generation. Until then nothing can be
-  // retired, so destroying an object doesn't have to load its generation.
-  pub is_worn: Bool = false,
 
   // The start of each run in the list, in order.
   pub readonly order: ProofOnly<List<Slot>> = proof_only([]),
@@ -43,7 +36,7 @@ pub type Runs {
 pub spec fn Runs.is_sound(self, live: [Bool], usable: [Bool], notes: Notes) -> Bool {
   usable.size == live.size
     and notes.has_size(live.size)
-    and (every slot in 0..live.size { usable[slot] or (@is_worn and not live[slot]) })
+    and (every slot in 0..live.size { usable[slot] or not live[slot] })
     and are_measured(live, notes.run_lengths)
     and are_measured(usable, notes.retired_lengths)
     and @is_linked(notes)
@@ -183,37 +176,37 @@ pub spec fn order_after_joining(usable: [Bool]) -> [Slot] {
 }
 
 pub fn Runs.new() -> Runs {
-  claim not result.is_worn and result.is_sound([], [], Notes {})
+  claim result.is_sound([], [], Notes {})
 
   Runs {}
 }
 
 // Writes the notes of slots that are all empty, and so make one run.
-pub fn Runs.join_all(edit slots: Slots, is_worn: Bool) -> Runs {
+pub fn Runs.join_all(edit slots: Slots) -> Runs {
   proved require every is_live in slots.live { not is_live }
-  proved require is_worn or not slots.generations.has(retired_mark)
-  claim result.describes(slots) and result.is_worn == is_worn
+  proved require slots.has_valid_wear()
+  claim result.describes(slots)
   claim result.order == order_after_joining(usable_of(slots.generations))
 
   if slots.touched > 0 { mark_run(edit slots, 0, slots.touched) }
-  if is_worn { measure_gaps(edit slots, :retired_length) }
+  if slots.is_worn { measure_gaps(edit slots, :retired_length) }
 
-  var runs = Runs { is_worn }
-  if runs.has_hole(slots, 0, slots.touched) { runs.link_run(edit slots, 0) }
+  var runs = Runs {}
+  if run_has_hole(slots, 0, slots.touched) { runs.link_run(edit slots, 0) }
   proof one_run(runs.order, slots.live, usable_of(slots.generations), slots.notes.run_lengths)
   runs
 }
 
 // Notes the length of every run and stretch, whatever the bodies held. The list is left empty, for
 // the caller to link each run that has a hole.
-pub inline fn Runs.unlisted(edit slots: Slots, is_worn: Bool) -> Runs {
-  proved require is_worn or not slots.generations.has(retired_mark)
+pub inline fn Runs.unlisted(edit slots: Slots) -> Runs {
+  proved require slots.has_valid_wear()
   claim has_lengths(slots) and result.can_relink(slots)
-  claim result.order.is_empty() and result.is_worn == is_worn
+  claim result.order.is_empty()
 
   measure_gaps(edit slots, :run_length)
-  if is_worn { measure_gaps(edit slots, :retired_length) }
-  Runs { is_worn }
+  if slots.is_worn { measure_gaps(edit slots, :retired_length) }
+  Runs {}
 }
 
 pub inline fn Runs.has_holes(self) -> Bool { @first_run != no_run }
@@ -235,35 +228,29 @@ pub inline fn skip_run(slots: Slots, slot: Int) -> Int {
   if slot < slots.touched { slot + run_length(slots, slot) } else { slot }
 }
 
-fn is_retired(slots: Slots, slot: Int) -> Bool {
-  proved require 0 <= slot < slots.touched
-
-  slots.generation(slot) == retired_mark
-}
-
 // The length of the stretch that starts or ends at this slot, or 0 if the slot isn't retired.
 fn retired_length(slots: Slots, slot: Int) -> Slot {
   spec usable = usable_of(slots.generations)
   proved require 0 <= slot < slots.touched, usable[slot] or not slots.live[slot]
   claim result == length_at(usable, slots.notes.retired_lengths, slot)
 
-  if is_retired(slots, slot) { slots.note(slot, :retired_length) } else { 0 }
+  if slots.is_retired(slot) { slots.note(slot, :retired_length) } else { 0 }
 }
 
 // Whether a run has a hole, and so belongs in the list. A length of 0 means that there's no run.
-fn Runs.has_hole(self, slots: Slots, start: Int, length: Slot) -> Bool {
+fn run_has_hole(slots: Slots, start: Int, length: Slot) -> Bool {
   spec usable = usable_of(slots.generations)
   proved require 0 <= start <= slots.touched - length, start == 0 or usable[start - 1]
-  proved require length == 0 or usable[start] or (@is_worn and not slots.live[start])
+  proved require length == 0 or usable[start] or (slots.is_worn and not slots.live[start])
   proved require are_measured(usable, slots.notes.retired_lengths)
   claim result == has_usable(usable, start, start + length)
 
-  length > 0 and (not @is_worn or retired_length(slots, start) < length)
+  length > 0 and (not slots.is_worn or retired_length(slots, start) < length)
 }
 
 // Makes a live slot a hole or retires it, and joins it to the runs on either side.
 pub inline fn Runs.join_runs(edit self, edit slots: Slots, slot: Int, is_hole: Bool) {
-  proved require @describes(slots), is_on(slots.live, slot), is_hole or @is_worn
+  proved require @describes(slots), is_on(slots.live, slot), slots.has_valid_wear()
   claim @describes(slots) and slots.keeps_objects(old slots)
   claim slots.live == (old slots.live).with_item_at(slot, false)
   claim @order == order_after_emptying(old @order, old slots.live, slot, is_hole)
@@ -279,8 +266,8 @@ pub inline fn Runs.join_runs(edit self, edit slots: Slots, slot: Int, is_hole: B
   before = if slot > 0 { run_length(slots, slot - 1) } else { 0 }
   after = if slot + 1 < slots.touched { run_length(slots, slot + 1) } else { 0 }
   start = slot - before
-  is_hole_before = @has_hole(slots, start, before)
-  is_hole_after = @has_hole(slots, slot + 1, after)
+  is_hole_before = run_has_hole(slots, start, before)
+  is_hole_after = run_has_hole(slots, slot + 1, after)
 
   slots.set_empty(slot)
   proof chains.keep(@order, @first_run, old slots.notes, slots.notes)
@@ -297,7 +284,7 @@ pub inline fn Runs.join_runs(edit self, edit slots: Slots, slot: Int, is_hole: B
 // mustn't be written goes to this slot's own body instead, where it's ignored or overwritten.
 pub inline fn Runs.join_holes(edit self, edit slots: Slots, slot: Int) {
   require 0 < slot, slot + 1 < slots.touched
-  proved require @describes(slots), slots.live[slot], not @is_worn
+  proved require @describes(slots), slots.live[slot], not slots.generations.has(retired_mark)
   claim @describes(slots) and slots.keeps_objects(old slots)
   claim slots.live == (old slots.live).with_item_at(slot, false)
   claim @order == order_after_emptying(old @order, old slots.live, slot, true)
@@ -415,7 +402,7 @@ fn retire(edit slots: Slots, slot: Int) {
 
 // Takes a hole if there is one, and otherwise the next untouched slot.
 pub inline fn Runs.take_slot(edit self, edit slots: Slots) -> Slot {
-  proved require @describes(slots), @can_take_slot(slots)
+  proved require @describes(slots), @can_take_slot(slots), slots.has_valid_wear()
   claim @has_given_up(slots, result) and slots.keeps_objects(old slots)
   claim @order == order_after_filling(old @order, usable_of(old slots.generations), result)
   claim result == (old self).next_slot(old slots)
@@ -436,7 +423,7 @@ pub inline fn Runs.take_slot(edit self, edit slots: Slots) -> Slot {
 // Takes the last hole out of the list's first run, and returns it. Any retired slots after it
 // become a run of their own.
 inline fn Runs.take_hole(edit self, edit slots: Slots) -> Slot {
-  proved require @describes(slots), @first_run != no_run
+  proved require @describes(slots), @first_run != no_run, slots.has_valid_wear()
   claim @has_given_up(slots, result) and slots.generations[result] != retired_mark
   claim slots.keeps_objects(old slots)
   claim @order == order_after_filling(old @order, usable_of(old slots.generations), result)
@@ -452,7 +439,7 @@ inline fn Runs.take_hole(edit self, edit slots: Slots) -> Slot {
 
   if after > 0 { mark_run(edit slots, slot + 1, after) }
   if before > 0 { mark_run(edit slots, start, before) }
-  if not @has_hole(slots, start, before) { @unlink_run(edit slots, start) }
+  if not run_has_hole(slots, start, before) { @unlink_run(edit slots, start) }
   proof split(old self, old slots, start, slot, last + 1, @order, slots.notes.run_lengths)
   slot
 }
@@ -554,5 +541,5 @@ spec fn walls_for(slots: Slots, note: Note) -> [Bool] {
 }
 
 inline fn is_in_gap(slots: Slots, slot: Int, note: Note) -> Bool {
-  if note is :run_length { not slots.is_live(slot) } else { is_retired(slots, slot) }
+  if note is :run_length { not slots.is_live(slot) } else { slots.is_retired(slot) }
 }

@@ -11,10 +11,10 @@ import crc
 import ./chains { slot_at }
 import ./runs {
   Runs, all_listed, belongs_in_list, has_lengths, is_list_for, list_is_right, no_run, reaches_hole,
-  retired_mark, usable_of,
+  usable_of,
 }
 import ./slots as layout {
-  Slot, Slots, generation_size, group_count, group_size, has_none_from, mask_size,
+  Slot, Slots, generation_size, group_count, group_size, has_none_from, mask_size, retired_mark,
 }
 
 const magic: u32 = 0x454c_4f48  // "HOLE"
@@ -34,11 +34,11 @@ const start_size = 4
 const checksum_size = 4
 
 // Replaces what the buffer holds by a save.
-pub fn write(slots: Slots, runs: Runs, live_count: Slot, last_generation: u32, edit out: List<u8>) {
+pub fn write(slots: Slots, runs: Runs, live_count: Slot, edit out: List<u8>) {
   proved require runs.describes(slots), live_count == slots.live.count(is_live => is_live)
   claim terminates
   claim split(out) is some(save)
-    and save.is_of(slots, runs, last_generation)
+    and save.is_of(slots, runs)
     and save.live_count == live_count
     and has_none_from(save.masks, save.touched)
   claim has_checksum(out)
@@ -60,7 +60,7 @@ pub fn write(slots: Slots, runs: Runs, live_count: Slot, last_generation: u32, e
   pack_objects(slots, edit out)
 
   prove out[header_size..header_size + generations.size] == generations
-  seal(slots.object_size, last_generation, slots.touched, live_count, run_count, edit out)
+  seal(slots.object_size, slots.last_generation, slots.touched, live_count, run_count, edit out)
 }
 
 // Appends the start of each run in the list, in order, and returns how many there are.
@@ -91,18 +91,15 @@ fn pack_starts(runs: Runs, slots: Slots, edit out: List<u8>) -> Slot {
 }
 
 // Works out the slots' runs, and lists them in the order that `pack_starts` wrote.
-pub fn unpack_starts(starts: [u8], edit slots: Slots, is_worn: Bool) -> Runs {
+pub fn unpack_starts(starts: [u8], edit slots: Slots) -> Runs {
   spec usable = usable_of(old slots.generations)
   spec order = starts_in(starts)
-  proved require is_list_for(order, slots.live, usable)
-  proved require every slot in 0..slots.touched {
-    usable[slot] or (is_worn and not slots.live[slot])
-  }
-
+  proved require is_list_for(order, slots.live, usable), slots.has_valid_wear()
+  proved require every slot in 0..slots.touched { usable[slot] or not slots.live[slot] }
   claim never panics
-  claim result.describes(slots) and result.order == order and result.is_worn == is_worn
+  claim result.describes(slots) and result.order == order
 
-  var runs = Runs.unlisted(edit slots, is_worn)
+  var runs = Runs.unlisted(edit slots)
   for i in reverse 0..starts.size / start_size {
     invariant runs.order == order[i..] and runs.can_relink(slots)
     invariant has_lengths(slots)
@@ -223,9 +220,9 @@ pub spec fn Save.live(self) -> List<Bool> { layout.flags_in(@masks, @touched) }
 spec fn Save.usable(self) -> List<Bool> { usable_of(layout.generations_in(@generations)) }
 
 // Whether it says just what these parts of a pool do, which leaves out only their capacity.
-pub spec fn Save.is_of(self, slots: Slots, runs: Runs, last_generation: u32) -> Bool {
+pub spec fn Save.is_of(self, slots: Slots, runs: Runs) -> Bool {
   @object_size == slots.object_size
-    and @last_generation == last_generation
+    and @last_generation == slots.last_generation
     and @live() == slots.live
     and layout.generations_in(@generations) == slots.generations
     and starts_in(@starts) == runs.order

@@ -11,7 +11,7 @@ pub fn Pool.save(self, edit buffer: List<u8>) {
   claim buffer.size <= 64 + @size * @object_size() + 8 * @slots.touched
 
   proof runs.list_is_right(@runs, @slots)
-  save_format.write(@slots, @runs, @size, @last_generation, edit buffer)
+  save_format.write(@slots, @runs, @size, edit buffer)
 }
 
 // Why a restore was refused. If several apply, it's the first.
@@ -43,7 +43,7 @@ pub fn Pool.restore(edit self, bytes: [u8]) fails RestoreError {
   // It's refused for the first reason that applies, and only if one does.
   claim if save_format.read(bytes) is some(saved) {
     if saved.object_size != (old self).object_size()
-        or saved.last_generation != old @last_generation {
+        or saved.last_generation != old @slots.last_generation {
       fails :mismatched
     } else if saved.touched > (old self).capacity() {
       fails :too_small
@@ -55,35 +55,16 @@ pub fn Pool.restore(edit self, bytes: [u8]) fails RestoreError {
   }
 
   save = save_format.read(bytes) else fail :damaged
-  if save.object_size != @object_size() or save.last_generation != @last_generation {
+  if save.object_size != @object_size() or save.last_generation != @slots.last_generation {
     fail :mismatched
   }
 
   if save.touched > @capacity() { fail :too_small }
 
   @slots.replace_all(save.touched, save.generations, save.masks)
-  (retired, is_worn) = count_wear(@slots, @last_generation)
-  @runs = save_format.unpack_starts(save.starts, edit @slots, is_worn)
+  @retired = @slots.recount_wear()
+  @runs = save_format.unpack_starts(save.starts, edit @slots)
   save_format.unpack_objects(save.objects, edit @slots)
   @size = save.live_count
-  @retired = retired
   @end_walks()
-}
-
-// How many slots are retired, and whether any has reached its last generation.
-fn count_wear(slots: Slots, last_generation: Generation) -> (Size, Bool) {
-  claim result.0 == slots.generations.count(generation => generation == retired_mark)
-  claim result.1 == (slots.generations.has(retired_mark) or slots.generations.has(last_generation))
-
-  var retired = 0, on_last = 0
-  for slot in 0..slots.touched {
-    invariant on_last
-      == slots.generations[..slot].count(generation => generation == last_generation)
-
-    generation = slots.generation(slot)
-    retired += Int(generation == retired_mark)
-    on_last += Int(generation == last_generation)
-  }
-
-  (retired, retired + on_last > 0)
 }

@@ -8,6 +8,8 @@
 //
 // Beside the region is a summary of which groups have a live slot.
 
+part wear
+
 import ./summary { Summary, first_bit_from, with_bit }
 
 // The number of a slot, or a count of slots. Both are stored in 32 bits.
@@ -127,12 +129,17 @@ pub type Slots {
   // The number of slots that have been used. The rest are untouched, and may hold anything.
   pub readonly touched: Slot = 0,
 
+  // wear.stet explains these two, and has all the code that changes `is_worn`.
+  pub readonly last_generation: u32,
+  pub readonly is_worn: Bool = false,
+
   // What the region says of each touched slot, as plain lists for claims to read.
   pub readonly live: ProofOnly<List<Bool>> = proof_only([]),
   pub readonly generations: ProofOnly<List<u32>> = proof_only([]),
   pub readonly notes: ProofOnly<Notes> = proof_only(Notes {}),
 }
   where touched <= capacity,
+    last_generation > retired_mark,
     object_size <= body_size,
     notes_size <= body_size,
     masks_at == capacity * body_size,
@@ -199,8 +206,8 @@ pub fn capacity_of(size: Size, object_size: Size) -> Size {
 }
 
 // Nothing is written to the region, so a slot's bytes are arbitrary until it's first used.
-pub fn Slots.new(take region: List<u8>, object_size: Size) -> Slots {
-  require capacity_of(region.size, object_size) <= max_slots
+pub fn Slots.new(take region: List<u8>, object_size: Size, last_generation: u32) -> Slots {
+  require capacity_of(region.size, object_size) <= max_slots, last_generation > retired_mark
 
   // Callers have been told that a body and 8 bytes make a slot. That's enough for any number of
   // slots but one, which is half a mask short.
@@ -212,7 +219,16 @@ pub fn Slots.new(take region: List<u8>, object_size: Size) -> Slots {
   masks_at = capacity * body_size
   generations_at = masks_at + group_count(capacity) * mask_size
   live_groups = Summary(group_count(capacity))
-  Slots { region: bytes, object_size, capacity, body_size, masks_at, generations_at, live_groups }
+  Slots {
+    region: bytes,
+    object_size,
+    capacity,
+    body_size,
+    masks_at,
+    generations_at,
+    live_groups,
+    last_generation,
+  }
 }
 
 pub fn Slots.object(self, slot: Int) -> edit [u8] {
@@ -294,11 +310,13 @@ pub inline fn Slots.start_object(edit self, slot: Slot) -> u32 {
   claim @generations == (old @generations).with_item_at(slot, result)
   claim @live == (old @live).with_item_at(slot, true) and @keeps_objects(old self)
   claim every byte in @bytes_of(slot) { byte == 0 }
+  claim @is_worn == (old @is_worn or result == @last_generation)
 
   generation = @generation(slot) + 1
   @set_generation(slot, generation)
   @set_live(slot)
   @clear(slot)
+  @record_wear(generation)
   generation
 }
 

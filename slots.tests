@@ -15,17 +15,17 @@ test "a region holds as many whole slots as fit" (size: u16, object_size: u8) {
 
 test "a region has a slot for each body and 8 bytes, as it always had" {
   for size in 0..300 {
-    expect Slots(List.filled(size, u8(0)), 24).capacity >= size / 32
+    expect Slots(List.filled(size, u8(0)), 24, 1).capacity >= size / 32
   }
 
-  expect Slots(List.filled(31, u8(0)), 24).capacity == 0
-  expect Slots(List.filled(91, u8(0)), 24).capacity == 2
-  expect Slots(List.filled(92, u8(0)), 24).capacity == 3
+  expect Slots(List.filled(31, u8(0)), 24, 1).capacity == 0
+  expect Slots(List.filled(91, u8(0)), 24, 1).capacity == 2
+  expect Slots(List.filled(92, u8(0)), 24, 1).capacity == 3
 }
 
 // Slots that are all live, in a region of junk.
 fn live_slots(count: Size, object_size: Size) -> Slots {
-  var slots = Slots(List.filled(region_size(count, object_size), u8(0xee)), object_size)
+  var slots = Slots(List.filled(region_size(count, object_size), u8(0xee)), object_size, 1)
   for _ in 0..count {
     slot = slots.touch()
     slots.set_live(slot)

@@ -54,7 +54,7 @@ pub spec fn Pool.finds_the_same(self, handle: Handle, before: Pool) -> Bool {
 pub spec fn Pool.has_destroyed(self, handle: Handle) -> Bool {
   @is_stale(handle)
     and @state_of(handle.slot)
-      == if handle.generation == @last_generation { State.retired } else { State.hole }
+      == if handle.generation == @slots.last_generation { State.retired } else { State.hole }
 }
 
 // Whether a slot is live in both, and has the same bytes.
@@ -84,13 +84,11 @@ pub spec fn Pool.times_reset(self) -> Int { @epoch }
 pub spec fn Pool.was_restored_since(self, before: Pool) -> Bool { @epoch > before.epoch }
 
 // Whether a save has this pool's slots, objects and order of holes.
-internal spec fn Pool.matches(self, save: Save) -> Bool {
-  save.is_of(@slots, @runs, @last_generation)
-}
+internal spec fn Pool.matches(self, save: Save) -> Bool { save.is_of(@slots, @runs) }
 
 // Whether two pools have the same slots and the same order of holes, whatever their capacities.
 pub spec fn Pool.has_same_slots(self, other: Pool) -> Bool {
-  @last_generation == other.last_generation
+  @slots.last_generation == other.slots.last_generation
     and @object_size() == other.object_size()
     and @slots.live == other.slots.live
     and @slots.generations == other.slots.generations
@@ -104,7 +102,7 @@ pub spec fn Pool.is_like(self, other: Pool) -> Bool {
 
 // Whether this pool is of the other's kind, and has room for its touched slots.
 pub spec fn Pool.can_hold(self, other: Pool) -> Bool {
-  @last_generation == other.last_generation
+  @slots.last_generation == other.slots.last_generation
     and @object_size() == other.object_size()
     and other.slots.touched <= @capacity()
 }

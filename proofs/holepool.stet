@@ -23,7 +23,7 @@ spec fn Pool.has_only_lost(self, slot: Int, before: Pool) -> Bool {
     and @slots.live == before.slots.live.with_item_at(slot, false)
     and @slots.keeps_objects(before.slots)
     and @slots.generations
-      == if generations[slot] < @last_generation {
+      == if generations[slot] < @slots.last_generation {
         generations
       } else {
         generations.with_item_at(slot, retired_mark)
@@ -70,7 +70,8 @@ proof fn highest_bit(mask: u64) {
 spec fn Pool.has_only_shrunk(self, before: Pool) -> Bool {
   (now, was) = (@slots, before.slots)
   now.touched == was.touched and every slot in 0..now.touched {
-    is_retired = was.live[slot] and not now.live[slot] and was.generations[slot] == @last_generation
+    is_retired =
+      was.live[slot] and not now.live[slot] and was.generations[slot] == @slots.last_generation
     (was.live[slot] or not now.live[slot])
       and now.generations[slot] == if is_retired { retired_mark } else { was.generations[slot] }
   }
@@ -95,7 +96,7 @@ internal proof fn has_one_save(pool: Pool, a: [u8], b: [u8]) {
   require save_format.read(b) is some(save) and pool.matches(save)
   claim a == b
 
-  save_format.is_canonical(a, b, pool.slots, pool.runs, pool.last_generation)
+  save_format.is_canonical(a, b, pool.slots, pool.runs)
 }
 
 // Whether the slots and the order of holes are just what a create leaves.
@@ -112,7 +113,7 @@ spec fn Pool.is_after_destroy(self, slot: Int, before: Pool) -> Bool {
   opaque
 
   if not @has_only_lost(slot, before) { return false }
-  is_hole = before.slots.generations[slot] < @last_generation
+  is_hole = before.slots.generations[slot] < @slots.last_generation
   @runs.order == runs.order_after_emptying(before.runs.order, before.slots.live, slot, is_hole)
 }
 

@@ -44,7 +44,7 @@ proof fn look_around(runs: Runs, slots: Slots, slot: Int) {
   claim runs.can_relink(slots) and not runs.order.has(slot)
   claim runs.order.has(start) == has_usable(usable, start, slot)
   claim (slot + 1 < end and runs.order.has(slot + 1)) == has_usable(usable, slot + 1, end)
-  claim runs.is_worn
+  claim slots.generations.has(retired_mark)
     or (has_usable(usable, start, slot) == (start < slot)
       and has_usable(usable, slot + 1, end) == (slot + 1 < end))
 
@@ -148,7 +148,7 @@ pub proof fn all_listed(runs: Runs, slots: Slots) {
   spec usable = usable_of(slots.generations)
 
   require has_lengths(slots), runs.can_relink(slots), is_list_for(runs.order, slots.live, usable)
-  require every slot in 0..slots.touched { usable[slot] or (runs.is_worn and not slots.live[slot]) }
+  require every slot in 0..slots.touched { usable[slot] or not slots.live[slot] }
 
   claim runs.describes(slots)
 

@@ -77,9 +77,9 @@ proof fn same_headers(a: [u8], b: [u8]) {
 }
 
 // A pool has only one save.
-pub proof fn is_canonical(a: [u8], b: [u8], slots: Slots, runs: Runs, last_generation: u32) {
-  require read(a) is some(save) and save.is_of(slots, runs, last_generation)
-  require read(b) is some(save) and save.is_of(slots, runs, last_generation)
+pub proof fn is_canonical(a: [u8], b: [u8], slots: Slots, runs: Runs) {
+  require read(a) is some(save) and save.is_of(slots, runs)
+  require read(b) is some(save) and save.is_of(slots, runs)
   claim a == b
 
   if split(a) is some(x) and split(b) is some(y) {
