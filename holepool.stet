@@ -51,8 +51,8 @@ pub type Pool {
   // The number of slots that have used up their generations, and will stay empty.
   pub readonly retired: Size = 0,
 
-  // How often this pool has been restored or cleared, which ends its walks. It isn't saved.
-  epoch: Int = 0,
+  // How often this pool has been *reset*, which means cleared or restored. It isn't saved.
+  times_reset: Int = 0,
 }
   // A stale handle stays stale, and a retired slot stays retired, until a restore.
   claim every pub method except [get, restore] { @has_revived_nothing(old self) }
@@ -154,7 +154,7 @@ pub fn Pool.create(edit self) -> Handle fails Full {
   claim if succeeds { @is_after_create(result, old self) }
 
   proof count_states(self)
-  if not @runs.has_holes() and @slots.touched == @slots.capacity { fail Full {} }
+  if not @runs.has_any_hole() and @slots.touched == @slots.capacity { fail Full {} }
   handle = @occupy()
   proof gained(self, handle, old self)
   handle
@@ -188,7 +188,8 @@ pub fn Pool.clear(edit self) {
   claim before out_of_restores() { (old self).times_reset() == (1 << 63) - 1 }
   claim terminates
   claim @capacity() == (old self).capacity() and @object_size() == (old self).object_size()
-  claim @slots.last_generation == old @slots.last_generation and @epoch == old @epoch + 1
+  claim @slots.last_generation == old @slots.last_generation
+    and @times_reset == old @times_reset + 1
   claim @size == 0 and every handle: Handle { not @has(handle) }
   claim every handle: Handle {
     if (old self).has(handle) { @has_destroyed(handle) }
@@ -230,7 +231,7 @@ inline fn Pool.handle_at(self, slot: Int) -> Handle {
 inline fn Pool.occupy(edit self) -> Handle {
   proved require @runs.can_take_slot(@slots)
   claim @has_only_gained(result, old self) and @is_after_create(result, old self)
-  claim (result.slot < old @slots.touched) == (old @runs).has_holes()
+  claim (result.slot < old @slots.touched) == (old @runs).has_any_hole()
 
   slot = @runs.take_slot(edit @slots)
   spec taken = @slots

@@ -385,7 +385,7 @@ test "a walk doesn't look inside a long run, even if the object before it was de
   expect live_slots(pool).size == pool.size
 }
 
-// A step once made 512 jumps here, each to a new page, and took 20 microseconds.
+// Each jump here is to a new page, so a whole batch of 512 would take about 20 microseconds.
 test "a step makes only a few jumps in a nearly empty pool" {
   var pool = full_pool(30_000).0
   pool.retain((handle, edit _) => handle.slot % 300 == 0)
@@ -411,7 +411,7 @@ fn panics_after(earlier: Int, is_clear: Bool) -> Bool {
   tasks.isolated(() => {
     var pool = full_pool(2).0, save = List<u8>()
     pool.save(edit save)
-    pool.epoch = earlier
+    pool.times_reset = earlier
     expect pool.restore([]) fails :damaged
     if is_clear { pool.clear() } else { pool.restore(save) }
     false

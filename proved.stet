@@ -240,7 +240,7 @@ pub fn restore_changed(saved: Pool, edit buffer: List<u8>, edit pool: Pool, at: 
 fn play_levels(edit pool: Pool, levels: [List<Change>]) {
   claim never panics except [holepool.out_of_restores]
   claim pool.has_revived_nothing(old pool)
-  claim pool.is_later_than(old pool) or pool.was_restored_since(old pool)
+  claim pool.is_later_than(old pool) or pool.times_reset() > (old pool).times_reset()
 
   for level, changes in levels {
     if level > 0 { pool.clear() }
@@ -275,7 +275,7 @@ pub data Round { bytes: List<u8>, levels: List<List<Change>> }
 
 fn restore_all(edit pool: Pool, rounds: [Round]) {
   claim never panics except [holepool.out_of_restores]
-  claim pool.is_later_than(old pool) or pool.was_restored_since(old pool)
+  claim pool.is_later_than(old pool) or pool.times_reset() > (old pool).times_reset()
 
   for round in rounds {
     pool.restore(round.bytes) catch _ {}

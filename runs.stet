@@ -209,7 +209,7 @@ pub inline fn Runs.unlisted(edit slots: Slots) -> Runs {
   Runs {}
 }
 
-pub inline fn Runs.has_holes(self) -> Bool { @first_run != no_run }
+pub inline fn Runs.has_any_hole(self) -> Bool { @first_run != no_run }
 
 // The length of the run that starts or ends at this slot, or 0 if the slot is live.
 pub inline fn run_length(slots: Slots, slot: Int) -> Slot {
@@ -406,7 +406,7 @@ pub inline fn Runs.take_slot(edit self, edit slots: Slots) -> Slot {
   claim @has_given_up(slots, result) and slots.keeps_objects(old slots)
   claim @order == order_after_filling(old @order, usable_of(old slots.generations), result)
   claim result == (old self).next_slot(old slots)
-  claim if (old self).has_holes() {
+  claim if (old self).has_any_hole() {
     slots.live == old slots.live
       and slots.generations == old slots.generations
       and slots.generations[result] != retired_mark
@@ -416,7 +416,7 @@ pub inline fn Runs.take_slot(edit self, edit slots: Slots) -> Slot {
       and slots.generations == old slots.generations + [u32(0)]
   }
 
-  if @has_holes() { return @take_hole(edit slots) }
+  if @has_any_hole() { return @take_hole(edit slots) }
   @take_untouched(edit slots)
 }
 

@@ -38,7 +38,7 @@ pub fn Pool.restore(edit self, bytes: [u8]) fails RestoreError {
   claim @capacity() == (old self).capacity() and @object_size() == (old self).object_size()
   claim if fails { identical(self, old self) }
   claim if succeeds { save_format.read(bytes) is some(saved) and @matches(saved) }
-  claim if succeeds { @epoch == old @epoch + 1 }
+  claim if succeeds { @times_reset == old @times_reset + 1 }
 
   // It's refused for the first reason that applies, and only if one does.
   claim if save_format.read(bytes) is some(saved) {

@@ -209,8 +209,8 @@ pub fn capacity_of(size: Size, object_size: Size) -> Size {
 pub fn Slots.new(take region: List<u8>, object_size: Size, last_generation: u32) -> Slots {
   require capacity_of(region.size, object_size) <= max_slots, last_generation > retired_mark
 
-  // Callers have been told that a body and 8 bytes make a slot. That's enough for any number of
-  // slots but one, which is half a mask short.
+  // A region has at least one slot for each body and 8 bytes. That's enough room for any number of
+  // slots but one, which is half a mask short, so such a region is grown.
   var bytes = region
   body_size = body_size_for(object_size)
   if bytes.size >= body_size + 8 { bytes.grow_to(region_size(1, object_size), 0) }
@@ -315,13 +315,13 @@ pub inline fn Slots.start_object(edit self, slot: Slot) -> u32 {
   generation = @generation(slot) + 1
   @set_generation(slot, generation)
   @set_live(slot)
-  @clear(slot)
+  @zero_body(slot)
   @record_wear(generation)
   generation
 }
 
-// Zeroes a body. A small one takes a few overlapping stores, which cost less than a call to fill.
-inline fn Slots.clear(edit self, slot: Int) {
+// A small body takes a few overlapping stores, which cost less than a call to fill.
+inline fn Slots.zero_body(edit self, slot: Int) {
   proved require is_on(@live, slot)
   claim every byte in @bytes_of(slot) { byte == 0 }
   claim every other in 0..@touched {

@@ -13,7 +13,7 @@ test "a region holds as many whole slots as fit" (size: u16, object_size: u8) {
   expect region_size(capacity, object_size) <= size < region_size(capacity + 1, object_size)
 }
 
-test "a region has a slot for each body and 8 bytes, as it always had" {
+test "a region has a slot for each body and 8 bytes" {
   for size in 0..300 {
     expect Slots(List.filled(size, u8(0)), 24, 1).capacity >= size / 32
   }
@@ -56,10 +56,10 @@ test "no part of a slot overlaps another, or another slot" {
   }
 }
 
-test "clearing a slot zeroes its object, and leaves its neighbors alone" {
+test "zeroing a body zeroes its object, and leaves its neighbors alone" {
   for object_size in 0..=80 {
     var slots = live_slots(3, object_size)
-    slots.clear(1)
+    slots.zero_body(1)
     expect slots.object(1) == List.filled(object_size, u8(0))
     for slot in [0, 2] {
       expect slots.object(slot) == List.filled(object_size, u8(0xee))

@@ -26,7 +26,7 @@ pub spec fn Pool.is_stale(self, handle: Handle) -> Bool {
 
 // Whether time has only gone forward, with no restore or clear to end the walks.
 pub spec fn Pool.is_later_than(self, before: Pool) -> Bool {
-  before.epoch == @epoch and @has_revived_nothing(before)
+  before.times_reset == @times_reset and @has_revived_nothing(before)
 }
 
 // Whether a live handle is live or stale, a stale one is still stale, and a retired slot is still
@@ -74,14 +74,11 @@ pub spec fn Cursor.slots_left(self) -> Int { @end - @upcoming }
 
 // Whether `next` carries on with this cursor's walk.
 pub spec fn Pool.suits(self, cursor: Cursor) -> Bool {
-  cursor.epoch == @epoch and cursor.end <= @slots.touched
+  cursor.times_reset == @times_reset and cursor.end <= @slots.touched
 }
 
 // How many clears and restores the pool has had in all. A refused restore doesn't count.
-pub spec fn Pool.times_reset(self) -> Int { @epoch }
-
-// Whether the earlier pool's walks have been ended. A clear counts as a restore here.
-pub spec fn Pool.was_restored_since(self, before: Pool) -> Bool { @epoch > before.epoch }
+pub spec fn Pool.times_reset(self) -> Int { @times_reset }
 
 // Whether a save has this pool's slots, objects and order of holes.
 internal spec fn Pool.matches(self, save: Save) -> Bool { save.is_of(@slots, @runs) }

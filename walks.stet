@@ -240,8 +240,8 @@ pub type Cursor {
   // Where untouched space began when the walk did, so that a walk doesn't chase its own creations.
   end: Slot,
 
-  // The pool's epoch when the walk began. In any other, the walk has ended.
-  epoch: Int,
+  // How often the pool had been reset when the walk began. One more reset ends the walk.
+  times_reset: Int,
 
   // The slots to look at next are those in batch[at..count]. They were live when they were listed.
   at: Count = 0,
@@ -261,7 +261,7 @@ pub inline fn Pool.cursor(self) -> Cursor {
   }
 
   // The first batch has one slot, so that a caller who only wants that one doesn't pay for more.
-  var cursor = Cursor { end: @slots.touched, epoch: @epoch, batch: empty_batch() }
+  var cursor = Cursor { end: @slots.touched, times_reset: @times_reset, batch: empty_batch() }
   first = skip_run(@slots, 0)
   if first < @slots.touched {
     cursor.batch[0] = u32(first)
@@ -278,7 +278,7 @@ pub inline fn Pool.cursor(self) -> Cursor {
 // This takes constant time, whatever was destroyed since the last step. It panics if the cursor
 // came from a pool that had touched more slots than this one has.
 pub inline fn Pool.next(self, edit cursor: Cursor) -> Handle? {
-  require cursor.epoch != @epoch or cursor.end <= @slots.touched
+  require cursor.times_reset != @times_reset or cursor.end <= @slots.touched
   claim never allocates
   claim never panics
   claim terminates
@@ -290,13 +290,13 @@ pub inline fn Pool.next(self, edit cursor: Cursor) -> Handle? {
     cursor.upcoming == cursor.end
   }
 
-  claim cursor.end == old cursor.end and cursor.epoch == old cursor.epoch
+  claim cursor.end == old cursor.end and cursor.times_reset == old cursor.times_reset
 
   // It lists at most one batch, whatever was destroyed.
   claim Pool.gather.calls.size <= 1
 
-  // A new epoch ends the walk. Otherwise it passes over no object that it had still to reach.
-  claim if old cursor.epoch != @epoch { result is none }
+  // A reset ends the walk. Otherwise it passes over no object that it had still to reach.
+  claim if old cursor.times_reset != @times_reset { result is none }
   claim every owed: Handle {
     if @suits(old cursor) and @has(owed) and (old cursor).will_reach(owed.slot) {
       result == owed or cursor.will_reach(owed.slot)
@@ -304,7 +304,7 @@ pub inline fn Pool.next(self, edit cursor: Cursor) -> Handle? {
   }
 
   // This leaves the walk nothing to look at. Returning from here slowed the caller's loop.
-  if cursor.epoch != @epoch { (cursor.upcoming, cursor.count) = (cursor.end, 0) }
+  if cursor.times_reset != @times_reset { (cursor.upcoming, cursor.count) = (cursor.end, 0) }
 
   loop {
     decreases (Int(not @is_ready(cursor)), max(cursor.count - cursor.at, 0))
@@ -336,7 +336,9 @@ pub inline fn Pool.next(self, edit cursor: Cursor) -> Handle? {
 }
 
 // Ends every walk that has begun, for good.
-fn Pool.end_walks(edit self) { @epoch = @epoch.checked_add(1) else out_of_restores() }
+fn Pool.end_walks(edit self) {
+  @times_reset = @times_reset.checked_add(1) else out_of_restores()
+}
 
 // At one restore or clear each nanosecond, this is 292 years away. It's public so that a caller's
 // `claim never panics except […]` can name it.
@@ -363,7 +365,10 @@ fn Pool.gather(self, from: Slot, end: Slot, edit batch: Batch) -> Count {
   require from >= end or end <= @slots.touched
   claim @is_next_batch(batch, result, from, end)
 
-  // However large the pool is, it makes only so many jumps, and lists only so many masks.
+  // However large the pool is, it makes only so many jumps, and lists only so many masks. That's a
+  // jump to the first slot and then `batch_jumps` more, or else the 1,024 masks of `batch_reach`,
+  // and one more if it starts inside a group. README.md promises these numbers, so they're written
+  // out, and raising either constant fails the proof.
   claim skip_run.calls.size <= 33
   claim Summary.first_from.calls.size <= 1
   claim batches.list_live.calls.size <= 1

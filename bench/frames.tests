@@ -1,7 +1,7 @@
 import system { FakeLog, FakeStdout }
 
-// These are the answers that the pool gave before it was tuned.
-test "a small game ends as it always has" {
+// A change that only makes the pool faster has to leave these answers as they are.
+test "a small game ends with these counts and this checksum" {
   var stdout = FakeStdout.new()
   with Console = edit stdout, Log = FakeLog.new() { play(10_000, 600, 32) }
   expect stdout.out.utf8_lossy().lines() == [

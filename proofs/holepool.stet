@@ -11,9 +11,9 @@ proof fn count_states(pool: Pool) {
 
   claim pool.size + pool.retired <= slots.touched
   claim (pool.size + pool.retired == slots.touched) == has_no_hole
-  claim pool.runs.has_holes() or has_no_hole
+  claim pool.runs.has_any_hole() or has_no_hole
 
-  if not pool.runs.has_holes() { runs.finds_every_hole(pool.runs, pool.slots) }
+  if not pool.runs.has_any_hole() { runs.finds_every_hole(pool.runs, pool.slots) }
 }
 
 // Whether a slot has been emptied, and retired if it was worn out, and the others are as they were.
@@ -53,7 +53,7 @@ spec fn Pool.has_only_gained(self, handle: Handle, before: Pool) -> Bool {
 }
 
 proof fn gained(pool: Pool, handle: Handle, before: Pool) {
-  require pool.has_only_gained(handle, before), pool.epoch == before.epoch
+  require pool.has_only_gained(handle, before), pool.times_reset == before.times_reset
   claim every other: Handle { other == handle or pool.finds_the_same(other, before) }
   claim pool.is_later_than(before)
 }

@@ -4,7 +4,7 @@ part of runs
 
 // The list is only empty if there's no hole.
 pub proof fn finds_every_hole(runs: Runs, slots: Slots) {
-  require runs.describes(slots), not runs.has_holes()
+  require runs.describes(slots), not runs.has_any_hole()
   claim every slot in 0..slots.touched {
     slots.live[slot] or slots.generations[slot] == retired_mark
   } by {
@@ -82,7 +82,7 @@ proof fn find_last_hole(runs: Runs, slots: Slots) {
   spec end = start + length_at(slots.live, slots.notes.run_lengths, start)
   spec hole = end - 1 - length_at(usable, slots.notes.retired_lengths, end - 1)
 
-  require runs.describes(slots), runs.has_holes()
+  require runs.describes(slots), runs.has_any_hole()
 
   claim runs.can_relink(slots) and runs.order.has(start) and is_gap(slots.live, start, end)
   claim start <= hole and is_on(usable, hole) and not has_usable(usable, hole + 1, end)
@@ -197,7 +197,7 @@ proof fn foresee_order(runs: Runs, slots: Slots, slot: Int, is_hole: Bool) {
 proof fn foresee_slot(runs: Runs, slots: Slots, hole: Int, end: Int) {
   spec usable = usable_of(slots.generations)
 
-  require runs.describes(slots), runs.has_holes(), is_gap(slots.live, runs.first_run, end)
+  require runs.describes(slots), runs.has_any_hole(), is_gap(slots.live, runs.first_run, end)
   require runs.first_run <= hole < end, usable[hole], not has_usable(usable, hole + 1, end)
 
   claim runs.order.size > 0 and runs.order[0] == runs.first_run and runs.next_slot(slots) == hole

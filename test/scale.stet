@@ -91,8 +91,8 @@ fn hop_from_destroyed_object() {
   })
 }
 
-// The current object and all but the last are destroyed between two steps. In rising order, that
-// once cost the step a hop for each group.
+// The current object and all but the last are destroyed between two steps. A step that followed
+// their old lengths would need a hop for each group, if they were destroyed in rising order.
 fn step_after_massacre(is_rising: Bool) {
   (filled, handles) = full_pool()
   var pool = filled, waiting = pool.cursor()
@@ -135,7 +135,8 @@ fn restore_every_slot(gap: Int) {
   })
 }
 
-// Each level uses ten slots of a large pool. The ticket allows this 10 s, and it takes about 10 ms.
+// Each level uses ten slots of a large pool. This takes about 10 ms, so a limit of 10 s is only
+// reached if a clear takes time for the capacity.
 fn clear_few_slots() {
   start = Clock.monotonic()
   var pool = Pool.with_capacity(10_000_000, 4)
