@@ -4,79 +4,115 @@
 import ./holepool { Cursor, Handle, Pool, RestoreError }
 import ./save_format
 
-// Each way in which a caller can change a pool, apart from restoring or clearing it.
-pub type Change =
+// Each way in which a caller can change a pool. A run of calls is a list of these.
+pub type Call =
   | create
   | destroy(Handle)
   | write(Handle, Size, u8)
   | destroy_by_retain(List<Handle>)
+  | clear
+  | restore(List<u8>)
 
-spec fn is_aimed_at(change: Change, handle: Handle) -> Bool {
-  match change {
+spec fn is_aimed_at(call: Call, handle: Handle) -> Bool {
+  match call {
     :create => false
     :destroy(target) | :write(target, _, _) => target == handle
-    :destroy_by_retain(_) => true
+    :destroy_by_retain(_) | :clear | :restore(_) => true
   }
 }
 
-fn apply(edit pool: Pool, change: Change) {
-  claim pool.is_later_than(old pool)
+spec fn has_restore(calls: [Call]) -> Bool {
+  any call in calls { call is :restore(_) }
+}
+
+spec fn has_reset(calls: [Call]) -> Bool {
+  any call in calls { call is :clear | :restore(_) }
+}
+
+// Makes one call. It only fails if that's a restore, and is refused.
+fn make(edit pool: Pool, call: Call) fails RestoreError {
+  spec is_reset = call is :clear | :restore(_)
+  claim never panics except [holepool.out_of_restores]
+  claim before holepool.out_of_restores() { is_reset and (old pool).times_reset() == (1 << 63) - 1 }
+  claim pool.times_reset() == (old pool).times_reset() + Int(is_reset and succeeds)
+  claim call is :restore(_) or (succeeds and pool.has_revived_nothing(old pool))
   claim every handle: Handle {
-    if (old pool).has(handle) and not is_aimed_at(change, handle) {
+    if (old pool).has(handle) and not is_aimed_at(call, handle) {
       pool.finds_the_same(handle, old pool)
     }
   }
 
-  match change {
+  match call {
     :create => _ = pool.create() catch _ { return }
     :destroy(handle) => _ = pool.destroy(handle)
     :write(handle, at, byte) => if edit pool.get(handle) is some(bytes) and at < bytes.size {
       bytes[at] = byte
     }
     :destroy_by_retain(doomed) => pool.retain((handle, edit _) => not doomed.has(handle))
+    :clear => pool.clear()
+    :restore(bytes) => pool.restore(bytes)
   }
 }
 
-fn apply_all(edit pool: Pool, changes: [Change]) {
-  claim pool.is_later_than(old pool)
+// Makes a run of calls, and carries on past any restore that's refused.
+fn play(edit pool: Pool, calls: [Call]) {
+  claim never panics except [holepool.out_of_restores]
+  claim before holepool.out_of_restores() { has_reset(calls) }
+  claim pool.times_reset() >= (old pool).times_reset()
+  claim has_reset(calls) or pool.times_reset() == (old pool).times_reset()
+  claim has_restore(calls) or pool.has_revived_nothing(old pool)
 
-  for change in changes { apply(edit pool, change) }
+  for call in calls {
+    make(edit pool, call) catch _ {}
+  }
 }
 
-// Once a live handle has come to be refused, by whatever means, it's refused for ever.
-pub fn stays_refused(edit pool: Pool, handle: Handle, first: [Change], later: [Change]) -> Bool {
-  claim result
+// Destroying an object or clearing the pool refuses its handle. Once a handle has come to be
+// refused, by those or any other call, it's refused for ever. Only a restore can undo that.
+pub fn stays_refused(
+  edit pool: Pool,
+  handle: Handle,
+  earlier: [Call],
+  call: Call,
+  later: [Call],
+) -> Bool {
+  proved require pool.has(handle) or pool.is_stale(handle)
+  proved require not has_restore(earlier), call is not :restore(_), not has_restore(later)
+  claim succeeds and result
 
-  if not pool.has(handle) { return true }
-  apply_all(edit pool, first)
-  if pool.has(handle) { return true }
-  apply_all(edit pool, later)
+  play(edit pool, earlier)
+  make(edit pool, call)
+  if pool.has(handle) { return call != :destroy(handle) and call != :clear }
+  play(edit pool, later)
   not pool.has(handle) and pool.get(handle) is none and not pool.destroy(handle)
 }
 
-// No handle is given out twice.
-pub fn gives_new_handles(edit pool: Pool, between: [Change]) -> Bool {
+// A handle that has been given out is never given out again. Only a restore can undo that.
+pub fn gives_new_handles(edit pool: Pool, given: Handle, calls: [Call]) -> Bool {
+  proved require pool.has(given) or pool.is_stale(given), not has_restore(calls)
   claim if succeeds { result }
 
-  first = pool.create()
-  apply_all(edit pool, between)
-  pool.create() != first
+  play(edit pool, calls)
+  pool.create() != given
 }
 
 // An object keeps its bytes, whatever is created, destroyed or written around it.
-pub fn leaves_alone(edit pool: Pool, changes: [Change]) {
+pub fn leaves_alone(edit pool: Pool, calls: [Call]) {
   claim every handle: Handle {
-    if (old pool).has(handle) and not any change in changes { is_aimed_at(change, handle) } {
+    if (old pool).has(handle) and not any call in calls { is_aimed_at(call, handle) } {
       pool.finds_the_same(handle, old pool)
     }
   }
 
-  for change in changes { apply(edit pool, change) }
+  for call in calls {
+    make(edit pool, call) catch _ {}
+  }
 }
 
-// Counts a cursor's visits to one object, with any changes before each step. The walk ends, and
-// visits a survivor exactly once, and any other object at most once.
-pub fn count_visits(edit pool: Pool, handle: Handle, between: [List<Change>]) -> Int {
+// Counts a cursor's visits to one object, with any calls but resets before each step. The walk
+// ends, and visits a survivor exactly once, and any other object at most once.
+pub fn count_visits(edit pool: Pool, handle: Handle, between: [List<Call>]) -> Int {
+  proved require every calls in between { not has_reset(calls) }
   claim terminates
   claim never panics
   claim result <= 1
@@ -86,13 +122,14 @@ pub fn count_visits(edit pool: Pool, handle: Handle, between: [List<Change>]) ->
   loop {
     decreases max(cursor.slots_left(), 0)
     invariant pool.is_later_than(old pool) and pool.suits(cursor)
+    invariant every calls in rest { not has_reset(calls) }
     invariant visits == 0 or (visits == 1 and cursor.has_passed(handle.slot))
     invariant if (old pool).has(handle) and pool.has(handle) {
       visits == 1 or cursor.will_reach(handle.slot)
     }
 
     if not rest.is_empty() {
-      apply_all(edit pool, rest[0])
+      play(edit pool, rest[0])
       rest = rest[1..]
     }
 
@@ -102,12 +139,52 @@ pub fn count_visits(edit pool: Pool, handle: Handle, between: [List<Change>]) ->
 }
 
 // A walk that has ended stays ended.
-pub fn stays_ended(edit pool: Pool, edit cursor: Cursor, changes: [Change]) -> Bool {
+pub fn stays_ended(edit pool: Pool, edit cursor: Cursor, calls: [Call]) -> Bool {
   claim result
 
   if pool.next(edit cursor) is not none { return true }
-  apply_all(edit pool, changes)
+  play(edit pool, calls)
   pool.next(edit cursor) is none
+}
+
+// A clear, or a restore that's accepted, ends a walk for good, whatever comes before and after it.
+pub fn ends_for_good(
+  edit pool: Pool,
+  edit cursor: Cursor,
+  earlier: [Call],
+  reset: Call,
+  later: [Call],
+) -> Bool fails RestoreError {
+  proved require pool.suits(cursor), reset is :clear | :restore(_)
+  claim never panics except [holepool.out_of_restores]
+  claim if succeeds { result } else { reset is :restore(_) }
+
+  play(edit pool, earlier)
+  make(edit pool, reset)
+  play(edit pool, later)
+  pool.next(edit cursor) is none and pool.next(edit cursor) is none
+}
+
+// A new pool can be cleared or restored 2^63 - 1 times. No list is that long, so the run repeats.
+pub fn resets_without_panic(edit pool: Pool, calls: [Call]) {
+  proved require pool.times_reset() == 0
+  claim never panics
+
+  var resets = 0
+  loop {
+    invariant 0 <= resets and pool.times_reset() <= resets
+
+    for call in calls {
+      invariant 0 <= resets and pool.times_reset() <= resets
+
+      if call is :clear | :restore(_) {
+        if resets == Int.max_value() { return }
+        resets += 1
+      }
+
+      make(edit pool, call) catch _ {}
+    }
+  }
 }
 
 // A function that takes a closure is proved for those that the package gives it. These two give
@@ -177,8 +254,9 @@ pub fn write_in_both(edit a: Pool, edit b: Pool, handle: Handle, at: Size, byte:
   if edit b.get(handle) is some(bytes) and at < bytes.size { bytes[at] = byte }
 }
 
-// What was stale or retired at the save stays so, whatever is done after the restore.
-pub fn revives_nothing(saved: Pool, edit pool: Pool, later: [List<Change>]) fails RestoreError {
+// What was stale or retired at the save stays so, until the next restore.
+pub fn revives_nothing(saved: Pool, edit pool: Pool, later: [Call]) fails RestoreError {
+  proved require not has_restore(later)
   claim every handle: Handle {
     if succeeds and saved.is_stale(handle) { not pool.has(handle) }
   }
@@ -189,7 +267,7 @@ pub fn revives_nothing(saved: Pool, edit pool: Pool, later: [List<Change>]) fail
 
   var buffer = List<u8>()
   restores_exactly(saved, edit pool, edit buffer)
-  play_levels(edit pool, later)
+  play(edit pool, later)
 }
 
 // Whatever bytes a pool accepts, saving it at once gives them back.
@@ -209,6 +287,16 @@ pub fn save_both(a: Pool, b: Pool, edit of_a: List<u8>, edit of_b: List<u8>) {
   a.save(edit of_a)
   b.save(edit of_b)
   proof holepool.has_one_save(a, of_a, of_b)
+}
+
+// Pools that differ only in their objects' bytes have the same save once they're cleared.
+pub fn clear_both(edit a: Pool, edit b: Pool, edit of_a: List<u8>, edit of_b: List<u8>) {
+  proved require a.has_same_slots(b)
+  claim a.is_like(b) and of_a == of_b
+
+  a.clear()
+  b.clear()
+  save_both(a, b, edit of_a, edit of_b)
 }
 
 // A save that's cut short or lengthened is refused as damaged.
@@ -234,107 +322,4 @@ pub fn restore_changed(saved: Pool, edit buffer: List<u8>, edit pool: Pool, at: 
   changed[at] = byte
   proof save_format.shows_change(buffer, at, byte)
   pool.restore(changed)
-}
-
-// Makes each level's changes, with a clear between one level and the next.
-fn play_levels(edit pool: Pool, levels: [List<Change>]) {
-  claim never panics except [holepool.out_of_restores]
-  claim pool.has_revived_nothing(old pool)
-  claim pool.is_later_than(old pool) or pool.times_reset() > (old pool).times_reset()
-
-  for level, changes in levels {
-    if level > 0 { pool.clear() }
-    apply_all(edit pool, changes)
-  }
-}
-
-// A handle from one level finds nothing in a later one, and isn't given out again.
-pub fn stays_cleared(edit pool: Pool, handle: Handle, later: [List<Change>]) -> Bool {
-  proved require pool.has(handle) or pool.is_stale(handle)
-  claim result
-
-  pool.clear()
-  play_levels(edit pool, later)
-  if pool.has(handle) or pool.get(handle) is not none or pool.destroy(handle) { return false }
-  created = pool.create() catch _ { return true }
-  created != handle
-}
-
-// Pools that differ only in their objects' bytes have the same save once they're cleared.
-pub fn clear_both(edit a: Pool, edit b: Pool, edit of_a: List<u8>, edit of_b: List<u8>) {
-  proved require a.has_same_slots(b)
-  claim a.is_like(b) and of_a == of_b
-
-  a.clear()
-  b.clear()
-  save_both(a, b, edit of_a, edit of_b)
-}
-
-// A restore, which may be refused, and the changes and clears that follow it.
-pub data Round { bytes: List<u8>, levels: List<List<Change>> }
-
-fn restore_all(edit pool: Pool, rounds: [Round]) {
-  claim never panics except [holepool.out_of_restores]
-  claim pool.is_later_than(old pool) or pool.times_reset() > (old pool).times_reset()
-
-  for round in rounds {
-    pool.restore(round.bytes) catch _ {}
-    play_levels(edit pool, round.levels)
-  }
-}
-
-// A restore ends a walk for good, whatever is changed, cleared and restored before and after it.
-pub fn ends_for_good(
-  edit pool: Pool,
-  edit cursor: Cursor,
-  earlier: [Round],
-  bytes: [u8],
-  later: [Round],
-) -> Bool fails RestoreError {
-  proved require pool.suits(cursor)
-  claim never panics except [holepool.out_of_restores]
-  claim if succeeds { result }
-
-  restore_all(edit pool, earlier)
-  pool.restore(bytes)
-  restore_all(edit pool, later)
-  pool.next(edit cursor) is none and pool.next(edit cursor) is none
-}
-
-// So does a clear.
-pub fn clear_ends_for_good(
-  edit pool: Pool,
-  edit cursor: Cursor,
-  earlier: [Round],
-  later: [Round],
-) -> Bool {
-  proved require pool.suits(cursor)
-  claim never panics except [holepool.out_of_restores]
-  claim result
-
-  restore_all(edit pool, earlier)
-  pool.clear()
-  restore_all(edit pool, later)
-  pool.next(edit cursor) is none and pool.next(edit cursor) is none
-}
-
-// Some changes, and then a restore of these bytes, or a clear if there are none.
-pub data Reset { changes: List<Change>, bytes: List<u8>? }
-
-// A new pool can be cleared or restored as many times as an Int can count, which is 2^63 - 1.
-pub fn resets_without_panic(edit pool: Pool, count: Int, resets: [Reset]) {
-  proved require pool.times_reset() == 0, not resets.is_empty()
-  claim never panics
-
-  for done in 0..count {
-    invariant pool.times_reset() <= done
-
-    reset = resets[done % resets.size]
-    apply_all(edit pool, reset.changes)
-    if reset.bytes is some(bytes) {
-      pool.restore(bytes) catch _ {}
-    } else {
-      pool.clear()
-    }
-  }
 }
