@@ -17,12 +17,12 @@
 
 part proofs/runs
 
-import ./chains { is_chain, without_slot }
-import ./gaps { are_measured, is_gap, is_marked, is_same_outside, length_at, starts_gap }
+import ./proofs/chains { is_chain, without_slot }
+import ./proofs/gaps { are_measured, is_gap, is_marked, is_same_outside, length_at, starts_gap }
 import ./slots as layout { Note, Notes, Slot, Slots, is_next_live, is_on, retired_mark }
 
 // Ends the list of runs.
-pub const no_run: Slot = chains.no_slot
+pub const no_run: Slot = layout.max_slots
 
 pub type Runs {
   // The start of the run that the next object will be taken from.

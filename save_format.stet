@@ -8,7 +8,7 @@
 part proofs/save_format
 
 import crc
-import ./chains { slot_at }
+import ./proofs/chains { slot_at }
 import ./runs {
   Runs, all_listed, belongs_in_list, has_lengths, is_list_for, list_is_right, no_run, reaches_hole,
   usable_of,

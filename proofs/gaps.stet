@@ -3,7 +3,7 @@
 // A *gap* is all the slots between two *walls*. For a run the walls are the live slots, and for a
 // stretch they're the slots that aren't retired. Nothing here is compiled.
 
-import ./slots { Slot, is_on }
+import ../slots { Slot, is_on }
 
 pub spec fn is_gap(walls: [Bool], start: Int, end: Int) -> Bool {
   0 <= start < end <= walls.size

@@ -1,7 +1,7 @@
 // What it means for slots to be in a doubly linked list, and why linking or unlinking one keeps
 // that true. Nothing here is compiled.
 
-import ./slots { Notes, Slot, max_slots }
+import ../slots { Notes, Slot, max_slots }
 
 // Ends the list. No slot has this number.
 pub const no_slot: Slot = max_slots
