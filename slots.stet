@@ -8,7 +8,7 @@
 //
 // Beside the region is a summary of which groups have a live slot.
 
-part wear
+part wear, proofs/slots
 
 import ./summary { Summary, first_bit_from, with_bit }
 
@@ -18,6 +18,11 @@ pub type Slot = Int where 0 <= it <= max_slots
 pub const max_slots = 0xffff_ffff
 pub const group_size = 64
 
+// The bytes that a body's notes, a group's mask and a slot's generation take.
+const notes_size = 16
+pub const mask_size = 8
+pub const generation_size = 4
+
 // What an empty slot keeps in its body, in four bytes each.
 pub table Note   | offset: Int {
   previous_run   | 0
@@ -25,97 +30,6 @@ pub table Note   | offset: Int {
   run_length     | 8
   retired_length | 12
 }
-
-// Each kind of note, for every touched slot. A live slot's mean nothing.
-pub spec data Notes {
-  previous: List<Slot> = [],
-  next: List<Slot> = [],
-  run_lengths: List<Slot> = [],
-  retired_lengths: List<Slot> = [],
-}
-
-pub spec fn Notes.of_kind(self, note: Note) -> [Slot] {
-  match note {
-    :previous_run => @previous
-    :next_run => @next
-    :run_length => @run_lengths
-    :retired_length => @retired_lengths
-  }
-}
-
-pub spec fn Notes.has_size(self, size: Int) -> Bool {
-  @previous.size == size
-    and @next.size == size
-    and @run_lengths.size == size
-    and @retired_lengths.size == size
-}
-
-pub spec fn Notes.with_note(self, slot: Int, note: Note, value: Slot) -> Notes {
-  require 0 <= slot < @of_kind(note).size
-
-  match note {
-    :previous_run => Notes { ..self, previous: @previous.with_item_at(slot, value) }
-    :next_run => Notes { ..self, next: @next.with_item_at(slot, value) }
-    :run_length => Notes { ..self, run_lengths: @run_lengths.with_item_at(slot, value) }
-    :retired_length => Notes { ..self, retired_lengths: @retired_lengths.with_item_at(slot, value) }
-  }
-}
-
-// Whether each slot but one has the notes that it had before.
-pub spec fn Notes.differ_only_at(self, changed: Int, before: Notes) -> Bool {
-  is_same_but(@previous, before.previous, changed)
-    and is_same_but(@next, before.next, changed)
-    and is_same_but(@run_lengths, before.run_lengths, changed)
-    and is_same_but(@retired_lengths, before.retired_lengths, changed)
-}
-
-pub spec fn is_same_but(now: [Slot], before: [Slot], changed: Int) -> Bool {
-  before.size <= now.size
-    and every slot in 0..before.size { slot == changed or now[slot] == before[slot] }
-}
-
-// Whether the body that starts at this byte holds a slot's notes.
-spec fn Notes.are_in(self, region: [u8], at: Int, slot: Int) -> Bool {
-  0 <= at <= region.size - notes_size
-    and 0 <= slot < @next.size
-    and @has_size(@next.size)
-    and region.load_le32(at + Note.previous_run.offset) == @previous[slot]
-    and region.load_le32(at + Note.next_run.offset) == @next[slot]
-    and region.load_le32(at + Note.run_length.offset) == @run_lengths[slot]
-    and region.load_le32(at + Note.retired_length.offset) == @retired_lengths[slot]
-}
-
-// Takes whatever a body holds as its slot's notes. The slot may be a new one, at the end.
-spec fn Notes.with_body(self, region: [u8], at: Int, slot: Int) -> Notes {
-  require 0 <= at <= region.size - notes_size, 0 <= slot <= @next.size, @has_size(@next.size)
-
-  Notes {
-    previous: put(@previous, slot, region.load_le32(at + Note.previous_run.offset)),
-    next: put(@next, slot, region.load_le32(at + Note.next_run.offset)),
-    run_lengths: put(@run_lengths, slot, region.load_le32(at + Note.run_length.offset)),
-    retired_lengths: put(@retired_lengths, slot, region.load_le32(at + Note.retired_length.offset)),
-  }
-}
-
-// Takes whatever the first so many bodies hold as their slots' notes.
-spec fn notes_in(region: [u8], body_size: Int, count: Int) -> Notes {
-  require notes_size <= body_size, 0 <= count, count * body_size <= region.size
-  claim result.has_size(count)
-  claim every slot in 0..count { result.are_in(region, slot * body_size, slot) }
-
-  if count == 0 { return Notes {} }
-  notes_in(region, body_size, count - 1).with_body(region, (count - 1) * body_size, count - 1)
-}
-
-spec fn put(values: [Slot], at: Int, value: Slot) -> List<Slot> {
-  require 0 <= at <= values.size
-
-  if at < values.size { values.with_item_at(at, value) } else { values + [value] }
-}
-
-const notes_size = 16
-pub const mask_size = 8
-pub const generation_size = 4
 
 pub type Slots {
   region: List<u8>,
@@ -163,31 +77,8 @@ pub type Slots {
     @live_groups.has(group) == has_any_on(@live, group)
   }
 
-pub spec fn is_on(flags: [Bool], slot: Int) -> Bool { 0 <= slot < flags.size and flags[slot] }
-
-spec fn has_any_on(flags: [Bool], group: Int) -> Bool {
-  any slot in group * group_size..(group + 1) * group_size { is_on(flags, slot) }
-}
-
-// Whether a slot is the first live one from `from` on, or is the end if there's none.
-pub spec fn is_next_live(live: [Bool], from: Int, slot: Int) -> Bool {
-  0 <= from <= slot <= live.size
-    and (slot == live.size or live[slot])
-    and every other in from..slot { not live[other] }
-}
-
-// Whether a mask has the flags of the group that starts at `base`.
-pub spec fn is_mask_of(mask: u64, live: [Bool], base: Int) -> Bool {
-  base % group_size == 0
-    and every slot in base..base + 64 { is_on(live, slot) == has_bit(mask, slot - base) }
-}
-
 // The number of groups that the first so many slots are in.
 pub fn group_count(slots: Size) -> Size { (slots + group_size - 1) / group_size }
-
-// The same, for a `proved require`. If one of those calls an ordinary function of ours, a caller's
-// release can't take it to return, and refuses the pool under `must not panic`.
-pub spec fn groups_in(slots: Size) -> Int { (slots + group_size - 1) / group_size }
 
 pub fn group_of(slot: Slot) -> Slot { slot / group_size }
 
@@ -270,19 +161,6 @@ pub inline fn Slots.set_object(edit self, slot: Int, bytes: [u8]) {
 
   at = @body_at(slot)
   @region[at..at + @object_size].copy_from(bytes)
-}
-
-// Whether each object that's live in both states has the same bytes in both.
-pub spec fn Slots.keeps_objects(self, before: Slots) -> Bool {
-  every slot in 0..min(@touched, before.touched) {
-    if @live[slot] and before.live[slot] { @bytes_of(slot) == before.bytes_of(slot) }
-  }
-}
-
-pub spec fn Slots.bytes_of(self, slot: Int) -> [u8] {
-  require 0 <= slot < @touched
-
-  @region[slot * @body_size..slot * @body_size + @object_size]
 }
 
 // Starts to use the next untouched slot, which is then empty and has the generation 0.
@@ -516,35 +394,6 @@ pub fn Slots.touched_masks(self) -> [u8] {
   claim flags_in(result, @touched) == @live and has_none_from(result, @touched)
 
   @region[@masks_at..@masks_at + group_count(@touched) * mask_size]
-}
-
-// The generations that some bytes stand for, if they're laid out as in the region.
-pub spec fn generations_in(bytes: [u8]) -> List<u32> {
-  opaque
-
-  claim result.size == bytes.size / generation_size
-  claim every slot in 0..result.size { result[slot] == bytes.load_le32(slot * generation_size) }
-
-  range_list(0, bytes.size / generation_size).map(slot => bytes.load_le32(slot * generation_size))
-}
-
-pub spec fn is_set_in(masks: [u8], slot: Int) -> Bool {
-  at = slot / group_size * mask_size
-  0 <= slot and at + mask_size <= masks.size and has_bit(masks.load_le64(at), slot % group_size)
-}
-
-// What some masks say of the first so many slots.
-pub spec fn flags_in(masks: [u8], touched: Slot) -> List<Bool> {
-  opaque
-
-  claim result.size == touched
-  claim every slot in 0..touched { result[slot] == is_set_in(masks, slot) }
-
-  range_list(0, touched).map(slot => is_set_in(masks, slot))
-}
-
-pub spec fn has_none_from(masks: [u8], touched: Slot) -> Bool {
-  every slot in touched..groups_in(touched) * group_size { not is_set_in(masks, slot) }
 }
 
 inline fn Slots.body_at(self, slot: Int) -> Int {

@@ -9,14 +9,6 @@ part of slots
 // Takes the place of a retired slot's generation.
 pub const retired_mark: u32 = 0
 
-// Whether no generation is past the last, no hole has reached it, and the slots are worn if any is
-// retired or in its last generation.
-pub spec fn Slots.has_valid_wear(self) -> Bool {
-  (@is_worn or not @generations.has(retired_mark)) and every slot, generation in @generations {
-    generation < @last_generation or (generation == @last_generation and @live[slot] and @is_worn)
-  }
-}
-
 // Records that a new object was given this generation.
 inline fn Slots.record_wear(edit self, generation: u32) {
   if generation == @last_generation { @is_worn = true }

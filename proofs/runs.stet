@@ -1,6 +1,153 @@
-// Lemmas for runs.stet.
+// The terms that runs.stet's claims use, and then its lemmas.
 
 part of runs
+
+// Whether all that the notes say is true, given which slots are live and which aren't retired.
+pub spec fn Runs.is_sound(self, live: [Bool], usable: [Bool], notes: Notes) -> Bool {
+  usable.size == live.size
+    and notes.has_size(live.size)
+    and (every slot in 0..live.size { usable[slot] or not live[slot] })
+    and are_measured(live, notes.run_lengths)
+    and are_measured(usable, notes.retired_lengths)
+    and @is_linked(notes)
+    and has_runs_with_holes(@order, live, usable, notes.run_lengths)
+}
+
+pub spec fn Runs.describes(self, slots: Slots) -> Bool {
+  @is_sound(slots.live, usable_of(slots.generations), slots.notes)
+}
+
+// Whether both ends of every run and every stretch store its length.
+pub spec fn has_lengths(slots: Slots) -> Bool {
+  are_measured(slots.live, slots.notes.run_lengths)
+    and are_measured(usable_of(slots.generations), slots.notes.retired_lengths)
+}
+
+// Whether there's a hole or an untouched slot.
+pub spec fn Runs.can_take_slot(self, slots: Slots) -> Bool {
+  @first_run != no_run or slots.touched < slots.capacity
+}
+
+// Whether it will describe the slots, once this one has an object.
+pub spec fn Runs.has_given_up(self, slots: Slots, slot: Slot) -> Bool {
+  opaque
+
+  claim if result { slot < slots.touched and not slots.live[slot] }
+
+  slot < slots.touched
+    and not slots.live[slot]
+    and @is_sound(
+      slots.live.with_item_at(slot, true),
+      usable_of(slots.generations).with_item_at(slot, true),
+      slots.notes,
+    )
+}
+
+// A flag for each slot, which is on unless it's retired.
+pub spec fn usable_of(generations: [u32]) -> List<Bool> {
+  opaque
+
+  claim result.size == generations.size
+  claim every slot in 0..result.size { result[slot] == (generations[slot] != retired_mark) }
+
+  generations.map(generation => generation != retired_mark)
+}
+
+spec fn Runs.is_linked(self, notes: Notes) -> Bool {
+  is_chain(@order, @first_run, notes.previous, notes.next)
+}
+
+// Whether a list has the start of each run that has a hole, and nothing else.
+spec fn has_runs_with_holes(order: [Slot], live: [Bool], usable: [Bool], lengths: [Slot]) -> Bool {
+  opaque
+
+  lengths.size == live.size and every slot in 0..live.size {
+    order.has(slot) == (starts_gap(live, slot) and has_usable(usable, slot, slot + lengths[slot]))
+  }
+}
+
+spec fn has_usable(usable: [Bool], start: Int, end: Int) -> Bool {
+  any slot in start..end { is_on(usable, slot) }
+}
+
+// Whether there's a hole from this slot on, before any live slot.
+pub spec fn reaches_hole(live: [Bool], usable: [Bool], slot: Int) -> Bool {
+  decreases max(live.size - slot, 0)
+
+  0 <= slot < live.size
+    and not live[slot]
+    and (is_on(usable, slot) or reaches_hole(live, usable, slot + 1))
+}
+
+// Whether a slot starts a run that has a hole. This doesn't read the notes.
+pub spec fn belongs_in_list(live: [Bool], usable: [Bool], slot: Int) -> Bool {
+  starts_gap(live, slot) and reaches_hole(live, usable, slot)
+}
+
+// Whether a list has just those slots, each once.
+pub spec fn is_list_for(order: [Slot], live: [Bool], usable: [Bool]) -> Bool {
+  (every j in 0..order.size {
+    order[j] < live.size and every i in 0..j { order[i] != order[j] }
+  }) and every slot in 0..live.size { order.has(slot) == belongs_in_list(live, usable, slot) }
+}
+
+// Whether the list can be changed without writing in a live object.
+pub spec fn Runs.can_relink(self, slots: Slots) -> Bool {
+  @is_linked(slots.notes)
+    and every slot in 0..slots.touched { not (@order.has(slot) and slots.live[slot]) }
+}
+
+spec fn has_only_relinked(slots: Slots, before: Slots) -> Bool {
+  slots.keeps_objects(before)
+    and slots.notes.run_lengths == before.notes.run_lengths
+    and slots.notes.retired_lengths == before.notes.retired_lengths
+}
+
+// These five say which hole is filled, and what becomes of the list. They read only what a save
+// holds, which is why a restored pool carries on as the saved one would have.
+pub spec fn Runs.next_slot(self, slots: Slots) -> Int {
+  if @order.is_empty() { return slots.touched }
+  last_hole_from(slots.live, usable_of(slots.generations), @order[0])
+}
+
+spec fn last_hole_from(live: [Bool], usable: [Bool], slot: Int) -> Int {
+  opaque
+
+  decreases max(live.size - slot, 0)
+
+  if reaches_hole(live, usable, slot + 1) { last_hole_from(live, usable, slot + 1) } else { slot }
+}
+
+pub spec fn order_after_filling(order: [Slot], usable: [Bool], slot: Int) -> [Slot] {
+  opaque
+
+  if order.is_empty() or has_usable(usable, order[0], slot) {
+    order
+  } else {
+    without_slot(order, order[0])
+  }
+}
+
+pub spec fn order_after_emptying(order: [Slot], live: [Bool], slot: Int, is_hole: Bool) -> [Slot] {
+  opaque
+
+  require 0 <= slot < live.size <= layout.max_slots
+
+  start = Slot(run_start(live.with_item_at(slot, false), slot))
+  is_hole_after = order.has(slot + 1)
+  rest = if is_hole_after { without_slot(order, slot + 1) } else { order }
+  if (is_hole or is_hole_after) and not order.has(start) { [start] + rest } else { rest }
+}
+
+pub spec fn order_after_joining(usable: [Bool]) -> [Slot] {
+  opaque
+
+  if has_usable(usable, 0, usable.size) { [Slot(0)] } else { [] }
+}
+
+spec fn walls_for(slots: Slots, note: Note) -> [Bool] {
+  if note is :run_length { slots.live } else { usable_of(slots.generations) }
+}
 
 // The list is only empty if there's no hole.
 pub proof fn finds_every_hole(runs: Runs, slots: Slots) {
