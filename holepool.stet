@@ -6,7 +6,7 @@
 
 pub module
 
-part walks, saves, proofs/terms, proofs/holepool, proofs/closures
+part walks, saves, proofs/terms, proofs/holepool, proofs/walks, proofs/closures
 
 import ./batches { Batch, Count, batch_size, empty_batch, lists, lookahead }
 import ./runs { Runs, skip_run }

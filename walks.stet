@@ -78,13 +78,6 @@ inline fn show<E>(handle: Handle, bytes: [u8], visit: fn(Handle, [u8]) fails E) 
   visit(handle, bytes)
 }
 
-// Whether just the objects before this slot have been shown.
-spec fn Pool.has_shown_up_to(self, slot: Int) -> Bool {
-  (every show(handle) returned _ { handle.slot < slot }) and every handle: Handle {
-    if @has(handle) and handle.slot < slot { show(handle) called }
-  }
-}
-
 // Lets keep change each object, and destroys those for which it returns false. It stops at the
 // first call that fails, and keeps that object.
 pub fn Pool.retain<E>(edit self, keep: fn(Handle, edit [u8]) -> Bool fails E) fails E {
@@ -186,24 +179,6 @@ pub fn Pool.retain<E>(edit self, keep: fn(Handle, edit [u8]) -> Bool fails E) fa
     @vacate_all(batch[..doomed])
     from = upcoming
   }
-}
-
-// Whether just the objects before this slot have been asked about, and the answers obeyed, apart
-// from the doomed slots that are still to be vacated.
-spec fn Pool.has_asked_up_to(self, done: Int, doomed: [u32], before: Pool) -> Bool {
-  @has_only_shrunk(before)
-    and (every slot in 0..@slots.touched {
-      if slot >= done and before.slots.live[slot] { holds_the_same(@slots, before.slots, slot) }
-    })
-    and (every ask(left, handle) returned is_kept {
-      handle.slot < done
-        and before.has(handle)
-        and is_kept == (is_on(@slots.live, handle.slot) and not doomed.has(handle.slot))
-        and (not is_kept or holds_the_same(@slots, left, handle.slot))
-    })
-    and every handle: Handle {
-      if before.has(handle) and handle.slot < done { ask(_, handle) returned _ }
-    }
 }
 
 // Lends an object to the closure, which can't write anywhere else.
@@ -344,19 +319,6 @@ fn Pool.end_walks(edit self) {
 // `claim never panics except […]` can name it.
 pub fn out_of_restores() -> never {
   panic("a pool can only be restored or cleared 2^63 - 1 times")
-}
-
-// Whether the slot that a cursor will look at next is live.
-spec fn Pool.is_ready(self, cursor: Cursor) -> Bool {
-  cursor.at < cursor.count
-    and cursor.batch[cursor.at] < @slots.touched
-    and @slots.is_live(cursor.batch[cursor.at])
-}
-
-// Whether a batch has the next few live slots in from..end, and is only empty if there are none.
-spec fn Pool.is_next_batch(self, batch: Batch, count: Count, from: Int, end: Int) -> Bool {
-  to = if count > 0 { batch[count - 1] + 1 } else { end }
-  to <= end and lists(batch, count, @slots.live, from, to)
 }
 
 // Lists the next live slots of a walk, and returns how many it listed. Its helpers are inline so

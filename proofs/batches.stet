@@ -1,6 +1,36 @@
-// Lemmas for batches.stet.
+// The terms that batches.stet's claims use, and then its lemmas.
 
 part of batches
+
+// Whether a batch starts with just the live slots in from..to, in rising order.
+pub spec fn lists(batch: Batch, count: Int, live: [Bool], from: Int, to: Int) -> Bool {
+  0 <= count <= batch_room
+    and (every i in 0..count { from <= batch[i] < to and is_on(live, batch[i]) })
+    and (every j in 0..count {
+      every i in 0..j { batch[i] < batch[j] }
+    })
+    and every slot in from..to {
+      if is_on(live, slot) {
+        any i in 0..count { batch[i] == slot }
+      }
+    }
+}
+
+// Whether a slot's bit is set in masks that start with the group of `first`, and it's not before
+// that.
+pub spec fn is_in_masks(masks: [u8], first: Slot, slot: Int) -> Bool {
+  at = (slot / group_size - first / group_size) * 8
+  first <= slot and at + 8 <= masks.size and has_bit(masks.load_le64(at), slot % group_size)
+}
+
+pub spec fn flags_of(masks: [u8], first: Slot) -> [Bool] {
+  opaque
+
+  claim result.size == 1 << 32
+  claim every slot in 0..result.size { result[slot] == is_in_masks(masks, first, slot) }
+
+  range_list(0, 1 << 32).map(slot => is_in_masks(masks, first, slot))
+}
 
 // A batch that listed the slots in first..from has had those in from..to added to it.
 pub proof fn extends(

@@ -1,4 +1,4 @@
-// Lemmas for holepool.stet and its parts.
+// Lemmas for holepool.stet and saves.stet.
 
 part of holepool
 
@@ -20,28 +20,6 @@ proof fn gained(pool: Pool, handle: Handle, before: Pool) {
   require pool.has_only_gained(handle, before), pool.times_reset == before.times_reset
   claim every other: Handle { other == handle or pool.finds_the_same(other, before) }
   claim pool.is_later_than(before)
-}
-
-proof fn highest_bit(mask: u64) {
-  require mask != 0
-  claim has_bit(mask, mask.bit_width() - 1)
-  claim every k in 0..64 {
-    if has_bit(mask, k) { k < mask.bit_width() }
-  }
-}
-
-spec fn Pool.has_only_lost_all(self, doomed: [u32], before: Pool) -> Bool {
-  @has_only_shrunk(before)
-    and @slots.keeps_objects(before.slots)
-    and every slot in 0..@slots.touched {
-      @slots.live[slot] == (before.slots.live[slot] and not doomed.has(u32(slot)))
-    }
-}
-
-spec fn are_live_and_rising(slots: [u32], live: [Bool], end: Int) -> Bool {
-  every j in 0..slots.size {
-    slots[j] < end and is_on(live, slots[j]) and every i in 0..j { slots[i] < slots[j] }
-  }
 }
 
 internal proof fn has_one_save(pool: Pool, a: [u8], b: [u8]) {

@@ -1,6 +1,92 @@
-// Lemmas for save_format.stet.
+// The terms that save_format.stet's claims use, and then its lemmas.
 
 part of save_format
+
+// The slots that some bytes of a save stand for.
+spec fn starts_in(bytes: [u8]) -> List<Slot> {
+  opaque
+
+  claim result.size == bytes.size / start_size
+  claim every i in 0..result.size { result[i] == bytes.load_le32(i * start_size) }
+
+  range_list(0, bytes.size / start_size).map(i => Slot(bytes.load_le32(i * start_size)))
+}
+
+// What a save says, in the words of the pool's own claims.
+pub spec fn Save.live(self) -> List<Bool> { layout.flags_in(@masks, @touched) }
+
+spec fn Save.usable(self) -> List<Bool> { usable_of(layout.generations_in(@generations)) }
+
+// Whether it says just what these parts of a pool do, which leaves out only their capacity.
+pub spec fn Save.is_of(self, slots: Slots, runs: Runs) -> Bool {
+  @object_size == slots.object_size
+    and @last_generation == slots.last_generation
+    and @live() == slots.live
+    and layout.generations_in(@generations) == slots.generations
+    and starts_in(@starts) == runs.order
+    and are_packed_in(slots, @objects, 0, slots.touched)
+}
+
+// The bytes that the live objects before this slot take, if they're packed together.
+spec fn packed_size(live: [Bool], object_size: Size, slot: Int) -> Int {
+  require 0 <= slot <= live.size
+  claim result >= 0
+
+  if slot == 0 { return 0 }
+  packed_size(live, object_size, slot - 1) + if live[slot - 1] { object_size } else { 0 }
+}
+
+// Whether the live objects before `end` are in these bytes, one after another from `at` on.
+spec fn are_packed_in(slots: Slots, bytes: [u8], at: Int, end: Int) -> Bool {
+  require end <= slots.touched
+
+  every slot in 0..end {
+    if slots.live[slot] {
+      appears_at(bytes, slots.bytes_of(slot), at + packed_size(slots.live, slots.object_size, slot))
+    }
+  }
+}
+
+pub spec fn has_checksum(bytes: [u8]) -> Bool {
+  end = bytes.size - checksum_size
+  end >= 0 and bytes.load_le32(end) == crc.crc32_of(0, bytes[..end])
+}
+
+spec fn Save.has_valid_slots(self) -> Bool {
+  @last_generation > 0
+    and @live_count == @live().count(is_live => is_live)
+    and has_none_from(@masks, @touched)
+    and every slot in 0..@touched { @has_valid_generation(slot) }
+}
+
+spec fn Save.has_valid_generation(self, slot: Int) -> Bool {
+  require 0 <= slot < @touched
+
+  generation = layout.generations_in(@generations)[slot]
+  if @live()[slot] {
+    retired_mark < generation <= @last_generation
+  } else {
+    generation < @last_generation
+  }
+}
+
+spec fn Save.has_valid_starts(self) -> Bool { is_list_for(starts_in(@starts), @live(), @usable()) }
+
+// Whether the header is of this version, and accounts for every byte.
+spec fn is_framed(bytes: [u8]) -> Bool {
+  if bytes.size < header_size { return false }
+  touched = bytes.load_le32(touched_at)
+  bytes.load_le32(magic_at) == magic
+    and bytes.load_le32(version_at) == version
+    and bytes.load_le64(object_size_at) <= 1 << 56
+    and bytes.size
+      == header_size
+        + touched * generation_size
+        + group_count(touched) * mask_size
+        + bytes.load_le32(run_count_at) * start_size
+        + bytes.load_le32(live_count_at) * bytes.load_le64(object_size_at)
+        + checksum_size
+}
 
 proof fn packed_size_is_product(live: [Bool], object_size: Size, slot: Int) {
   require 0 <= slot <= live.size
