@@ -44,7 +44,7 @@ pub type Slots {
   pub readonly touched: Slot = 0,
 
   // wear.stet explains these two, and has all the code that changes `is_worn`.
-  pub readonly last_generation: u32,
+  pub readonly last_generation: LastGeneration,
   pub readonly is_worn: Bool = false,
 
   // What the region says of each touched slot, as plain lists for claims to read.
@@ -53,7 +53,6 @@ pub type Slots {
   pub readonly notes: ProofOnly<Notes> = proof_only(Notes {}),
 }
   where touched <= capacity,
-    last_generation > retired_mark,
     object_size <= body_size,
     notes_size <= body_size,
     masks_at == capacity * body_size,
@@ -97,8 +96,12 @@ pub fn capacity_of(size: Size, object_size: Size) -> Size {
 }
 
 // Nothing is written to the region, so a slot's bytes are arbitrary until it's first used.
-pub fn Slots.new(take region: List<u8>, object_size: Size, last_generation: u32) -> Slots {
-  require capacity_of(region.size, object_size) <= max_slots, last_generation > retired_mark
+pub fn Slots.new(
+  take region: List<u8>,
+  object_size: Size,
+  last_generation: LastGeneration,
+) -> Slots {
+  require capacity_of(region.size, object_size) <= max_slots
 
   // A region has at least one slot for each body and 8 bytes. That's enough room for any number of
   // slots but one, which is half a mask short, so such a region is grown.
@@ -129,7 +132,7 @@ pub fn Slots.object(self, slot: Int) -> edit [u8] {
   @region[at..at + @object_size]
 }
 
-// A walk has proved that its slots are live, so it uses these two, which don't test that again.
+// These three don't test that the slot is live, since their callers have proved it.
 pub inline fn Slots.read_object(self, slot: Int) -> [u8] {
   proved require is_on(@live, slot)
   claim result == @bytes_of(slot)

@@ -9,6 +9,9 @@ part of slots
 // Takes the place of a retired slot's generation.
 pub const retired_mark: u32 = 0
 
+// A slot has to be good for at least one object.
+pub type LastGeneration = u32 where it > retired_mark
+
 // Records that a new object was given this generation.
 inline fn Slots.record_wear(edit self, generation: u32) {
   if generation == @last_generation { @is_worn = true }
@@ -16,6 +19,8 @@ inline fn Slots.record_wear(edit self, generation: u32) {
 
 // Whether a live slot can be used again, once its object is destroyed.
 pub inline fn Slots.has_generations_left(self, slot: Int) -> Bool {
+  proved require 0 <= slot < @touched
+
   @generation(slot) < @last_generation
 }
 
