@@ -24,7 +24,7 @@ test "a region has a slot for each body and 8 bytes" {
 }
 
 // Slots that are all live, in a region of junk.
-fn live_slots(count: Size, object_size: Size) -> Slots {
+fn all_live(count: Size, object_size: Size) -> Slots {
   var slots = Slots(List.filled(region_size(count, object_size), u8(0xee)), object_size, 1)
   for _ in 0..count {
     slot = slots.touch()
@@ -37,7 +37,7 @@ fn live_slots(count: Size, object_size: Size) -> Slots {
 test "no part of a slot overlaps another, or another slot" {
   object_size = each(0, 1, 15, 16, 17, 64)
   last = each(2, 63, 64)
-  var slots = live_slots(last + 1, object_size)
+  var slots = all_live(last + 1, object_size)
   for slot in 0..=last {
     slots.set_generation(slot, u32(0xffff_ff00 + slot))
     forge_mask(edit slots, slot, ~u64(2 << group_of(slot)))
@@ -58,7 +58,7 @@ test "no part of a slot overlaps another, or another slot" {
 
 test "zeroing a body zeroes its object, and leaves its neighbors alone" {
   for object_size in 0..=80 {
-    var slots = live_slots(3, object_size)
+    var slots = all_live(3, object_size)
     slots.zero_body(1)
     expect slots.object(1) == List.filled(object_size, u8(0))
     for slot in [0, 2] {

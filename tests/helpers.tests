@@ -1,6 +1,11 @@
-// What the tests of saving and of clearing share.
+// What several files of tests share. None of it decides what a right answer is, so both plain
+// models can use it.
 
 import holepool { Handle, Pool }
+
+pub fn handle_of(slot: u32, generation: u32) -> Handle {
+  Handle.from_bits((u64(generation) << 32) | u64(slot))
+}
 
 pub fn save_of(pool: Pool) -> List<u8> {
   var buffer = List<u8>()

@@ -2,6 +2,7 @@
 
 import holepool { Cursor, Full, Handle, Pool }
 import random
+import ./helpers { save_of }
 
 type ModelSlot = untouched | hole | retired | live(Handle, List<u8>)
 
@@ -121,8 +122,7 @@ fn Pair.clear(edit self) {
 }
 
 fn Pair.save(edit self) {
-  var save = List<u8>()
-  @pool.save(edit save)
+  save = save_of(@pool)
   touched = @slots.count(slot => slot is not :untouched)
   expect save.size <= 64 + @live_handles().size * @pool.object_size() + 8 * touched
   @checkpoints.push(Checkpoint { save, slots: @slots, issued: @issued })
@@ -135,10 +135,7 @@ fn Pair.restore(edit self, index: Int) {
   @earlier_handles.extend(@issued)
   (@slots, @issued) = (checkpoint.slots, checkpoint.issued)
   while @walks.pop() is some(walk) { @ended.push(walk.cursor) }
-
-  var again = List<u8>()
-  @pool.save(edit again)
-  expect again == checkpoint.save
+  expect save_of(@pool) == checkpoint.save
 }
 
 fn Pair.compare(self) {

@@ -4,6 +4,7 @@
 import holepool { Full, Handle, Pool }
 import random
 import ./forgery { Forgery }
+import ./helpers { handle_of, save_of }
 
 type State = live | hole | retired
 
@@ -19,9 +20,7 @@ type PlainPool {
   runs: List<Int> = [],
 }
 
-fn PlainPool.handle_at(self, slot: Int) -> Handle {
-  Handle.from_bits((u64(@generations[slot]) << 32) | u64(slot))
-}
+fn PlainPool.handle_at(self, slot: Int) -> Handle { handle_of(u32(slot), @generations[slot]) }
 
 fn PlainPool.run_from(self, start: Int) -> [State] {
   rest = @states[start..]
@@ -167,8 +166,7 @@ fn Twins.churn(edit self) {
 
 // Moves to a new pool by way of a save. The plain pool just carries on.
 fn Twins.migrate(edit self, spare_slots: Size) {
-  var save = List<u8>()
-  @pool.save(edit save)
+  save = save_of(@pool)
   @plain.capacity = @plain.states.size + spare_slots
   region = List.filled(holepool.region_size(@plain.capacity, 16), u8(@rng.below(256)))
   @pool = Pool(region, 16, @plain.last_generation)
@@ -294,7 +292,7 @@ fn PlainPool.forge(self) -> List<u8> {
 
 // Returns whether the forgery was accepted. If it was, the pool is used until it has worn out.
 fn try_forgery(plain: PlainPool) -> Bool {
-  var twins = Twins(plain.capacity, plain.last_generation, 1), again = List<u8>()
+  var twins = Twins(plain.capacity, plain.last_generation, 1)
   forged = plain.forge()
   if not plain.keeps_rules() {
     expect twins.pool.restore(forged) fails :damaged
@@ -302,8 +300,7 @@ fn try_forgery(plain: PlainPool) -> Bool {
   }
 
   twins.pool.restore(forged)
-  twins.pool.save(edit again)
-  expect again == forged
+  expect save_of(twins.pool) == forged
   twins.plain = plain
   while twins.pool.retired < plain.capacity {
     twins.compare()

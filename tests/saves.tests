@@ -3,11 +3,7 @@
 import codec
 import holepool { Full, Handle, Pool, RestoreError }
 import ./forgery { Forgery }
-import ./helpers { contents, create_filled, save_of }
-
-fn handle_of(slot: u32, generation: u32) -> Handle {
-  Handle.from_bits((u64(generation) << 32) | u64(slot))
-}
+import ./helpers { contents, create_filled, handle_of, save_of }
 
 // Slots 0, 2, 4 and 6 are live, 7 is untouched, and the holes are filled in the order 5, 1, 3.
 fn pool_with_holes() -> Pool {
