@@ -1,8 +1,8 @@
 // Times clearing, beside a walk that destroys every object.
 import holepool { Pool }
+import ./timing { median, micros, rounds }
 
 const object_size = 32
-const rounds = 21
 
 // The median time to empty a pool, in microseconds. Each round fills it again first. A worn
 // pool's slots are all retired by that, so it takes a new pool each time.
@@ -19,7 +19,7 @@ fn time_of(slots: Size, objects: Size, is_worn: Bool, empty: fn(edit Pool)) -> T
     times.push(Clock.monotonic() - start)
   }
 
-  (times.sorted()[rounds / 2].float_seconds() * 1e6).to_fixed(0).pad_start(12)
+  micros(median(times), decimals: 0, width: 12)
 }
 
 fn measure(slots: Size, objects: Size) {

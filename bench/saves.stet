@@ -1,9 +1,9 @@
 // Times saving and restoring, at several sizes and densities.
 import holepool { Pool }
 import random
+import ./timing { median, micros, rounds }
 
 const object_size = 32
-const rounds = 21
 
 // The median time, in microseconds.
 fn time_of<E>(action: fn() fails E) -> Text fails E {
@@ -14,7 +14,7 @@ fn time_of<E>(action: fn() fails E) -> Text fails E {
     times.push(Clock.monotonic() - start)
   }
 
-  (times.sorted()[rounds / 2].float_seconds() * 1e6).to_fixed(1).pad_start(12)
+  micros(median(times), decimals: 1, width: 12)
 }
 
 // The objects are destroyed in a random order, which scatters the list of runs.

@@ -1,8 +1,8 @@
 // Times single steps of a cursor, to find the longest that a frame could have to wait for.
 import holepool { Cursor, Handle, Pool }
+import ./timing { median, micros, rounds }
 
 const object_size = 32
-const rounds = 21
 
 fn full_pool(slots: Size) -> (Pool, List<Handle>) {
   var pool = Pool.with_capacity(slots, object_size)
@@ -17,8 +17,6 @@ fn timed_step(pool: Pool, edit cursor: Cursor) -> (Duration, Bool) {
   (Clock.monotonic() - start, has_found)
 }
 
-fn micros(time: Duration) -> Text { (time.float_seconds() * 1e6).to_fixed(1).pad_start(9) }
-
 // Each step counts for its median over several walks, which leaves out the machine's interruptions.
 fn longest_step(pool: Pool) -> Duration {
   var times = List.filled(pool.size + 1, [0s; rounds])
@@ -27,7 +25,7 @@ fn longest_step(pool: Pool) -> Duration {
     for edit step in times { step[round] = timed_step(pool, edit cursor).0 }
   }
 
-  times.map(step => step.sorted()[rounds / 2]).max() else panic("a walk has a step")
+  times.map(step => median(step)).max() else panic("a walk has a step")
 }
 
 // The step after the current object, and all but the last, were destroyed in rising order.
@@ -41,17 +39,21 @@ fn step_after_massacre(slots: Size) -> Duration {
   time
 }
 
+fn report(time: Duration, shape: Str) {
+  Console.print("{micros(time, decimals: 1, width: 9)}  {shape}")
+}
+
 fn main() {
   Console.print("microseconds for a cursor's longest step")
   for gap in [1, 16, 64, 128, 250, 1024, 100_000] {
     var pool = full_pool(1_000_000).0
     pool.retain((handle, edit _) => Int(handle.slot) % gap == 0)
-    Console.print("{micros(longest_step(pool))}  1 slot in {gap} live, of 1,000,000")
+    report(longest_step(pool), "1 slot in {gap} live, of 1,000,000")
   }
 
   // The pool counts as dense, so its sparse half is listed in the way that suits full masks.
   var uneven = full_pool(1_000_000).0
   uneven.retain((handle, edit _) => handle.slot < 500_000 or handle.slot % 128 == 0)
-  Console.print("{micros(longest_step(uneven))}  half full, and then 1 slot in 128")
-  Console.print("{micros(step_after_massacre(5_000_000))}  after 5,000,000 are destroyed")
+  report(longest_step(uneven), "half full, and then 1 slot in 128")
+  report(step_after_massacre(5_000_000), "after 5,000,000 are destroyed")
 }
