@@ -1,81 +1,14 @@
+// Tests that have to look inside a pool, or to set one up in a way that no user could. Those that
+// only need its public calls go in tests/.
+
 import random
 import sim
 import tasks
 import ./runs { run_length }
-
-// A pool whose slots are all live, and their handles in slot order.
-fn full_pool(capacity: Size, object_size: Size = 4) -> (Pool, List<Handle>) {
-  var pool = Pool.with_capacity(capacity, object_size), handles = List<Handle>()
-  for _ in 0..capacity { handles.push(pool.create()) }
-  (pool, handles)
-}
-
-test "an object starts as zeros, and keeps what's written to it" {
-  var pool = Pool(List.filled(100, u8(0xff)), 3)
-  handle = pool.create()
-  edit bytes = try pool.get(handle)
-  expect bytes == [0, 0, 0]
-  bytes.copy_from("cat")
-  expect try pool.get(handle) == "cat".bytes
-  expect pool.size == 1 and pool.object_size() == 3
-}
-
-test "a stale handle isn't mistaken for the object that takes its slot" {
-  var pool = Pool.with_capacity(4, 8)
-  stale = pool.create()
-  expect pool.destroy(stale)
-  fresh = pool.create()
-  expect fresh.slot == stale.slot
-  expect not pool.has(stale) and pool.get(stale) is none and not pool.destroy(stale)
-  expect pool.has(fresh) and pool.size == 1
-}
-
-test "a made-up handle is refused" {
-  // Every untouched slot in this region looks live, and in its last generation.
-  var pool = Pool(List.filled(region_size(70, 24), u8(0xff)), 24)
-  expect pool.destroy(pool.create())
-  slot = each(u32(0), 1, 9, 10, 64, 69, 70, 0xffff_ffff)
-  generation = each(u32(0), 1, 2, 0xffff_ffff)
-  handle = Handle { slot, generation }
-  expect not pool.has(handle) and pool.get(handle) is none and not pool.destroy(handle)
-}
+import ./tests/helpers { full_pool, live_slots, remaining_slots }
 
 test "a handle survives being stored as a number" (handle: Handle) {
   expect Handle.from_bits(handle.bits()) == handle
-}
-
-test "the handle in zeroed bytes finds nothing" {
-  (pool, _) = full_pool(2)
-  expect not pool.has(Handle.from_bits(0))
-}
-
-test "a pool is full after as many objects as it was sized for" {
-  capacity = each(0, 1, 5)
-  var pool = full_pool(capacity).0
-  expect pool.capacity() == capacity
-  expect pool.create() fails Full {}
-  expect pool.size == capacity
-  expect "{Full {}}" == "the pool has no slots left"
-}
-
-test "asking for more slots than a handle can name panics" {
-  sim.allow_panics(1)
-  capacity = each(1, 1 << 32)
-  made = tasks.isolated(
-    () => some(Pool.with_capacity(capacity, 4).capacity())
-  ) catch tasks.StopReport(_) {
-    none
-  }
-
-  if capacity == 1 { expect made == 1 } else { expect made is none }
-}
-
-test "holes are filled before untouched space" {
-  var pool = Pool.with_capacity(10, 4)
-  handles = [pool.create(), pool.create(), pool.create(), pool.create()]
-  for slot in [0, 2, 3] { expect pool.destroy(handles[slot]) }
-  expect [pool.create().slot, pool.create().slot, pool.create().slot].sorted() == [0, 2, 3]
-  expect pool.create().slot == 4
 }
 
 test "both ends of a run store its length as runs join" {
@@ -85,85 +18,6 @@ test "both ends of a run store its length as runs join" {
   expect List.filled_by(7, slot => run_length(pool.slots, slot)) == [0, 2, 2, 0, 2, 2, 0]
   expect pool.destroy(handles[3])
   expect run_length(pool.slots, 1) == 5 and run_length(pool.slots, 5) == 5
-}
-
-fn live_slots(pool: Pool) -> List<u32> {
-  var found = List<u32>()
-  pool.each((handle, _) => found.push(handle.slot))
-  found
-}
-
-test "a walk jumps over runs at the start, in the middle and at the end" {
-  var pool = full_pool(10).0
-  pool.retain((handle, edit _) => handle.slot is 2 | 3 | 7)
-  expect live_slots(pool) == [2, 3, 7]
-  pool.retain((_, edit _) => false)
-  expect live_slots(pool) == [] and pool.size == 0
-}
-
-test "a new pool has nothing to visit" {
-  expect live_slots(Pool(List.filled(each(0, 100), u8(0)), 4)) == []
-}
-
-test "a walk can be made inside another" {
-  (filled, handles) = full_pool(5)
-  var pool = filled, pairs = List<(u32, u32)>()
-  for slot in [1, 2] { expect pool.destroy(handles[slot]) }
-  pool.each((outer, _) => {
-    pool.each((inner, _) => if outer.slot < inner.slot { pairs.push((outer.slot, inner.slot)) })
-  })
-
-  expect pairs == [(0, 3), (0, 4), (3, 4)]
-}
-
-data Stopped { slot: u32 }
-
-test "a walk stops at its closure's first failure" {
-  var pool = full_pool(4).0
-  expect pool.each((handle, _) => {
-    if handle.slot > 0 { fail Stopped { slot: handle.slot } }
-  }) fails Stopped { slot: 1 }
-
-  expect pool.retain((handle, edit _) => {
-    if handle.slot == 2 { fail Stopped { slot: handle.slot } }
-    false
-  }) fails Stopped { slot: 2 }
-
-  expect live_slots(pool) == [2, 3]
-}
-
-test "a retain that fails has destroyed what it refused, in that batch and in earlier ones" {
-  var pool = full_pool(1200).0
-  stop = each(u32(0), 5, 511, 512, 700)
-  expect pool.retain((handle, edit _) => {
-    if handle.slot == stop { fail Stopped { slot: stop } }
-    handle.slot % 3 == 0
-  }) fails Stopped { .. }
-
-  all = List.filled_by(1200, slot => u32(slot))
-  expect live_slots(pool) == all.filter(slot => slot % 3 == 0 or slot >= stop)
-}
-
-// A pool of 4 is walked by jumps, and one of 1,200 in batches.
-test "a walk reports a failure at any object, and retain keeps what was written before it" {
-  (count, stop) = each((4, 0), (4, 3), (1200, 0), (1200, 511), (1200, 512), (1200, 1199))
-  (filled, handles) = full_pool(count)
-  var pool = filled, visits = 0
-  expect pool.each((handle, _) => {
-    visits += 1
-    if handle.slot == stop { fail Stopped { slot: handle.slot } }
-  }) fails Stopped { .. }
-
-  expect visits == stop + 1
-  expect pool.retain((handle, edit bytes) => {
-    bytes.store_le32(0, 7)
-    if handle.slot == stop { fail Stopped { slot: handle.slot } }
-    true
-  }) fails Stopped { .. }
-
-  for slot, handle in handles {
-    expect (try pool.get(handle)).load_le32(0) == if slot <= stop { 7 } else { 0 }
-  }
 }
 
 // No generated test would get this far, so it starts just short of the limit.
@@ -198,89 +52,6 @@ test "holes and retired slots make one run, and the holes inside it are still fo
   expect List.filled_by(3, _ => pool.create().slot) == [4, 1, 9]
   expect live_slots(pool) == [1, 4, 8, 9]
   expect pool.create() fails Full {}
-}
-
-fn remaining_slots(pool: Pool, edit cursor: Cursor) -> List<u32> {
-  var found = List<u32>()
-  while pool.next(edit cursor) is some(handle) { found.push(handle.slot) }
-  found
-}
-
-test "a cursor gets past objects that are destroyed ahead of it, in any order" {
-  (filled, handles) = full_pool(7)
-  var pool = filled, cursor = pool.cursor()
-  expect pool.next(edit cursor) == handles[0]
-  for slot in each([0, 1, 2, 3], [3, 2, 1, 0], [1, 3, 0, 2], [2, 0, 3, 1]) {
-    expect pool.destroy(handles[slot])
-  }
-
-  expect remaining_slots(pool, edit cursor) == [4, 5, 6]
-}
-
-test "a cursor gets past whole groups that are emptied between two steps, in any order" {
-  set_time_limit(120s)
-  (filled, handles) = full_pool(1000)
-  var pool = filled, cursor = pool.cursor()
-  for slot in 0..=each(0, 62, 63, 64) { expect pool.next(edit cursor) == handles[slot] }
-  survivor = each(319, 895, 896, 999, 1000)
-  var doomed = copy handles[each(0, 1)..survivor]
-  match each(0..3) {
-    0 => {}
-    1 => doomed.reverse()
-    else => doomed.sort_by(handle => handle.slot * 37 % 1001)
-  }
-
-  for handle in doomed { expect pool.destroy(handle) }
-  expect remaining_slots(pool, edit cursor) == handles[survivor..].map(handle => handle.slot)
-}
-
-test "a cursor whose group is emptied finds a last group of one slot, or none" {
-  (filled, handles) = full_pool(each(63, 64, 65, 66))
-  var pool = filled, cursor = pool.cursor()
-  expect pool.next(edit cursor) == handles[0]
-  for handle in handles.first_items(64) { expect pool.destroy(handle) }
-  expect remaining_slots(pool, edit cursor) == live_slots(pool)
-  expect pool.size == max(handles.size - 64, 0)
-}
-
-test "a walk that creates an object at each step doesn't chase them into untouched space" {
-  count = each(3, 70, 600)
-  var pool = Pool.with_capacity(2000, 4)
-  for _ in 0..count { _ = pool.create() }
-  var cursor = pool.cursor()
-  while pool.next(edit cursor) is not none { _ = pool.create() }
-  expect pool.size == 2 * count
-}
-
-test "a walk that has ended stays ended" {
-  (filled, handles) = full_pool(2)
-  var pool = filled, cursor = pool.cursor()
-  for handle in handles { expect pool.destroy(handle) }
-  expect pool.next(edit cursor) is none
-  for _ in handles { _ = pool.create() }
-  expect pool.next(edit cursor) is none
-}
-
-test "a cursor panics in a pool that has touched fewer slots than its own had" {
-  sim.allow_panics(1)
-  for touched in 2..=4 {
-    found = tasks.isolated(() => {
-      var cursor = full_pool(3).0.cursor()
-      some(remaining_slots(full_pool(touched).0, edit cursor))
-    }) catch tasks.StopReport(_) {
-      none
-    }
-
-    if touched < 3 { expect found is none } else { expect try found == [0, 1, 2] }
-  }
-}
-
-test "in any other pool, a cursor returns only live objects, even from inside a run" {
-  (own, _) = full_pool(1000)
-  var cursor = own.cursor(), other = full_pool(1200).0
-  for _ in 0..200 { _ = own.next(edit cursor) }
-  other.retain((handle, edit _) => handle.slot is 5 | 900 | 1100)
-  expect remaining_slots(other, edit cursor) == [900]
 }
 
 fn expect_run_lengths(pool: Pool, live: [Handle]) {

@@ -1,7 +1,7 @@
 // What several files of tests share. None of it decides what a right answer is, so both plain
 // models can use it.
 
-import holepool { Handle, Pool }
+import holepool { Cursor, Handle, Pool }
 
 pub fn handle_of(slot: u32, generation: u32) -> Handle {
   Handle.from_bits((u64(generation) << 32) | u64(slot))
@@ -13,11 +13,32 @@ pub fn save_of(pool: Pool) -> List<u8> {
   buffer
 }
 
+// A pool whose slots are all live, and their handles in slot order.
+pub fn full_pool(capacity: Size, object_size: Size = 4) -> (Pool, List<Handle>) {
+  var pool = Pool.with_capacity(capacity, object_size), handles = List<Handle>()
+  for _ in 0..capacity { handles.push(pool.create()) }
+  (pool, handles)
+}
+
 pub fn create_filled(edit pool: Pool, byte: u8) -> Handle {
   handle = pool.create()
   edit bytes = pool.get(handle) else panic("a new handle was refused")
   bytes.fill(byte)
   handle
+}
+
+// The slots that `each` visits.
+pub fn live_slots(pool: Pool) -> List<u32> {
+  var found = List<u32>()
+  pool.each((handle, _) => found.push(handle.slot))
+  found
+}
+
+// The slots that a cursor has still to return.
+pub fn remaining_slots(pool: Pool, edit cursor: Cursor) -> List<u32> {
+  var found = List<u32>()
+  while pool.next(edit cursor) is some(handle) { found.push(handle.slot) }
+  found
 }
 
 // Each object's slot, generation and bytes, in the order of a walk.
