@@ -2,10 +2,11 @@
 // only need its public calls go in tests/.
 
 import random
-import sim
-import tasks
 import ./runs { run_length }
 import ./tests/helpers { full_pool, live_slots, remaining_slots }
+
+// For the tests of the limit on clears and restores, which no test could reach one at a time.
+pub fn set_times_reset(edit pool: Pool, count: Int) { pool.times_reset = count }
 
 test "a handle survives being stored as a number" (handle: Handle) {
   expect Handle.from_bits(handle.bits()) == handle
@@ -175,27 +176,4 @@ test "a step reads fewer masks in the sparse part of a dense pool" {
   for slot in [0, 128] { expect (try pool.next(edit cursor)).slot == slot }
   expect cursor.count <= 128
   expect remaining_slots(pool, edit cursor).size == pool.size - 2
-}
-
-// Clears or restores a pool that has already had so many of those, and says whether that panicked.
-fn panics_after(earlier: Int, is_clear: Bool) -> Bool {
-  tasks.isolated(() => {
-    var pool = full_pool(2).0, save = List<u8>()
-    pool.save(edit save)
-    pool.times_reset = earlier
-    expect pool.restore([]) fails :damaged
-    if is_clear { pool.clear() } else { pool.restore(save) }
-    false
-  }) catch tasks.StopReport(_) {
-    true
-  }
-}
-
-test "a clear or a restore doesn't panic before the pool has had 2^63 - 1 of them" {
-  expect not panics_after(each(1_000_000_000, 1 << 62, Int.max_value() - 1), each(true, false))
-}
-
-test "a clear or a restore panics after that, and doesn't let the count wrap" {
-  sim.allow_panics(1)
-  expect panics_after(Int.max_value(), each(true, false))
 }

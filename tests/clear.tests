@@ -1,8 +1,9 @@
 // Clears pools, as a user would.
 
 import holepool { Full, Handle, Pool, RestoreError }
+import sim
 import ./forgery { Forgery }
-import ./helpers { contents, create_filled, save_of }
+import ./helpers { contents, create_filled, panics_after, save_of }
 
 fn create_many(edit pool: Pool, count: Size, byte: u8) -> List<Handle> {
   List.filled_by(count, _ => create_filled(edit pool, byte))
@@ -218,4 +219,13 @@ test "a cursor gets out of an emptied group by the new objects, and not the clea
   }
 
   expect pool.next(edit cursor) is none
+}
+
+test "a clear doesn't panic before the pool has had 2^63 - 1 clears and restores" {
+  expect not panics_after(each(1_000_000_000, 1 << 62, Int.max_value() - 1), is_clear: true)
+}
+
+test "a clear panics after that, and doesn't let the count wrap" {
+  sim.allow_panics(1)
+  expect panics_after(Int.max_value(), is_clear: true)
 }

@@ -2,6 +2,7 @@
 // models can use it.
 
 import holepool { Cursor, Handle, Pool }
+import tasks
 
 pub fn handle_of(slot: u32, generation: u32) -> Handle {
   Handle.from_bits((u64(generation) << 32) | u64(slot))
@@ -51,4 +52,18 @@ pub fn contents(pool: Pool) -> List<(u32, u32, List<u8>)> {
 
   expect pool.next(edit cursor) is none and pool.size == found.size
   found
+}
+
+// Clears or restores a pool that has already had so many of those, and says whether that panicked.
+pub fn panics_after(earlier: Int, is_clear: Bool) -> Bool {
+  tasks.isolated(() => {
+    var pool = full_pool(2).0
+    save = save_of(pool)
+    holepool.set_times_reset(edit pool, earlier)
+    expect pool.restore([]) fails :damaged
+    if is_clear { pool.clear() } else { pool.restore(save) }
+    false
+  }) catch tasks.StopReport(_) {
+    true
+  }
 }

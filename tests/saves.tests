@@ -2,8 +2,9 @@
 
 import codec
 import holepool { Full, Handle, Pool, RestoreError }
+import sim
 import ./forgery { Forgery }
-import ./helpers { contents, create_filled, handle_of, save_of }
+import ./helpers { contents, create_filled, handle_of, panics_after, save_of }
 
 // Slots 0, 2, 4 and 6 are live, 7 is untouched, and the holes are filled in the order 5, 1, 3.
 fn pool_with_holes() -> Pool {
@@ -264,4 +265,13 @@ test "a walk that creates and destroys visits the same objects in a restored poo
   }
 
   expect restored.next(edit in_restored) is none and save_of(restored) == save_of(saved)
+}
+
+test "a restore doesn't panic before the pool has had 2^63 - 1 clears and restores" {
+  expect not panics_after(each(1_000_000_000, 1 << 62, Int.max_value() - 1), is_clear: false)
+}
+
+test "a restore panics after that, and doesn't let the count wrap" {
+  sim.allow_panics(1)
+  expect panics_after(Int.max_value(), is_clear: false)
 }
