@@ -1,4 +1,4 @@
-// The bytes of a save, which README.md describes for other readers.
+// The bytes of a save, which docs/saves.md describes for other readers.
 //
 //   | header | generations | masks | the starts of the listed runs | live objects | checksum |
 //

@@ -24,20 +24,22 @@ expect_output() {
   rm src/*
 }
 
-# Each of README.md's examples ends with the block that has its main. A block is src/main.stet unless
+# Each of a page's examples ends with the block that has its main. A block is src/main.stet unless
 # its first line names a file, and the comment after each print says what that prints.
-blocks=$(grep -c '^```stet$' "$package/README.md")
-for block in $(seq "$blocks"); do
-  awk -v block="$block" '/^```/ { on = $0 == "```stet" && ++seen == block; next } on' \
-    "$package/README.md" > "$work/block"
-  file=$(sed -n '1s|^// src/||p' "$work/block")
-  cp "$work/block" "src/${file:-main.stet}"
-  if grep -q '^fn main' "$work/block"; then
-    expect_output "README.md, block $block" "$(sed -n 's|.*Console.print.*// ||p' src/main.stet)"
-  fi
-done
+for page in "$package"/README.md "$package"/docs/*.md; do
+  name=${page#"$package"/}
+  for block in $(seq "$(grep -c '^```stet$' "$page")"); do
+    awk -v block="$block" '/^```/ { on = $0 == "```stet" && ++seen == block; next } on' \
+      "$page" > "$work/block"
+    file=$(sed -n '1s|^// src/||p' "$work/block")
+    cp "$work/block" "src/${file:-main.stet}"
+    if grep -q '^fn main' "$work/block"; then
+      expect_output "$name, block $block" "$(sed -n 's|.*Console.print.*// ||p' src/main.stet)"
+    fi
+  done
 
-[ -z "$(ls src)" ] || { echo "README.md's last example has no main."; exit 1; }
+  [ -z "$(ls src)" ] || { echo "The last example in $name has no main."; exit 1; }
+done
 
 cat > src/frame.stet <<'END'
 must not panic

@@ -1,4 +1,4 @@
-// Writes saves from README.md's words, with a right checksum whatever they say.
+// Writes saves from the table in docs/saves.md, with a right checksum whatever they say.
 
 import crc
 

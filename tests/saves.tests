@@ -14,8 +14,8 @@ fn pool_with_holes() -> Pool {
   pool
 }
 
-// These bytes were worked out from README.md, by another program. People keep saves on disk, so a
-// change to them needs a new version.
+// These bytes were worked out from docs/saves.md, by another program. People keep saves on disk, so
+// a change to them needs a new version.
 const version_1_save: Text = "484f4c45010000000400000000000000ffffffff070000000400000003000000"
   + "01000000010000000100000001000000010000000100000001000000"
   + "5500000000000000"
@@ -23,7 +23,7 @@ const version_1_save: Text = "484f4c45010000000400000000000000ffffffff0700000004
   + "0a0a0a0a0c0c0c0c0e0e0e0e10101010"
   + "c2f2db7b"
 
-test "a save has the bytes that README.md describes, whatever the buffer held" {
+test "a save has the bytes that docs/saves.md describes, whatever the buffer held" {
   var buffer = List.filled(each(0, 5, 1000), u8(0xee))
   pool_with_holes().save(edit buffer)
   expect codec.hex(buffer) == version_1_save
