@@ -1,5 +1,5 @@
 # Limits
-This page says how large a pool can be, how it wears out, what a clear leaves, and what happens if two pools are mixed up.
+This page says how large a pool can be, how it wears out, what a clear leaves, and what happens if two pools are mixed up. It uses the words that [README.md](../README.md#how-a-pool-works) explains.
 
 ## Memory
 A slot takes its object's size, or 16 bytes if that's more, plus 4 bytes and a bit. Beside the region, both constructors allocate a summary of about 8 bytes for each 4,096 slots. A pool can have up to 2^32 - 1 slots, and asking for more panics. It never grows, but you can restore its save into a larger one.
