@@ -4,6 +4,8 @@
 //
 // The notes in the empty slots aren't saved. Their lengths follow from the generations and the
 // masks, and their links from the order of the starts.
+//
+// `write` makes a save. A restore has `read` check all of it, and only then unpacks its parts.
 
 part proofs/save_format
 
@@ -102,6 +104,8 @@ pub fn unpack_starts(starts: [u8], edit slots: Slots) -> Runs {
   var runs = Runs.unlisted(edit slots)
   for i in reverse 0..starts.size / start_size {
     invariant runs.order == order[i..] and runs.can_relink(slots)
+
+    // Linking a run leaves the lengths as they were.
     invariant has_lengths(slots)
 
     prove order.has(order[i])
@@ -137,6 +141,8 @@ pub fn unpack_objects(objects: [u8], edit slots: Slots) {
   var at = 0
   for slot in 0..slots.touched {
     invariant at == packed_size(slots.live, slots.object_size, slot)
+
+    // Writing an object leaves the earlier ones as they were.
     invariant are_packed_in(slots, objects, 0, slot)
 
     if slots.is_live(slot) {
